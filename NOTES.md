@@ -1,0 +1,35 @@
+# Notes
+
+## Open questions
+The brief leaves these open. Each says what the app does today.
+
+- **Should a moved remembrance move back when room opens?** It does, until it has begun. So it's off its date only while it has to be, but a guest's dates can change more than once.
+- **Who wins at New Year,** when last year's remembrance spills onto the date of this year's? The promise that was accepted first, as on any other day.
+- **When is 29 February kept in a common year?** On 28 February.
+- **Can today's list change?** No, since it may have been read already. Changes begin tomorrow, and a promise that's accepted on or after its date begins the next year.
+- **What if the book is too full?** A promise, a feast or a lower limit is refused if a remembrance would then not be over before its date came round again.
+
+## Rules that always hold
+Who may do what:
+- A visitor sees nothing, and anyone may join as a guest.
+- A guest asks for names, sees their dates, and can take back their own. Guests see only the names they asked for.
+- A monk also sees each day's reading list and the calendar, but not who asked, a guest's note, or a request that hasn't been accepted.
+- Only a guest master accepts or declines a request, enters feasts, sets how many names are read in a day, and gives roles. They see every request.
+- Nobody can ask in someone else's name.
+
+The book:
+- Every promise is placed exactly once for each year, even if it moves past New Year.
+- Consecutive days are never split, and never cut short.
+- No name is read on a feast day, and no day has more names than its limit.
+- Promises are placed in the order they were accepted, and that order never changes.
+- A remembrance moves only when one of its days is barred or full, and then to the next days with room.
+- What has been read, or has begun, is never moved or removed.
+
+## Other rules that a user would notice
+- A request is for one name, on 1 to 40 days in a row. The same name and date can't be asked for twice by one person, and each may have 30 requests waiting.
+- The book is written for this year and the next two, and gains a year within a day of New Year.
+- Twelve names are read in a day until the guest master says otherwise. A limit holds from its date until the next limit.
+- A feast or a limit that would break into a remembrance that has begun is refused.
+- A guest can correct a request until it's answered. After that only a guest master can correct the words, and the date can't be changed.
+- Taking back a request that's waiting or declined erases it. Releasing a promise ends it for good, but a remembrance that has begun is finished.
+- "Today" is the monastery's, in the time zone that the guest master sets, which is UTC at first. Changing the zone never turns the date back.
