@@ -1,11 +1,15 @@
 // What the server saves. Rows are held in memory, and each change is synced to a log on disk before
 // the reply is sent.
+import time { Date }
+import tzdata
 import server/members
 import server/private_rows { Private }
 import server/saved_state
 import server/store
 import ../share/anniversary { Anniversary, Days }
+import ../share/dates
 import ../share/wording { Name, Wording }
+import ./book_rules
 import ./roles { Role }
 
 pub data Request { guest_id: Text, anniversary: Anniversary, days: Days }
@@ -20,13 +24,70 @@ pub RequestIndexes is store.Indexes<Text, Request> {
 // the code which works out dates never handles a name.
 pub data Petition { wording: Wording }
 
+// An accepted request. `last_year` is set when the promise is released.
+pub data Promise {
+  request_id: Text,
+  anniversary: Anniversary,
+  days: Days,
+  first_year: Int,
+  last_year: Int? = none,
+}
+
+// The days on which one promise is kept for one year. They may fall in the next year.
+pub data Remembrance { first_day: Date, days: Days }
+
+pub fn Remembrance.last_day(self) -> Date { dates.later(@first_day, @days - 1) }
+pub fn Remembrance.each_day(self) -> List<Date> { @first_day.through(@last_day()) }
+
+// Today's list may have been read already, so a remembrance that starts today has begun.
+pub fn Remembrance.has_begun(self, today: Date) -> Bool { @first_day <= today }
+
+// A promise's number, and the year that it's kept for.
+pub type RemembranceKey = (Int, Int)
+
+pub data RemembranceIndexes { day: store.Index<Date> }
+
+pub RemembranceIndexes is store.Indexes<RemembranceKey, Remembrance> {
+  fn add_keys(edit self, _key: RemembranceKey, remembrance: Remembrance) {
+    for day in remembrance.each_day() { @day.add(day) }
+  }
+}
+
+pub type NamesPerDay = Int where 1 <= it <= 1_000, "Choose from 1 to 1,000 names."
+
+pub const usual_limit: NamesPerDay = 12
+
+// `not_before` keeps a change of zone from turning the date back, which would reopen a day's list.
+pub data HouseClock { zone: Text = "UTC", not_before: Date = Date { year: 1970, month: 1, day: 1 } }
+
 pub type State {
   pub user_names: store.Table<Text, Name> = store.Table(),  // by user id
   pub requests: store.Table<Text, Request, store.InMemory, RequestIndexes> = store.Table(),
   pub petitions: store.Table<Text, Private<Petition>> = store.Table(),  // by request id
+
+  // The book. Promises are numbered from 1, in the order that they were accepted.
+  pub promises: store.Table<Int, Promise> = store.Table(),
+  pub remembrances: store.Table<RemembranceKey, Remembrance, store.InMemory, RemembranceIndexes> =
+    store.Table(),
+  pub feasts: store.Table<Date, Name> = store.Table(),
+  pub limits: store.Table<Date, NamesPerDay> = store.Table(),  // by the day that each starts
+  pub written_through: Int = 0,                                // the last year that has been placed
+  pub clock: HouseClock = HouseClock {},
 }
 
 pub State is store.Tables
+
+pub fn State.today(self, now: Moment) -> Date {
+  zone = tzdata.load(@clock.zone) else panic("only a zone that's known is saved")
+  local = zone.to_local(now).date
+  if local < @clock.not_before { @clock.not_before } else { local }
+}
+
+pub fn State.limit_on(self, day: Date) -> NamesPerDay {
+  @limits.all().through(day).reversed().limit(1).values().first() else usual_limit
+}
+
+pub fn State.names_on(self, day: Date) -> Int { @remembrances.count_by(it => it.day, day) }
 
 pub const database = saved_state.Database<State>.new()
 
@@ -47,7 +108,7 @@ pub State is saved_state.Stored {
   // This runs after every change, whichever mutation, job or sign-up made it. If a rule is broken,
   // nothing is saved.
   fn rules(before: State, after: State, edit tx: saved_state.Tx) {
-    State { user_names, requests, petitions } = after
+    State { user_names, requests, petitions, .. } = after
     is_guest_master = tx.role >= Role.guest_master.rank()
 
     only_own_name = user_names.all_changes(before.user_names, (id, _, _) => id == tx.user_id)
@@ -65,6 +126,8 @@ pub State is saved_state.Stored {
     kept_only_own =
       tx.keeps_rule("a guest can change only their own requests", only_own or is_guest_master)
     proved require kept_only_own
+
+    book_rules.check_change(before, after, edit tx)
   }
 
   // These hold of all the rows, so they're also tested when a new release starts.
@@ -74,6 +137,8 @@ pub State is saved_state.Stored {
     is_paired = requests.all_changes(before.requests, (id, _, _) => after.is_paired(id))
       and petitions.all_changes(before.petitions, (id, _, _) => after.is_paired(id))
     checks.guard_rule("a request's words belong to the guest who asked", is_paired)
+
+    book_rules.check_rows(before, after, edit checks)
   }
 }
 

@@ -1,0 +1,91 @@
+// Writes the book: works out the days of every remembrance that hasn't begun. Each change to the
+// promises, the feasts or the limits ends by calling `rewrite`.
+import time { Date }
+import ../share/dates
+import ./placing { Calendar, Limit, Run }
+import ./state { Promise, Remembrance, RemembranceKey, State }
+
+// With two whole years ahead, each promise has met a New Year's overflow by the time it's accepted.
+const years_ahead = 2
+
+// A remembrance that `rewrite` has placed for the first time, or has moved.
+pub data Change { key: RemembranceKey, was: Remembrance?, now: Remembrance }
+
+pub fn rewrite(edit db: State, today: Date) -> List<Change> {
+  db.written_through = max(db.written_through, today.year + years_ahead)
+  Unplaced { begun, keys, wanted } = unplaced(db, today)
+
+  var changes = List<Change>()
+  for i, run in placing.place(calendar(db), begun, wanted) {
+    (was, now) = (db.remembrances.get(keys[i]), as_remembrance(run))
+    if was == now { continue }
+    db.remembrances.put(keys[i], now)
+    changes.push(Change { key: keys[i], was, now })
+  }
+
+  changes
+}
+
+// `wanted[i]` is where the remembrance `keys[i]` would be if it had room.
+data Unplaced { begun: List<Run> = [], keys: List<RemembranceKey> = [], wanted: List<Run> = [] }
+
+// All of a promise's years come before the next promise's. So if last year's remembrance spills
+// past New Year, it still gives way only to the promises that were accepted before it.
+fn unplaced(db: State, today: Date) -> Unplaced {
+  var found = Unplaced {}
+  for row in db.promises.all() {
+    promise = row.value()
+    for year in promise.first_year..=(promise.last_year else db.written_through) {
+      if db.remembrances.get((row.key(), year)) is some(saved) and saved.has_begun(today) {
+        if saved.last_day() > today { found.begun.push(as_run(saved)) }
+      } else {
+        found.keys.push((row.key(), year))
+        found.wanted.push(wanted_run(promise, year, today))
+      }
+    }
+  }
+
+  found
+}
+
+// A remembrance whose date passed while it waited for room can't go back to it.
+fn wanted_run(promise: Promise, year: Int, today: Date) -> Run {
+  due = promise.anniversary.in_year(year)
+  Run { start: max(due.day_number(), dates.later(today, 1).day_number()), days: promise.days }
+}
+
+fn calendar(db: State) -> Calendar {
+  Calendar {
+    feasts: Set.of(db.feasts.all().keys().map(day => Int(day.day_number()))),
+    limits: db.limits.all().map(row => Limit { since: row.key().day_number(), names: row.value() }),
+    usual_limit: state.usual_limit,
+  }
+}
+
+fn as_run(remembrance: Remembrance) -> Run {
+  Run { start: remembrance.first_day.day_number(), days: remembrance.days }
+}
+
+fn as_remembrance(run: Run) -> Remembrance {
+  Remembrance { first_day: Date.from_day_number(run.start), days: run.days }
+}
+
+// Puts a promise at the end of the book, and returns its number.
+pub fn add_promise(edit db: State, take promise: Promise) -> Int {
+  number = db.promises.size() + 1
+  db.promises.insert(number, promise)
+  number
+}
+
+// Ends a promise. What has begun is finished, and stays in the book.
+pub fn release(edit db: State, number: Int, today: Date) {
+  var promise = db.promises.get(number) else panic("a promise is never removed")
+  var last_year = promise.first_year - 1
+  for (key, remembrance) in db.remembrances.all().under(number).to_list() {
+    if remembrance.has_begun(today) { last_year = key.1 } else { db.remembrances.remove(key) }
+  }
+
+  promise.last_year = last_year
+  db.promises.put(number, promise)
+  _ = rewrite(edit db, today)
+}

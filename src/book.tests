@@ -1,0 +1,81 @@
+import ../share/anniversary { Anniversary }
+
+pub fn date(text: Str) -> Date { Date.parse(text) else panic("that's not a date") }
+
+// Accepts a promise on `today`, and returns its number.
+pub fn promise(edit db: State, today: Str, month: Int, day: Int, days: Int = 1) -> Int {
+  anniversary = Anniversary { month, day }
+  first_year = anniversary.next_after(date(today)).year
+  number = add_promise(edit db, Promise { request_id: "", anniversary, days, first_year })
+  _ = rewrite(edit db, date(today))
+  number
+}
+
+// A book in which one name is read each day.
+pub fn narrow_book() -> State {
+  var db = State {}
+  db.limits.put(date("2027-01-01"), 1)
+  db
+}
+
+fn first_days(db: State, number: Int) -> Text {
+  db.remembrances.all().under(number).map(row => "{row.value().first_day}").join(" ")
+}
+
+test "a promise is placed for each open year, starting with its next date" {
+  var db = State {}
+  (ahead, passed) = (promise(edit db, "2027-03-01", 3, 2), promise(edit db, "2027-03-01", 3, 1))
+  expect first_days(db, ahead) == "2027-03-02 2028-03-02 2029-03-02"
+  expect first_days(db, passed) == "2028-03-01 2029-03-01"
+
+  _ = rewrite(edit db, date("2028-01-01"))
+  expect first_days(db, passed) == "2028-03-01 2029-03-01 2030-03-01"
+}
+
+test "a remembrance that moves past New Year still counts for its own year" {
+  var db = narrow_book()
+  db.feasts.put(date("2027-12-31"), "Saint Sylvester")
+  number = promise(edit db, "2027-03-01", 12, 30, days: 3)
+  expect first_days(db, number) == "2028-01-01 2028-12-30 2029-12-30"
+}
+
+test "at New Year, the promise that was accepted first has the day" {
+  var db = narrow_book()
+  db.feasts.put(date("2027-12-31"), "Saint Sylvester")
+  if each(true, false) {
+    (eve, day) = (promise(edit db, "2027-03-01", 12, 31), promise(edit db, "2027-03-01", 1, 1))
+    expect first_days(db, eve) == "2028-01-01 2028-12-31 2029-12-31"
+    expect first_days(db, day) == "2028-01-02 2029-01-01"
+  } else {
+    (day, eve) = (promise(edit db, "2027-03-01", 1, 1), promise(edit db, "2027-03-01", 12, 31))
+    expect first_days(db, day) == "2028-01-01 2029-01-01"
+    expect first_days(db, eve) == "2028-01-02 2028-12-31 2029-12-31"
+  }
+}
+
+test "a release lets a moved remembrance go back to its date" {
+  var db = narrow_book()
+  (first, second) = (promise(edit db, "2027-03-01", 5, 4), promise(edit db, "2027-03-01", 5, 4))
+  expect first_days(db, second) == "2027-05-05 2028-05-05 2029-05-05"
+  release(edit db, first, date("2027-03-01"))
+  expect first_days(db, first) == ""
+  expect first_days(db, second) == "2027-05-04 2028-05-04 2029-05-04"
+}
+
+test "a released novena that has begun is finished, and keeps its room" {
+  var db = narrow_book()
+  novena = promise(edit db, "2027-03-01", 5, 1, days: 9)
+  single = promise(edit db, "2027-03-01", 5, 4)
+  release(edit db, novena, date("2027-05-01"))
+  expect first_days(db, novena) == "2027-05-01"
+  expect first_days(db, single) == "2027-05-10 2028-05-04 2029-05-04"
+}
+
+test "room that opens after a remembrance's date brings it to tomorrow, and not into the past" {
+  var db = State {}
+  db.feasts.put(date("2027-05-08"), "A feast")
+  novena = promise(edit db, "2027-03-01", 5, 1, days: 9)
+  db.feasts.remove(date("2027-05-08"))
+  _ = rewrite(edit db, date("2027-05-03"))
+  expect first_days(db, novena) == "2027-05-04 2028-05-01 2029-05-01"
+}

@@ -1,0 +1,116 @@
+// The rules of the book, which the store checks before it saves any change. They're worked out from
+// the saved rows, and use nothing from book.stet or placing.stet, so that they'd catch a slip
+// there.
+import time { Date }
+import server/saved_state { Checks, Tx }
+import ../share/dates
+import ./state { Promise, Remembrance, State }
+
+// The rules that are true of the rows at any time.
+pub fn check_rows(before: State, after: State, edit checks: Checks) {
+  if is_same_book(before, after) { return }
+  checks.guard_rule("every promise is placed once for each year, whole", is_each_year_placed(after))
+  checks.guard_rule("no name is read on a feast or over the limit", is_within_room(before, after))
+}
+
+// The rules that depend on the date, or on what was saved before.
+pub fn check_change(before: State, after: State, edit tx: Tx) {
+  today = before.today(tx.now)
+  tx.guard_rule("the date is never turned back", after.today(tx.now) >= today)
+  if is_same_book(before, after) { return }
+
+  tx.guard_rule("the order of the promises never changes", is_order_kept(before, after))
+  tx.guard_rule("what has begun is never changed", is_past_kept(before, after, today))
+  tx.guard_rule("each remembrance has the first days with room", is_in_order(after, today))
+}
+
+fn is_same_book(before: State, after: State) -> Bool {
+  after.written_through == before.written_through
+    and after.promises.all_changes(before.promises, (_, _, _) => false)
+    and after.remembrances.all_changes(before.remembrances, (_, _, _) => false)
+    and after.feasts.all_changes(before.feasts, (_, _, _) => false)
+    and after.limits.all_changes(before.limits, (_, _, _) => false)
+}
+
+fn is_each_year_placed(db: State) -> Bool {
+  var expected = 0
+  for row in db.promises.all() {
+    promise = row.value()
+    for year in promise.first_year..=(promise.last_year else db.written_through) {
+      placed = db.remembrances.get((row.key(), year)) else return false
+      if placed.days != promise.days { return false }
+      if placed.first_day < promise.anniversary.in_year(year) { return false }
+      expected += 1
+    }
+  }
+
+  db.remembrances.size() == expected
+}
+
+fn is_within_room(before: State, after: State) -> Bool {
+  has_same_limits = after.limits.all_changes(before.limits, (_, _, _) => false)
+  after.feasts.all_changes(before.feasts, (day, _, _) => fits(after, day))
+    and after.remembrances.all_new_values(before.remembrances, it => it, it => all_fit(after, it))
+    and (has_same_limits or after.remembrances.all().values().all(it => all_fit(after, it)))
+}
+
+fn all_fit(db: State, placed: Remembrance) -> Bool { placed.each_day().all(day => fits(db, day)) }
+fn fits(db: State, day: Date) -> Bool { db.names_on(day) <= room_on(db, day) }
+
+fn room_on(db: State, day: Date) -> Int {
+  if db.feasts.has(day) { 0 } else { db.limit_on(day) }
+}
+
+// A new promise goes at the end, and all that can happen to it later is to be released.
+fn is_order_kept(before: State, after: State) -> Bool {
+  after.promises.all_changes(before.promises, (number, old_promise, new_promise) => {
+    promise = new_promise else return false
+    match old_promise {
+      none => before.promises.size() < number <= after.promises.size()
+      some(was) => was == Promise { ..promise, last_year: none }
+    }
+  })
+}
+
+fn is_past_kept(before: State, after: State, today: Date) -> Bool {
+  after.feasts.all_changes(before.feasts, (day, _, _) => day > today)
+    and after.limits.all_changes(before.limits, (day, _, _) => day > today)
+    and after.remembrances.all_old_rows(before.remembrances, it => it.first_day > today)
+    and after.remembrances.all_new_values(before.remembrances, it => it.first_day, it => it > today)
+}
+
+// Goes through the book in the order of acceptance, and tries each remembrance on every earlier
+// start that it could have had. Only those that have begun, or come before it, may be in its way.
+fn is_in_order(db: State, today: Date) -> Bool {
+  rows = db.remembrances.all().to_list().filter(((_, placed)) => placed.last_day() > today)
+  var taken = Map<Date, Int>()
+  for (_, placed) in rows {
+    if placed.first_day <= today { take_days(edit taken, placed) }
+  }
+
+  for ((number, year), placed) in rows {
+    if placed.first_day <= today { continue }
+    promise = db.promises.get(number) else return false
+    for start in promise.anniversary.in_year(year).through(dates.later(placed.first_day, -1)) {
+      if start > today and has_room(db, taken, start, placed.days) { return false }
+    }
+
+    if not has_room(db, taken, placed.first_day, placed.days) { return false }
+    take_days(edit taken, placed)
+  }
+
+  true
+}
+
+fn has_room(db: State, taken: Map<Date, Int>, start: Date, days: Int) -> Bool {
+  for offset in 0..days {
+    day = dates.later(start, offset)
+    if (taken.get(day) else 0) >= room_on(db, day) { return false }
+  }
+
+  true
+}
+
+fn take_days(edit taken: Map<Date, Int>, placed: Remembrance) {
+  for day in placed.each_day() { taken.get_or_insert(day, 0) += 1 }
+}
