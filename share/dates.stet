@@ -11,4 +11,23 @@ pub fn day_and_month(date: Date) -> Text { "{date.day} {month_name(date.month)}"
 
 pub fn long(date: Date) -> Text { "{day_and_month(date)} {date.year}" }
 
-expect long(Date { year: 2027, month: 3, day: 1 }) == "1 March 2027"
+// Consecutive days, including both ends.
+pub data Span { first: Date, last: Date }
+
+// Says the month and the year only once where both ends share them.
+pub fn Span.in_words(self) -> Text {
+  if @first == @last { return long(@first) }
+  if @first.year != @last.year { return "{long(@first)} – {long(@last)}" }
+  if @first.month != @last.month { return "{day_and_month(@first)} – {long(@last)}" }
+  "{@first.day}–{long(@last)}"
+}
+
+test "a span is written as briefly as it can be" {
+  first = Date { year: 2027, month: 11, day: 29 }
+  expect [0, 1, 2, 33].map(days => Span { first, last: later(first, days) }.in_words()) == [
+    "29 November 2027",
+    "29–30 November 2027",
+    "29 November – 1 December 2027",
+    "29 November 2027 – 1 January 2028",
+  ]
+}

@@ -37,6 +37,17 @@ h1, h2 { overflow-wrap: anywhere }
   list-style: none;
 }
 
+.years { display: grid; gap: 0.6rem; padding: 0; list-style: none }
+.years:empty { display: none }
+.years li { display: grid; grid-template-columns: 3rem 1fr; align-items: baseline }
+.years li > :first-child { color: var(--muted-foreground); font-variant-numeric: tabular-nums }
+.years small { display: block; color: var(--muted-foreground) }
+.years .badge { margin-inline-start: 0.5rem }
+
+blockquote { font-style: italic; white-space: pre-line; overflow-wrap: anywhere }
+.cards > li { align-content: start }
+.cards > li > footer { margin-top: auto }
+
 .welcome {
   display: grid;
   grid-template-columns: repeat(auto-fit, minmax(min(20rem, 100%), 1fr));

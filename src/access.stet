@@ -1,17 +1,40 @@
 // Who may see and do what. Queries and mutations get their rows from these functions, and don't
 // test the user themselves.
 import calls
-import server/backend { User }
+import server/backend { Staff, User }
 import server/private_rows { Private }
 import ./roles { Role }
-import ./state { Petition, State }
+import ./state { Petition, Request, State }
 
 // The ids of the user's own requests, oldest first.
 pub fn own_request_ids(db: State, user: User) -> List<Text> {
   db.requests.all_with_key(it => it.guest, user.id).keys()
 }
 
+pub fn waiting_requests(db: State, _staff: Staff) -> List<(Text, Request)> {
+  db.requests.all_by(it => it.waiting).map(row => (row.key(), row.value()))
+}
+
+pub fn request_to_answer(db: State, _staff: Staff, id: Str) -> Request {
+  saved = db.requests.get(id) else fail not_found()
+  if saved.answer is not :waiting {
+    fail calls.invalid("That request has been answered already.")
+  }
+
+  saved
+}
+
 // A stranger gets the same answer as if there were no such request.
+pub fn request(db: State, user: User, id: Str) -> Request {
+  claim if succeeds {
+    result.guest_id == user.id or user.role >= Role.guest_master.rank()
+  }
+
+  saved = db.requests.get(id) else fail not_found()
+  if saved.guest_id != user.id and not is_guest_master(user) { fail not_found() }
+  saved
+}
+
 pub fn petition(db: State, user: User, id: Str) -> Petition {
   stored = db.petitions.get(id) else fail not_found()
   open_petition(user, stored) else fail not_found()

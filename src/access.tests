@@ -30,7 +30,7 @@ test "only a guest master can tell what someone's email address is" with scenari
   })
 }
 
-const only_for_guest_masters = "/_calls/people/*"
+const only_for_guest_masters = "/_calls/people/* /_calls/answers/*"
 
 // This is called for each of two users, on one server. If the test can't make an export work, it
 // prints a line to add here, and a release waits for that.
@@ -42,7 +42,7 @@ fn set_up_users(name: Str) -> Customer {
   Customer {
     people: [user],
     staff: [copy admin, copy monk],  // They may see other people's names.
-    staff_only: ["/_calls/people/*"],
+    staff_only: ["/_calls/people/*", "/_calls/answers/*"],
     refused: [(signed_out, "/_calls/account/me"), (monk, only_for_guest_masters)],
     leavers: [(leaver, admin.new_call(Server.people.set_disabled(leaver_id, true)))],
   }

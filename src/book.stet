@@ -1,8 +1,9 @@
 // Writes the book: works out the days of every remembrance that hasn't begun. Each change to the
 // promises, the feasts or the limits ends by calling `rewrite`.
+import calls
 import time { Date }
 import ../share/dates
-import ./placing { Calendar, Limit, Run }
+import ./placing { Calendar, Limit, Run, Tally }
 import ./state { Promise, Remembrance, RemembranceKey, State }
 
 // With two whole years ahead, each promise has met a New Year's overflow by the time it's accepted.
@@ -24,6 +25,38 @@ pub fn rewrite(edit db: State, today: Date) -> List<Change> {
   }
 
   changes
+}
+
+// The same, but refuses a change that would keep a remembrance waiting into its next anniversary.
+// Without that, an overfull book would put off its last promises for ever.
+pub fn rewrite_if_room(edit db: State, today: Date) -> List<Change> {
+  changes = rewrite(edit db, today)
+  for change in changes {
+    (number, year) = change.key
+    promise = db.promises.get(number) else panic("a promise is never removed")
+    is_put_off = change.was.map(was => was.first_day < change.now.first_day) else true
+    if is_put_off and change.now.last_day() >= promise.anniversary.in_year(year + 1) {
+      due = dates.long(promise.anniversary.in_year(year))
+      fail calls.invalid(
+        "The book is too full for that. A remembrance due on {due} wouldn't be over within a year. Allow more names in a day first."
+      )
+    }
+  }
+
+  changes
+}
+
+// The room that's left for a promise at the end of the book.
+pub type Room { calendar: Calendar, tally: Tally }
+
+pub fn Room.new(db: State, today: Date) -> Room {
+  unfinished = db.remembrances.all().values().filter(placed => placed.last_day() > today)
+  Room { calendar: calendar(db), tally: Tally(unfinished.map(as_run)) }
+}
+
+pub fn Room.first_days(self, promise: Promise, today: Date) -> Remembrance {
+  wanted = wanted_run(promise, promise.first_year, today)
+  as_remembrance(placing.first_with_room(@calendar, @tally, wanted))
 }
 
 // `wanted[i]` is where the remembrance `keys[i]` would be if it had room.

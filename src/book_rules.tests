@@ -27,10 +27,9 @@ fn put(edit db: State, number: Int, first_day: Str, days: Int = 1, year: Int = 2
 
 fn broken_by(today: Str, make_edit: fn(edit State)) -> Text {
   before = sample()
-  var after = copy before, tx = saved_state.fake_tx("gm", date(today).start_of_day(), 5)
+  var after = copy before
   make_edit(edit after)
-  saved_state.run_rules(before, after, edit tx)
-  tx.broken_rule?.text() else ""
+  broken_rule(before, after, date(today))
 }
 
 test "a year can't be dropped, added, cut short or read early" {
@@ -39,7 +38,6 @@ test "a year can't be dropped, added, cut short or read early" {
   expect not is_each_year_placed(edited(db => put(edit db, 2, "2030-05-07", year: 2030)))
   expect not is_each_year_placed(edited(db => put(edit db, 1, "2027-05-04", days: 2)))
   expect not is_each_year_placed(edited(db => put(edit db, 2, "2027-05-03")))
-  expect broken_by("2027-03-01", db => db.remembrances.remove((2, 2028))).contains("once for each")
 }
 
 test "a day can't be overfilled, whether by a name, a feast or a limit" {

@@ -8,21 +8,33 @@ import server/saved_state
 import server/store
 import ../share/anniversary { Anniversary, Days }
 import ../share/dates
-import ../share/wording { Name, Wording }
+import ../share/wording { Name, Note, Wording }
 import ./book_rules
 import ./roles { Role }
 
-pub data Request { guest_id: Text, anniversary: Anniversary, days: Days }
+// An accepted request has the number of its promise.
+pub type Answer = waiting | accepted(Int) | declined
 
-pub data RequestIndexes { guest: store.Index<Text> }
+pub data Request {
+  guest_id: Text,
+  asked_on: Date,
+  anniversary: Anniversary,
+  days: Days,
+  answer: Answer = :waiting,
+}
+
+pub data RequestIndexes { guest: store.Index<Text>, waiting: store.Index<Date> }
 
 pub RequestIndexes is store.Indexes<Text, Request> {
-  fn add_keys(edit self, _id: Text, request: Request) { @guest.add(request.guest_id) }
+  fn add_keys(edit self, _id: Text, request: Request) {
+    @guest.add(request.guest_id)
+    if request.answer is :waiting { @waiting.add(request.asked_on) }
+  }
 }
 
 // All that's written about the person who is remembered. It's kept apart from the Request, so that
-// the code which works out dates never handles a name.
-pub data Petition { wording: Wording }
+// the code which works out dates never handles a name. `reply` is why the request was declined.
+pub data Petition { wording: Wording, reply: Note = "" }
 
 // An accepted request. `last_year` is set when the promise is released.
 pub data Promise {
@@ -108,7 +120,7 @@ pub State is saved_state.Stored {
   // This runs after every change, whichever mutation, job or sign-up made it. If a rule is broken,
   // nothing is saved.
   fn rules(before: State, after: State, edit tx: saved_state.Tx) {
-    State { user_names, requests, petitions, .. } = after
+    State { user_names, requests, petitions, promises, feasts, limits, clock, .. } = after
     is_guest_master = tx.role >= Role.guest_master.rank()
 
     only_own_name = user_names.all_changes(before.user_names, (id, _, _) => id == tx.user_id)
@@ -127,16 +139,44 @@ pub State is saved_state.Stored {
       tx.keeps_rule("a guest can change only their own requests", only_own or is_guest_master)
     proved require kept_only_own
 
+    answers_nothing = requests.all_new_values(
+      before.requests,
+      it => it.answer,
+      it => it is :waiting,
+    ) and promises.all_changes(before.promises, (_, old_row, _) => old_row is not none)
+    kept_answers =
+      tx.keeps_rule("only a guest master answers a request", answers_nothing or is_guest_master)
+    proved require kept_answers
+
+    has_same_calendar = feasts.all_changes(before.feasts, (_, _, _) => false)
+      and limits.all_changes(before.limits, (_, _, _) => false)
+      and clock == before.clock
+    kept_calendar = tx.keeps_rule(
+      "only a guest master sets the feasts, the limits and the time zone",
+      has_same_calendar or is_guest_master,
+    )
+    proved require kept_calendar
+
     book_rules.check_change(before, after, edit tx)
   }
 
   // These hold of all the rows, so they're also tested when a new release starts.
   fn invariants(before: State, after: State, edit checks: saved_state.Checks) {
-    State { requests, petitions, .. } = after
+    State { requests, petitions, promises, .. } = after
 
     is_paired = requests.all_changes(before.requests, (id, _, _) => after.is_paired(id))
       and petitions.all_changes(before.petitions, (id, _, _) => after.is_paired(id))
     checks.guard_rule("a request's words belong to the guest who asked", is_paired)
+
+    is_linked = requests.all_changes(before.requests, (id, old_row, new_row) => {
+      if old_row?.answer is some(:accepted(number)) and not after.is_promised(number) {
+        return false
+      }
+
+      new_row?.answer is not some(:accepted(_)) or after.has_promise(id)
+    }) and promises.all_changes(before.promises, (number, _, _) => after.is_promised(number))
+
+    checks.guard_rule("each accepted request has one promise, for what was asked", is_linked)
 
     book_rules.check_rows(before, after, edit checks)
   }
@@ -144,4 +184,18 @@ pub State is saved_state.Stored {
 
 fn State.is_paired(self, id: Str) -> Bool {
   @requests.get(id)?.guest_id == @petitions.get(id)?.owner
+}
+
+fn State.has_promise(self, id: Str) -> Bool {
+  request = @requests.get(id) else return false
+  request.answer is :accepted(number)
+    and @promises.get(number)?.request_id == id
+    and @is_promised(number)
+}
+
+fn State.is_promised(self, number: Int) -> Bool {
+  promise = @promises.get(number) else return false
+  request = @requests.get(promise.request_id) else return false
+  request.answer == :accepted(number)
+    and (request.anniversary, request.days) == (promise.anniversary, promise.days)
 }

@@ -1,5 +1,6 @@
 // These tests break each rule on purpose. The mutations never do, so nothing else would notice if a
 // rule were weakened or removed.
+import ./book
 
 // Returns the name of the rule that this edit breaks, or "" if it's allowed. It starts from a State
 // in which Ann has one request.
@@ -14,7 +15,13 @@ fn broken_rule(user_id: Str, role: Role, make_edit: fn(edit State)) -> Text {
 
 fn put_request(edit db: State, id: Str, guest_id: Str) {
   anniversary = Anniversary { month: 5, day: 4 }
-  db.requests.put(id, Request { guest_id, anniversary, days: 1 })
+  db.requests.put(id, Request {
+    guest_id,
+    asked_on: time.date(Moment.epoch()),
+    anniversary,
+    days: 1,
+  })
+
   wording = Wording { name: "Edith", intention: :departed }
   db.petitions.put(id, Private(guest_id, Petition { wording }))
 }
@@ -43,4 +50,58 @@ test "a guest can change only their own requests" {
 
 test "a request's words belong to the guest who asked" {
   expect broken_rule("ann", :guest, db => db.petitions.remove("edith")).contains("words belong")
+}
+
+fn accept(edit db: State, id: Str, days: Days = 1) {
+  promise = Promise {
+    request_id: id,
+    anniversary: Anniversary { month: 5, day: 4 },
+    days,
+    first_year: 1970,
+  }
+
+  number = book.add_promise(edit db, promise)
+  _ = db.requests.update(id, request => { request.answer = :accepted(number) })
+  _ = book.rewrite(edit db, time.date(Moment.epoch()))
+}
+
+test "only a guest master answers a request" {
+  expect broken_rule("gm", :guest_master, db => accept(edit db, "edith")) == ""
+  expect broken_rule("ann", :monk, db => accept(edit db, "edith")).contains("answers a request")
+}
+
+test "each accepted request has one promise, for what was asked" {
+  expect broken_rule("gm", :guest_master, db => {
+    match each(0..4) {
+      0 => accept(edit db, "nobody")
+      1 => accept(edit db, "edith", days: 2)
+      2 => for _ in 0..2 { accept(edit db, "edith") }
+      else => _ = db.requests.update("edith", request => { request.answer = :accepted(7) })
+    }
+  }).contains("has one promise")
+}
+
+test "only a guest master sets the feasts, the limits and the time zone" {
+  (day, role) = (Date { year: 2027, month: 5, day: 4 }, each(Role.monk, Role.guest_master))
+  rule = broken_rule("ann", role, db => {
+    match each(0..3) {
+      0 => db.feasts.put(day, "A feast")
+      1 => db.limits.put(day, 3)
+      else => db.clock.zone = "Europe/Rome"
+    }
+  })
+
+  expect if role is :monk { rule.contains("sets the feasts") } else { rule == "" }
+}
+
+test "the store checks the rules of the book too" {
+  (placed, rule) = each((none, "once for each year"), (some(5), "first days with room"))
+  expect broken_rule("gm", :guest_master, db => {
+    accept(edit db, "edith")
+    db.remembrances.remove((1, 1971))
+    if placed is some(day) {
+      first_day = Date { year: 1971, month: 5, day }
+      db.remembrances.put((1, 1971), Remembrance { first_day, days: 1 })
+    }
+  }).contains(rule)
 }

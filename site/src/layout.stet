@@ -48,6 +48,7 @@ view Navigation(role: Role) {
     <NavLink section="names"><Icon name={icons.heart}/>"My names"</NavLink>
     <NavLink section="ask"><Icon name={icons.feather}/>"Ask"</NavLink>
     if role is :guest_master {
+      <NavLink section="requests"><Icon name={icons.inbox}/>"Requests"</NavLink>
       <NavLink section="people"><Icon name={icons.users}/>"People"</NavLink>
     }
   </nav>

@@ -1,7 +1,8 @@
 // The names that the user has asked for.
 import ../../share/anniversary { each_year }
-import ../../src/requests { Asked }
+import ../../src/requests { Followed }
 import ./layout { Shell }
+import ./request_parts { StatusNote, YearList }
 
 view MyNamesScreen() at "/names" in Shell {
   live mine = await Server.requests.mine()
@@ -18,16 +19,31 @@ view MyNamesScreen() at "/names" in Shell {
     <p class="empty">"You haven't asked for anyone yet."</p>
   }
   <ul class="cards">
-    for asked in @mine { <NameCard asked={asked}/> }
+    for followed in @mine.sorted_by(position) key followed.asked.id {
+      <NameCard followed={followed}/>
+    }
   </ul>
 }
 
-view NameCard(asked: Asked) {
+// The names that will be read soonest come first.
+fn position(followed: Followed) -> (Int, Int) {
+  if followed.years.first_where(it => it.progress is not :read) is some(next) {
+    return (0, next.dates.first.day_number())
+  }
+
+  (if followed.asked.status is :waiting { 1 } else { 2 }, 0)
+}
+
+view NameCard(followed: Followed) {
+  live asked = followed.asked
+
   <li class="card stack">
     <hgroup>
-      <p class="rubric">{asked.wording.intention.heading}</p>
-      <h2>{asked.wording.name}</h2>
-      <p>{each_year(asked.anniversary, asked.days)}</p>
+      <p class="rubric">{@asked.wording.intention.heading}</p>
+      <h2>{@asked.wording.name}</h2>
+      <p>{each_year(@asked.anniversary, @asked.days)}</p>
     </hgroup>
+    <StatusNote followed={followed}/>
+    <YearList years={followed.years.filter(it => it.progress is not :read)}/>
   </li>
 }

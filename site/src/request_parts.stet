@@ -1,0 +1,35 @@
+// The pieces with which several screens show a request.
+import ../../src/requests { Followed }
+import ../../src/years { Year }
+
+pub view YearList(years: List<Year>) {
+  <ol class="years">
+    for year in years {
+      <li>
+        <span>"{year.year}"</span>
+        <div>
+          <span class="dates">{year.dates.in_words()}</span>
+          match year.progress {
+            :read => <span class="badge">"Read"</span>
+            :being_read => <span class="badge success">"Being read"</span>
+            :coming => {}
+          }
+          if year.moved_because is some(reason) { <small>"Moved. {reason}."</small> }
+        </div>
+      </li>
+    }
+  </ol>
+}
+
+// Draws nothing for a promise that's being kept, since its dates say that.
+pub view StatusNote(followed: Followed) {
+  match followed.asked.status {
+    :promised => {}
+    :waiting => <p class="status warning">"Waiting for the guest master"</p>
+    :released => <p class="status">"Released"</p>
+    :declined => {
+      <p class="status danger">"Declined"</p>
+      if not followed.reply.is_blank() { <blockquote>{followed.reply}</blockquote> }
+    }
+  }
+}

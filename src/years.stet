@@ -1,0 +1,39 @@
+// A promise's dates for each year, and why they've moved, as the page shows them.
+import time { Date }
+import ../share/dates { Span }
+import ./state { Promise, Remembrance, State }
+
+pub type Progress = read | being_read | coming
+
+// `moved_because` is none if the remembrance is on its own date.
+pub data Year { key year: Int, dates: Span, progress: Progress, moved_because: Text? }
+
+pub fn of_promise(db: State, number: Int, today: Date) -> List<Year> {
+  promise = db.promises.get(number) else panic("a promise is never removed")
+  db.remembrances.all()
+    .under(number)
+    .map(row => shown(db, promise, row.key().1, row.value(), today))
+}
+
+pub fn shown(db: State, promise: Promise, year: Int, placed: Remembrance, today: Date) -> Year {
+  own = Remembrance { first_day: promise.anniversary.in_year(year), days: promise.days }
+  Year {
+    year,
+    dates: Span { first: placed.first_day, last: placed.last_day() },
+    progress: progress(placed, today),
+    moved_because: if placed == own { none } else { obstacle(db, own) },
+  }
+}
+
+fn progress(placed: Remembrance, today: Date) -> Progress {
+  if placed.last_day() < today { return :read }
+  if placed.has_begun(today) { :being_read } else { :coming }
+}
+
+fn obstacle(db: State, own: Remembrance) -> Text {
+  for day in own.each_day() {
+    if db.feasts.get(day) is some(feast) { return "{dates.day_and_month(day)} is a feast: {feast}" }
+  }
+
+  if own.days == 1 { "No room on its own day" } else { "No room on one of its own days" }
+}
