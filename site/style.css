@@ -45,8 +45,13 @@ h1, h2 { overflow-wrap: anywhere }
 .years .badge { margin-inline-start: 0.5rem }
 
 blockquote { font-style: italic; white-space: pre-line; overflow-wrap: anywhere }
+.cards h2 a { color: inherit; text-decoration-color: var(--border) }
 .cards > li { align-content: start }
 .cards > li > footer { margin-top: auto }
+
+.facts { display: grid; gap: 0.75rem }
+.facts dt { color: var(--muted-foreground); font-size: 0.85rem }
+.facts dd { margin: 0; white-space: pre-line; overflow-wrap: anywhere }
 
 .welcome {
   display: grid;

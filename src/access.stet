@@ -35,6 +35,31 @@ pub fn request(db: State, user: User, id: Str) -> Request {
   saved
 }
 
+// The words that were accepted are read aloud, so a guest can't swap them afterward.
+pub fn may_correct(user: User, saved: Request) -> Bool {
+  is_guest_master(user) or (saved.guest_id == user.id and saved.answer is :waiting)
+}
+
+pub fn request_to_correct(db: State, user: User, id: Str) -> Request {
+  saved = request(db, user, id)
+  if not may_correct(user, saved) {
+    fail calls.forbidden("This request has been answered, so ask the guest master to correct it.")
+  }
+
+  saved
+}
+
+// A guest master declines someone else's request, so that the guest can tell what became of it.
+pub fn may_take_back(user: User, saved: Request) -> Bool {
+  saved.guest_id == user.id and saved.answer is not :accepted(_)
+}
+
+pub fn check_may_take_back(db: State, user: User, id: Str) {
+  if not may_take_back(user, request(db, user, id)) {
+    fail calls.forbidden("Only the guest can take a request back, and not once it's been accepted.")
+  }
+}
+
 pub fn petition(db: State, user: User, id: Str) -> Petition {
   stored = db.petitions.get(id) else fail not_found()
   open_petition(user, stored) else fail not_found()

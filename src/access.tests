@@ -2,8 +2,10 @@ import server/access_test { Customer }
 import server/scenarios { anonymous }
 import server/two_worlds
 import ./account { joined, signed_in }
+import ./answers { promised }
 import ./main { play }
 import ./people { invited }
+import ./requests { seen }
 
 // This fails if a guest can see or change what's another's, or use what's only for the community.
 // It finds each export by itself.
@@ -39,6 +41,8 @@ fn set_up_users(name: Str) -> Customer {
   expect signed_out.post("/_calls/sign_out", "").status() == 204
   ((monk, _), (leaver, leaver_id)) =
     (invited("monk-{name}", :monk), invited("left-{name}", :guest_master))
+  _ = promised(admin, user, "{name}kept", 5, 4)
+  user.send(Server.requests.release(seen(user, promised(admin, user, "{name}released", 6, 4))))
   Customer {
     people: [user],
     staff: [copy admin, copy monk],  // They may see other people's names.

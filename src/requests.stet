@@ -1,12 +1,19 @@
 // What a guest does: asks for a name to be remembered, and follows what becomes of the request.
+import calls { Edit, Seen }
 import time { Date }
+import unicode
 import server/backend { Now, Tx, User }
 import server/private_rows { Private }
 import ../share/anniversary { Anniversary, Days }
 import ../share/wording { Wording }
 import ./access
+import ./account
+import ./book
 import ./state { Petition, Request, State }
 import ./years { Year }
+
+// Anyone can join, so this keeps one person from burying the guest master in requests.
+const max_waiting = 30
 
 pub type Status = waiting | declined | promised | released
 
@@ -59,6 +66,25 @@ export query mine(user: User, db: State, now: Now) -> List<Followed> {
   access.own_request_ids(db, user).map(id => followed(db, user, id, today))
 }
 
+pub data Record {
+  followed: Followed,
+  guest: Text,
+  asked_on: Date,
+  may_correct: Bool,
+  may_take_back: Bool,
+}
+
+export query one(user: User, db: State, now: Now, id: Text) -> Record {
+  request = access.request(db, user, id)
+  Record {
+    followed: followed(db, user, id, db.today(now)),
+    guest: account.name_of(db, request.guest_id),
+    asked_on: request.asked_on,
+    may_correct: access.may_correct(user, request),
+    may_take_back: access.may_take_back(user, request),
+  }
+}
+
 // Returns the new request's id.
 export mutation ask(
   user: User,
@@ -68,6 +94,7 @@ export mutation ask(
   anniversary: Anniversary,
   days: Days,
 ) -> Text {
+  check_may_ask(db, user, wording, anniversary)
   id = tx.new_id()
   db.requests.insert(id, Request {
     guest_id: user.id,
@@ -78,4 +105,50 @@ export mutation ask(
 
   db.petitions.insert(id, Private(user.id, Petition { wording }))
   id
+}
+
+fn check_may_ask(db: State, user: User, wording: Wording, anniversary: Anniversary) {
+  earlier = access.own_request_ids(db, user).map(id => shown(db, user, id))
+  if earlier.count(it => it.status is :waiting) >= max_waiting {
+    fail calls.invalid(
+      "You have {max_waiting} requests waiting. Please let those be answered first."
+    )
+  }
+
+  for other in earlier {
+    is_same = other.anniversary == anniversary
+      and unicode.name_key(other.wording.name) == unicode.name_key(wording.name)
+    if is_same and other.status is :waiting | :promised {
+      fail calls.invalid("You've already asked for that name on that date.", field: "name")
+    }
+  }
+}
+
+export mutation correct(user: User, edit db: State, id: Text, change: Edit<Wording>) -> Wording {
+  request = access.request_to_correct(db, user, id)
+  saved = access.petition(db, user, id)
+  wording = change.over(saved.wording)
+  db.petitions.put(id, Private(request.guest_id, Petition { ..saved, wording }))
+  wording
+}
+
+// Erases a request that's waiting, or was declined.
+export mutation take_back(user: User, edit db: State, seen: Seen<Asked>) {
+  id = seen.value.id
+  seen.check_unchanged(shown(db, user, id))
+  access.check_may_take_back(db, user, id)
+  db.requests.remove(id)
+  db.petitions.remove(id)
+}
+
+// Ends a promise, for its guest or for a guest master.
+export mutation release(user: User, edit db: State, edit tx: Tx, seen: Seen<Asked>) {
+  id = seen.value.id
+  asked = shown(db, user, id)
+  seen.check_unchanged(asked)
+  if access.request(db, user, id).answer is :accepted(number) and asked.status is :promised {
+    book.release(edit db, number, db.today(tx.now))
+  } else {
+    fail calls.invalid("There's no promise here to release.")
+  }
 }

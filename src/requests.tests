@@ -1,12 +1,24 @@
 import test_tabs { BrowserTab, css }
-import server/scenarios { TestClient, anonymous, kill, start }
+import server/scenarios { TestClient, anonymous, kill, start, wait }
 import ./account { joined }
+import ./answers { accepts, guest_master, promised }
 import ./main { play }
+import ./people { invited }
+import ./roles { Role }
 
 // Asks for a departed person, and returns the request's id.
 pub fn asks(guest: TestClient, name: Str, month: Int, day: Int, days: Int = 1) -> Text {
   wording = Wording { name, intention: :departed }
   guest.send(Server.requests.ask(wording, Anniversary { month, day }, days))
+}
+
+pub fn seen(reader: TestClient, id: Str) -> Seen<Asked> {
+  Seen.of(reader.send(Server.requests.one(id)).followed.asked)
+}
+
+// A request's dates for each year, in words.
+pub fn dates_of(reader: TestClient, id: Str) -> List<Text> {
+  reader.send(Server.requests.one(id)).followed.years.map(year => year.dates.in_words())
 }
 
 fn fill_in(tab: BrowserTab, name: Str, day: Str, month: Str, days: Str) {
@@ -51,5 +63,107 @@ test "a request is saved once, even if it's sent again after a crash" with scena
     _ = asks(same_call, "Edith", 5, 4)
     expect ann.send(Server.requests.mine()).size == 1
     expect anonymous().send(Server.requests.mine()) fails e and e.kind is :signed_out
+  })
+}
+
+test "one person can't ask twice for the same name and date, or have too many waiting"
+    with scenarios {
+  play(() => {
+    (ann, bo) = (joined("ann"), joined("bo"))
+    first = asks(ann, "Edith", 5, 4)
+    expect asks(ann, "EDITH", 5, 4) fails e and e.message.contains("already asked")
+    _ = asks(bo, "Edith", 5, 4)
+
+    for day in 1..=29 { _ = asks(ann, "Edith", 6, day) }
+    expect asks(ann, "Walter", 5, 4) fails e and e.message.contains("30 requests waiting")
+    _ = accepts(guest_master(), first)
+    _ = asks(ann, "Walter", 5, 4)
+  })
+}
+
+test "a guest corrects a waiting request, and then takes it back" with scenarios, test_tabs {
+  play(() => {
+    ann = joined("ann")
+    _ = asks(ann, "Edit", 5, 4)
+    tab = ann.open_tab("/names")
+    tab.click("Edit")
+    tab.click("Correct the words")
+    tab.type("Name to be read", "Edith")
+    tab.click("Save")
+    expect tab.texts(css("h1")) == ["Edith"]
+    tab.click("Take back")
+    tab.click("Take it back")
+    expect tab.is_visible("You haven't asked for anyone yet.")
+    expect guest_master().send(Server.answers.waiting()).is_empty()
+  })
+}
+
+test "once a request is accepted, only a guest master corrects it, and nobody erases it"
+    with scenarios, test_tabs {
+  play(() => {
+    (master, ann) = (guest_master(), joined("ann"))
+    id = asks(ann, "Edit", 5, 4)
+    as_it_was = seen(ann, id)
+    _ = accepts(master, id)
+    tab = ann.open_tab("/names/{id}")
+    expect not tab.is_visible("Correct the words") and not tab.is_visible("Take back")
+
+    wording = as_it_was.value.wording
+    correcting = Server.requests.correct(id, Edit.of(wording, Wording { ..wording, name: "Edith" }))
+    expect ann.send(correcting) fails e and e.message.contains("ask the guest master")
+    _ = master.send(correcting)
+    expect seen(ann, id).value.wording.name == "Edith"
+
+    expect ann.send(Server.requests.take_back(as_it_was)) fails e and e.code == "changed_elsewhere"
+    expect ann.send(Server.requests.take_back(seen(ann, id))) fails e and e.kind is :forbidden
+  })
+}
+
+test "a request that's corrected or taken back can't be accepted from an old screen"
+    with scenarios {
+  play(() => {
+    (master, ann) = (guest_master(), joined("ann"))
+    id = asks(ann, "Edith", 5, 4)
+    accepting = Server.answers.accept(Seen.of(master.send(Server.answers.waiting())[0].proposal))
+    wording = seen(ann, id).value.wording
+    _ = ann.send(Server.requests.correct(id, Edit.of(wording, Wording { ..wording, name: "Rex" })))
+    expect master.send(accepting) fails e and e.code == "changed_elsewhere"
+
+    expect master.send(Server.requests.take_back(seen(master, id))) fails e and e.kind is :forbidden
+    ann.send(Server.requests.take_back(seen(ann, id)))
+    expect master.send(accepting) fails e and e.message.contains("taken back")
+  })
+}
+
+test "a promise that's released during its days is finished, and then ends"
+    with scenarios, test_tabs {
+  play(() => {
+    (master, ann) = (guest_master(), joined("ann"))
+    id = promised(master, ann, "Edith", 3, 2, days: 3)
+    wait(48h)
+    tab = ann.open_tab("/names/{id}")
+    tab.click("Release the promise")
+    tab.click("Release it")
+    expect tab.is_visible("Released") and tab.is_visible("Being read")
+    expect tab.texts(css(".dates")) == ["2–4 March 2027"]
+    expect ann.send(Server.requests.release(seen(ann, id))) fails e
+      and e.message.contains("no promise")
+
+    wait(48h)
+    tab.reload()
+    expect tab.is_visible("Read")
+  })
+}
+
+test "another guest or a monk can't open, correct, take back or release a request" with scenarios {
+  play(() => {
+    (ann, (bo, _)) = (joined("ann"), invited("bo", each(Role.guest, Role.monk)))
+    id = promised(guest_master(), ann, "Edith", 5, 4)
+    anns = seen(ann, id)
+    change = Edit.of(anns.value.wording, Wording { name: "Rex", intention: :living })
+    expect bo.send(Server.requests.one(id)) fails e and e.kind is :not_found
+    expect bo.send(Server.requests.correct(id, change)) fails e and e.kind is :not_found
+    expect bo.send(Server.requests.take_back(anns)) fails e and e.kind is :not_found
+    expect bo.send(Server.requests.release(anns)) fails e and e.kind is :not_found
   })
 }

@@ -148,6 +148,12 @@ pub State is saved_state.Stored {
       tx.keeps_rule("only a guest master answers a request", answers_nothing or is_guest_master)
     proved require kept_answers
 
+    releases_own = promises.all_old_rows(before.promises, promise => {
+      requests.get(promise.request_id)?.guest_id == tx.user_id
+    })
+
+    tx.guard_rule("a guest can release only their own promises", releases_own or is_guest_master)
+
     has_same_calendar = feasts.all_changes(before.feasts, (_, _, _) => false)
       and limits.all_changes(before.limits, (_, _, _) => false)
       and clock == before.clock

@@ -105,3 +105,14 @@ test "the store checks the rules of the book too" {
     }
   }).contains(rule)
 }
+
+test "a guest can release only their own promises" {
+  var before = State {}
+  put_request(edit before, "edith", "ann")
+  accept(edit before, "edith")
+  user_id = each("ann", "bo")
+  var after = copy before, tx = saved_state.fake_tx(user_id, Moment.epoch())
+  book.release(edit after, 1, time.date(Moment.epoch()))
+  saved_state.run_rules(before, after, edit tx)
+  expect (tx.broken_rule is none) == (user_id == "ann")
+}

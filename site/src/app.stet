@@ -8,6 +8,7 @@ import ./ask_screen
 import ./home_screen
 import ./my_names_screen
 import ./people_screen
+import ./record_screen
 import ./requests_screen
 import ./reset_screens
 import ./welcome { Welcome }

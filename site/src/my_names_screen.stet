@@ -40,7 +40,7 @@ view NameCard(followed: Followed) {
   <li class="card stack">
     <hgroup>
       <p class="rubric">{@asked.wording.intention.heading}</p>
-      <h2>{@asked.wording.name}</h2>
+      <h2><a href="/names/{@asked.id}">{@asked.wording.name}</a></h2>
       <p>{each_year(@asked.anniversary, @asked.days)}</p>
     </hgroup>
     <StatusNote followed={followed}/>

@@ -36,7 +36,7 @@ view RequestCard(waiting: Waiting) {
   <li class="card stack">
     <hgroup>
       <p class="rubric">{@asked.wording.intention.heading}</p>
-      <h2>{@name}</h2>
+      <h2><a href="/names/{@asked.id}">{@name}</a></h2>
       <p>{each_year(@asked.anniversary, @asked.days)}</p>
     </hgroup>
     if not @asked.wording.note.is_blank() { <blockquote>{@asked.wording.note}</blockquote> }
