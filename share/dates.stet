@@ -5,6 +5,15 @@ pub fn later(date: Date, days: Int) -> Date {
   date.plus_days(days) else panic("the book ends before the year 10000")
 }
 
+// The church's week begins on Sunday.
+pub const weekdays: [Str] = [
+  "Sunday", "Monday", "Tuesday", "Wednesday", "Thursday", "Friday", "Saturday",
+]
+
+pub fn days_since_sunday(date: Date) -> Int { date.weekday() % 7 }
+pub fn sunday_of(date: Date) -> Date { later(date, -days_since_sunday(date)) }
+pub fn weekday(date: Date) -> Text { weekdays[days_since_sunday(date)] }
+
 pub fn month_name(month: time.Month) -> Text { time.month_names[month - 1] }
 
 pub fn day_and_month(date: Date) -> Text { "{date.day} {month_name(date.month)}" }

@@ -6,6 +6,7 @@
 :root {
   --font-heading: "Iowan Old Style", "Palatino Linotype", Palatino, Charter, Georgia, serif;
   --radius: 6px;
+  --gold: light-dark(#b8892d, #c9a04c);
   --background: light-dark(#faf6ee, #181412);
   --card: light-dark(#fffdf8, #211c19);
 }
@@ -75,3 +76,64 @@ blockquote { font-style: italic; white-space: pre-line; overflow-wrap: anywhere 
 .sign-in-again > .row { order: -1 }
 .sign-in-again::backdrop { background: var(--background) }
 fieldset[name=code] { display: contents }
+
+/* A week or a month. */
+.days { display: grid; grid-template-columns: repeat(7, minmax(0, 1fr)); gap: 4px }
+.weekday { color: var(--muted-foreground); font-size: 0.8rem; padding-inline: 0.5rem }
+.day {
+  display: flex;
+  flex-direction: column;
+  gap: 2px;
+  min-height: 4.25rem;
+  padding: 0.4rem 0.5rem;
+  border: 1px solid var(--border);
+  border-radius: var(--radius);
+  background: var(--card);
+  color: inherit;
+  text-decoration: none;
+}
+.month .day { min-height: 6rem }
+.day:hover, .day[aria-current] { border-color: var(--primary-text) }
+.day[aria-current] { box-shadow: 0 0 0 1px var(--primary-text) }
+.day b { align-self: start; font: 500 1.1rem/1.5 var(--font-heading) }
+.day small { margin-top: auto; overflow: hidden; color: var(--muted-foreground); line-height: 1.2; text-overflow: ellipsis }
+.day.today b { min-width: 1.5em; border-radius: 1em; background: var(--primary); color: var(--primary-foreground); text-align: center }
+.day.feast, .legend .feast::before { background: color-mix(in oklab, var(--primary) 13%, var(--card)) }
+.day.feast, .day.feast small { color: var(--primary-text) }
+.day.full, .legend .full::before { background: color-mix(in oklab, var(--gold) 20%, var(--card)) }
+.gauge { height: 4px; border-radius: 2px; background: var(--muted) }
+.gauge span { display: block; height: 100%; border-radius: inherit; background: var(--gold) }
+
+.legend { display: flex; gap: 1.5rem; color: var(--muted-foreground); font-size: 0.85rem }
+.legend span { display: flex; align-items: center; gap: 0.4rem }
+.legend span::before { content: ""; width: 1rem; height: 1rem; border: 1px solid var(--border); border-radius: 3px }
+
+/* The page that's read from. */
+.leaf {
+  display: grid;
+  gap: 1.75rem;
+  padding: clamp(1.5rem, 5vw, 3rem);
+  border: 1px solid var(--border);
+  border-radius: var(--radius);
+  outline: 1px solid color-mix(in oklab, var(--primary-text) 35%, transparent);
+  outline-offset: -0.6rem;
+  background: var(--card);
+  text-align: center;
+}
+.leaf h2 { font-size: 2rem }
+.leaf ol { display: grid; gap: 0.6rem; margin-top: 0.6rem; padding: 0; list-style: none }
+.leaf li { break-inside: avoid }
+.leaf .name { font: 1.5rem/1.25 var(--font-heading); overflow-wrap: anywhere }
+.leaf li small { display: block; color: var(--muted-foreground); font-style: italic }
+.feast-name { color: var(--primary-text); font: italic 1.75rem/1.2 var(--font-heading) }
+
+@media (width < 40rem) {
+  .day, .month .day { min-height: 3.75rem; padding: 0.25rem }
+  .day.feast small { font-size: 0.6rem; white-space: nowrap }
+  .weekday { padding-inline: 0.25rem }
+}
+
+@media print {
+  .screen-only, .shell > header { display: none !important }
+  .leaf { border: 0; outline: 0; background: none }
+}

@@ -3,6 +3,7 @@
 import calls
 import server/backend { Staff, User }
 import server/private_rows { Private }
+import ../share/wording { Intention, Wording }
 import ./roles { Role }
 import ./state { Petition, Request, State }
 
@@ -70,6 +71,31 @@ pub fn open_petition(user: User, stored: Private<Petition>) -> Petition? {
 
   reads_for = if is_guest_master(user) { stored.owner } else { user.id }
   copy try stored.read(private_rows.read_as(reads_for))
+}
+
+// A monk or a guest master. Only `community` can make one.
+pub check Community {}
+
+pub fn community(user: User) -> Community {
+  claim succeeds == (user.role >= Role.monk.rank())
+
+  if user.role < Role.monk.rank() {
+    fail calls.forbidden("The reading list is only for the community.")
+  }
+
+  Community {}
+}
+
+// The part of a request that's read aloud. It leaves out who asked, and their note.
+pub data Spoken { name: Text, said_as: Text, intention: Intention }
+
+// This goes by a promise's number, so it can't reach a request that hasn't been accepted.
+pub fn spoken(db: State, _reader: Community, number: Int) -> Spoken {
+  id = db.promises.get(number)?.request_id else panic("a promise is never removed")
+  stored = db.petitions.get(id) else panic("an accepted request is never erased")
+  opened = stored.read(private_rows.read_as(stored.owner)) else never
+  Wording { name, said_as, intention, .. } = opened.wording
+  Spoken { name, said_as, intention }
 }
 
 fn is_guest_master(user: User) -> Bool { user.role >= Role.guest_master.rank() }

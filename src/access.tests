@@ -1,11 +1,14 @@
+import time { YearMonth }
 import server/access_test { Customer }
-import server/scenarios { anonymous }
+import server/scenarios { Reply, TestClient, anonymous, wait }
 import server/two_worlds
+import ../share/anniversary { Anniversary }
 import ./account { joined, signed_in }
-import ./answers { promised }
+import ./answers { accepts, promised }
 import ./main { play }
 import ./people { invited }
 import ./requests { seen }
+import ./reading
 
 // This fails if a guest can see or change what's another's, or use what's only for the community.
 // It finds each export by itself.
@@ -32,6 +35,47 @@ test "only a guest master can tell what someone's email address is" with scenari
   })
 }
 
+test "no other guest can tell whose name was asked for" with scenarios {
+  set_time_limit(5m)
+  two_worlds.run(play, worlds => {
+    (master, ann, bo) = (signed_in("admin"), joined("ann"), joined("bo"))
+    walter = promised(master, bo, "Walter", 3, 2)
+    _ = worlds.secretly_either(
+      owner: ann,
+      outsiders: [bo, anonymous()],
+      () => ask_with_note(ann, "Edith", ""),
+      () => ask_with_note(ann, "Agnes", ""),
+    )
+    _ = accepts(master, ann.send(Server.requests.mine())[0].asked.id)
+    bo.send(Server.requests.release(seen(bo, walter)))
+  })
+}
+
+test "a monk can't tell what's in a note, or a name that's only been asked for" with scenarios {
+  set_time_limit(5m)
+  is_accepted = each(true, false)
+  two_worlds.run(play, worlds => {
+    (master, ann, (monk, _)) = (signed_in("admin"), joined("ann"), invited("bede", :monk))
+    _ = worlds.secretly_either(
+      owner: ann,
+      outsiders: [monk],
+      () => ask_with_note(ann, "Edith", "My mother"),
+      () => ask_with_note(ann, if is_accepted { "Edith" } else { "Agnes" }, "My sister"),
+    )
+    if is_accepted {
+      _ = accepts(master, ann.send(Server.requests.mine())[0].asked.id)
+    }
+
+    wait(24h)
+  })
+}
+
+// Asks for the day after a scene begins.
+fn ask_with_note(guest: TestClient, name: Str, note: Str) -> Reply {
+  wording = Wording { name, intention: :departed, note }
+  guest.post_call(Server.requests.ask(wording, Anniversary { month: 3, day: 2 }, 1))
+}
+
 const only_for_guest_masters = "/_calls/people/* /_calls/answers/*"
 
 // This is called for each of two users, on one server. If the test can't make an export work, it
@@ -43,10 +87,11 @@ fn set_up_users(name: Str) -> Customer {
     (invited("monk-{name}", :monk), invited("left-{name}", :guest_master))
   _ = promised(admin, user, "{name}kept", 5, 4)
   user.send(Server.requests.release(seen(user, promised(admin, user, "{name}released", 6, 4))))
+  _ = monk.send(Server.reading.month(YearMonth { year: 2027, month: 5 }))
   Customer {
     people: [user],
     staff: [copy admin, copy monk],  // They may see other people's names.
-    staff_only: ["/_calls/people/*", "/_calls/answers/*"],
+    staff_only: ["/_calls/people/*", "/_calls/answers/*", "/_calls/reading/*"],
     refused: [(signed_out, "/_calls/account/me"), (monk, only_for_guest_masters)],
     leavers: [(leaver, admin.new_call(Server.people.set_disabled(leaver_id, true)))],
   }

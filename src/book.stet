@@ -9,11 +9,13 @@ import ./state { Promise, Remembrance, RemembranceKey, State }
 // With two whole years ahead, each promise has met a New Year's overflow by the time it's accepted.
 const years_ahead = 2
 
+pub fn last_open_year(today: Date) -> Int { today.year + years_ahead }
+
 // A remembrance that `rewrite` has placed for the first time, or has moved.
 pub data Change { key: RemembranceKey, was: Remembrance?, now: Remembrance }
 
 pub fn rewrite(edit db: State, today: Date) -> List<Change> {
-  db.written_through = max(db.written_through, today.year + years_ahead)
+  db.written_through = max(db.written_through, last_open_year(today))
   Unplaced { begun, keys, wanted } = unplaced(db, today)
 
   var changes = List<Change>()

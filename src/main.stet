@@ -18,7 +18,7 @@ import ./routes
 import ./state { database }
 
 // Only access.stet can look at the words of a request.
-claim never uses private_rows.read_as except [access.open_petition]
+claim never uses private_rows.read_as except [access.open_petition, access.spoken]
 
 fn main() {
   system.private_file_modes()  // so that this machine's other users can't read what it saves

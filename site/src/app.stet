@@ -5,9 +5,11 @@ import site
 import ./layout { Layout }
 import ./account_screen
 import ./ask_screen
+import ./calendar_screen
 import ./home_screen
 import ./my_names_screen
 import ./people_screen
+import ./reading_screen
 import ./record_screen
 import ./requests_screen
 import ./reset_screens

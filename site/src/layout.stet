@@ -45,11 +45,16 @@ pub view Shell(children: view()) in Layout {
 
 view Navigation(role: Role) {
   <nav>
-    <NavLink section="names"><Icon name={icons.heart}/>"My names"</NavLink>
-    <NavLink section="ask"><Icon name={icons.feather}/>"Ask"</NavLink>
+    if role is not :guest {
+      <NavLink section="reading"><Icon name={icons.book_open_text}/>"Reading"</NavLink>
+      <NavLink section="calendar"><Icon name={icons.calendar_days}/>"Calendar"</NavLink>
+    }
     if role is :guest_master {
       <NavLink section="requests"><Icon name={icons.inbox}/>"Requests"</NavLink>
       <NavLink section="people"><Icon name={icons.users}/>"People"</NavLink>
+    } else {
+      <NavLink section="names"><Icon name={icons.heart}/>"My names"</NavLink>
+      <NavLink section="ask"><Icon name={icons.feather}/>"Ask"</NavLink>
     }
   </nav>
 }
