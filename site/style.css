@@ -54,6 +54,12 @@ blockquote { font-style: italic; white-space: pre-line; overflow-wrap: anywhere 
 .facts dt { color: var(--muted-foreground); font-size: 0.85rem }
 .facts dd { margin: 0; white-space: pre-line; overflow-wrap: anywhere }
 
+.columns.top { align-items: start }
+.button.year[aria-current] { border-color: var(--primary-text); color: var(--primary-text) }
+.ticks { display: grid; gap: 0.4rem }
+.ticks label { display: flex; align-items: center; gap: 0.6rem }
+.ticks small { margin-inline-start: auto; white-space: nowrap }
+
 .welcome {
   display: grid;
   grid-template-columns: repeat(auto-fit, minmax(min(20rem, 100%), 1fr));

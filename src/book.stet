@@ -48,6 +48,26 @@ pub fn rewrite_if_room(edit db: State, today: Date) -> List<Change> {
   changes
 }
 
+pub fn count_moved(changes: [Change]) -> Int { changes.count(change => change.was is not none) }
+
+// Refuses a day whose feast or limit can't be changed.
+pub fn check_open(day: Date, today: Date) {
+  if day <= today {
+    fail calls.invalid(
+      "The list for {dates.long(day)} is closed. Only days after today can change."
+    )
+  }
+
+  if day.year > last_open_year(today) {
+    fail calls.invalid("The book only reaches to the end of {last_open_year(today)}.")
+  }
+}
+
+// How many of a day's names can't be moved off it, since their days have begun.
+pub fn under_way_on(db: State, day: Date, today: Date) -> Int {
+  db.remembrances.all_with_key(it => it.day, day).values().count(placed => placed.has_begun(today))
+}
+
 // The room that's left for a promise at the end of the book.
 pub type Room { calendar: Calendar, tally: Tally }
 

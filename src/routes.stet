@@ -4,6 +4,7 @@ import server/http
 import ./account
 import ./account_mail
 import ./answers
+import ./feasts
 import ./people
 import ./reading
 import ./requests
@@ -21,6 +22,7 @@ pub fn config() -> http.Config {
 pub fn add(edit router: backend.Router) {
   account.add_routes(edit router)
   answers.add_routes(edit router)
+  feasts.add_routes(edit router)
   people.add_routes(edit router)
   reading.add_routes(edit router)
   requests.add_routes(edit router)

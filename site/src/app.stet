@@ -6,6 +6,7 @@ import ./layout { Layout }
 import ./account_screen
 import ./ask_screen
 import ./calendar_screen
+import ./feasts_screen
 import ./home_screen
 import ./my_names_screen
 import ./people_screen

@@ -51,6 +51,7 @@ view Navigation(role: Role) {
     }
     if role is :guest_master {
       <NavLink section="requests"><Icon name={icons.inbox}/>"Requests"</NavLink>
+      <NavLink section="feasts"><Icon name={icons.church}/>"Feasts"</NavLink>
       <NavLink section="people"><Icon name={icons.users}/>"People"</NavLink>
     } else {
       <NavLink section="names"><Icon name={icons.heart}/>"My names"</NavLink>
