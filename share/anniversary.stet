@@ -5,7 +5,9 @@ import ./dates
 const a_leap_year = 2000
 
 // Forty days is the longest customary commemoration.
-pub type Days = Int where 1 <= it <= 40, "Choose from 1 to 40 days."
+pub const longest_run = 40
+
+pub type Days = Int where 1 <= it <= longest_run, "Choose from 1 to 40 days."
 
 pub type DayOfMonth = Int where 1 <= it <= 31, "Enter a day from 1 to 31."
 

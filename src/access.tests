@@ -76,7 +76,8 @@ fn ask_with_note(guest: TestClient, name: Str, note: Str) -> Reply {
   guest.post_call(Server.requests.ask(wording, Anniversary { month: 3, day: 2 }, 1))
 }
 
-const only_for_guest_masters = "/_calls/people/* /_calls/answers/* /_calls/feasts/*"
+const only_for_guest_masters =
+  "/_calls/people/* /_calls/answers/* /_calls/feasts/* /_calls/limits/*"
 
 // This is called for each of two users, on one server. If the test can't make an export work, it
 // prints a line to add here, and a release waits for that.
@@ -91,7 +92,10 @@ fn set_up_users(name: Str) -> Customer {
   Customer {
     people: [user],
     staff: [copy admin, copy monk],  // They may see other people's names.
-    staff_only: ["/_calls/people/*", "/_calls/answers/*", "/_calls/feasts/*", "/_calls/reading/*"],
+    staff_only: [
+      "/_calls/people/*", "/_calls/answers/*", "/_calls/feasts/*", "/_calls/limits/*",
+      "/_calls/reading/*",
+    ],
     refused: [(signed_out, "/_calls/account/me"), (monk, only_for_guest_masters)],
     leavers: [(leaver, admin.new_call(Server.people.set_disabled(leaver_id, true)))],
   }

@@ -5,6 +5,7 @@ import ./account
 import ./account_mail
 import ./answers
 import ./feasts
+import ./limits
 import ./people
 import ./reading
 import ./requests
@@ -23,6 +24,7 @@ pub fn add(edit router: backend.Router) {
   account.add_routes(edit router)
   answers.add_routes(edit router)
   feasts.add_routes(edit router)
+  limits.add_routes(edit router)
   people.add_routes(edit router)
   reading.add_routes(edit router)
   requests.add_routes(edit router)

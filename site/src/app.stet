@@ -14,6 +14,7 @@ import ./reading_screen
 import ./record_screen
 import ./requests_screen
 import ./reset_screens
+import ./settings_screen
 import ./welcome { Welcome }
 
 const config = site.Config {}

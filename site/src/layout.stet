@@ -52,7 +52,7 @@ view Navigation(role: Role) {
     if role is :guest_master {
       <NavLink section="requests"><Icon name={icons.inbox}/>"Requests"</NavLink>
       <NavLink section="feasts"><Icon name={icons.church}/>"Feasts"</NavLink>
-      <NavLink section="people"><Icon name={icons.users}/>"People"</NavLink>
+      <NavLink section="settings"><Icon name={icons.settings}/>"Settings"</NavLink>
     } else {
       <NavLink section="names"><Icon name={icons.heart}/>"My names"</NavLink>
       <NavLink section="ask"><Icon name={icons.feather}/>"Ask"</NavLink>
