@@ -9,6 +9,8 @@ import ./main { play }
 import ./people { invited }
 import ./requests { seen }
 import ./reading
+import ./feasts
+import ./house_time
 
 // This fails if a guest can see or change what's another's, or use what's only for the community.
 // It finds each export by itself.
@@ -76,8 +78,11 @@ fn ask_with_note(guest: TestClient, name: Str, note: Str) -> Reply {
   guest.post_call(Server.requests.ask(wording, Anniversary { month: 3, day: 2 }, 1))
 }
 
-const only_for_guest_masters =
-  "/_calls/people/* /_calls/answers/* /_calls/feasts/* /_calls/limits/*"
+// A monk may use only these, so a route that's added later is refused until it's listed.
+const refused_to_monks = """
+  /_calls/* except /_calls/account/* /_calls/reset/* /_calls/requests/* /_calls/reading/*
+  /_calls/session /_calls/sign_out
+  """
 
 // This is called for each of two users, on one server. If the test can't make an export work, it
 // prints a line to add here, and a release waits for that.
@@ -89,14 +94,16 @@ fn set_up_users(name: Str) -> Customer {
   _ = promised(admin, user, "{name}kept", 5, 4)
   user.send(Server.requests.release(seen(user, promised(admin, user, "{name}released", 6, 4))))
   _ = monk.send(Server.reading.month(YearMonth { year: 2027, month: 5 }))
+  _ = admin.send(Server.feasts.of_year(2028))
+  admin.send(Server.house_time.set_zone("UTC"))
   Customer {
     people: [user],
     staff: [copy admin, copy monk],  // They may see other people's names.
     staff_only: [
-      "/_calls/people/*", "/_calls/answers/*", "/_calls/feasts/*", "/_calls/limits/*",
-      "/_calls/reading/*",
+      "/_calls/people/*", "/_calls/answers/*", "/_calls/feasts/*", "/_calls/house_time/*",
+      "/_calls/limits/*", "/_calls/reading/*",
     ],
-    refused: [(signed_out, "/_calls/account/me"), (monk, only_for_guest_masters)],
+    refused: [(signed_out, "/_calls/account/me"), (monk, refused_to_monks)],
     leavers: [(leaver, admin.new_call(Server.people.set_disabled(leaver_id, true)))],
   }
 }

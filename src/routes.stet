@@ -1,10 +1,12 @@
 // The server's routes.
 import server/backend
 import server/http
+import server/jobs
 import ./account
 import ./account_mail
 import ./answers
 import ./feasts
+import ./house_time
 import ./limits
 import ./people
 import ./reading
@@ -24,6 +26,7 @@ pub fn add(edit router: backend.Router) {
   account.add_routes(edit router)
   answers.add_routes(edit router)
   feasts.add_routes(edit router)
+  house_time.add_routes(edit router)
   limits.add_routes(edit router)
   people.add_routes(edit router)
   reading.add_routes(edit router)
@@ -32,6 +35,7 @@ pub fn add(edit router: backend.Router) {
   backend.add_sign_out(edit router, database)
   router.background(() => account_mail.send_codes(database))
   router.background(() => account_mail.send_links(database))
+  router.background(() => jobs.every(database, "open the new year", 24h, house_time.open_new_year))
 }
 
 // Says who sent each request.

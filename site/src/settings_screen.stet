@@ -1,10 +1,13 @@
 // What the guest master sets for the whole house.
+import ../../src/house_time
+import ../../src/limits
 import ./layout { Shell }
 import ./limits_card { LimitsCard }
-import ../../src/limits
+import ./zone_card { ZoneCard }
 
 view SettingsScreen() at "/settings" in Shell {
   live current = await Server.limits.list()
+  live zones = await Server.house_time.zones()
 
   <title>"Settings"</title>
   <header>
@@ -13,5 +16,6 @@ view SettingsScreen() at "/settings" in Shell {
   </header>
   <div class="columns top">
     <LimitsCard current={@current}/>
+    <ZoneCard zones={@zones}/>
   </div>
 }
