@@ -2,7 +2,7 @@
 import time { Date }
 import ./dates
 
-const a_leap_year = 2000
+pub const a_leap_year = 2000
 
 // Forty days is the longest customary commemoration.
 pub const longest_run = 40

@@ -10,6 +10,7 @@ import ./house_time
 import ./limits
 import ./people
 import ./reading
+import ./register
 import ./requests
 import ./reset
 import ./state { database }
@@ -30,6 +31,7 @@ pub fn add(edit router: backend.Router) {
   limits.add_routes(edit router)
   people.add_routes(edit router)
   reading.add_routes(edit router)
+  register.add_routes(edit router)
   requests.add_routes(edit router)
   reset.add_routes(edit router)
   backend.add_sign_out(edit router, database)

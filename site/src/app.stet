@@ -5,6 +5,7 @@ import site
 import ./layout { Layout }
 import ./account_screen
 import ./ask_screen
+import ./book_screen
 import ./calendar_screen
 import ./feasts_screen
 import ./home_screen

@@ -51,6 +51,7 @@ view Navigation(role: Role) {
     }
     if role is :guest_master {
       <NavLink section="requests"><Icon name={icons.inbox}/>"Requests"</NavLink>
+      <NavLink section="book"><Icon name={icons.book_heart}/>"Book"</NavLink>
       <NavLink section="feasts"><Icon name={icons.church}/>"Feasts"</NavLink>
       <NavLink section="settings"><Icon name={icons.settings}/>"Settings"</NavLink>
     } else {

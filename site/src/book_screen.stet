@@ -1,0 +1,53 @@
+// Every promise, for the guest master to search and sort.
+import extra/data_table { DataTable, FilterOption }
+import ../../share/dates
+import ../../src/register { Entry, Standing }
+import ./layout { Shell }
+
+view BookScreen() at "/book" in Shell {
+  live entries = await Server.register.entries()
+  live columns = [
+    data_table.column("name", "Name", cell_class: "wrap"),
+    data_table.column("number", "Order"),
+    data_table.column("guest", "Asked by"),
+    data_table.column("date", "Date"),
+    data_table.column("days", "Days"),
+    data_table.column("next", "Next read"),
+    data_table.column("standing", "Standing", options: Standing.all.map(as_option)),
+  ]
+  live table =
+    data_table.table(@entries, entry => entry.request_id, @columns, default_sort: "number")
+  live kept = @entries.count(entry => entry.standing is not :released)
+
+  <title>"The book"</title>
+  <header>
+    <hgroup>
+      <h1>"The book"</h1>
+      <p>"{@kept.with_noun("promise is", "promises are")} kept each year."</p>
+    </hgroup>
+    <a class="button" href="/ask">"Write in a request"</a>
+  </header>
+  <DataTable table={@table} label="Promises" empty="No request has been accepted yet.">
+    view cell(entry, field) {
+      match field {
+        "name" => <a class="row-link" href="/names/{entry.request_id}">{entry.name}</a>
+        "date" => "{dates.day_and_month(entry.date)}"
+        "next" => "{entry.next.map(dates.long) else "—"}"
+        "standing" => <span class="badge" class.warning={entry.standing is :moved}>
+          {label(entry.standing)}
+        </span>
+        else => "{@table.cell_text(entry, field)}"
+      }
+    }
+  </DataTable>
+}
+
+fn as_option(standing: Standing) -> FilterOption {
+  FilterOption { value: standing.name, label: label(standing) }
+}
+
+table label(standing: Standing) -> Str {
+  :on_its_date => "On its date"
+  :moved       => "Moved"
+  :released    => "Released"
+}

@@ -1,0 +1,34 @@
+import test_tabs { css }
+import server/scenarios
+import ./account { joined }
+import ./answers { guest_master, promised }
+import ./feasts { bars }
+import ./main { play }
+import ./requests { asks, seen }
+
+test "the book lists each promise with its next dates, to search and sort"
+    with scenarios, test_tabs {
+  play(() => {
+    (master, ann, bo) = (guest_master(), joined("ann"), joined("bo"))
+    expect master.open_tab("/book").is_visible("No request has been accepted yet.")
+    _ = promised(master, ann, "Edith", 5, 20, days: 3)
+    _ = promised(master, bo, "Walter", 2, 1)
+    bo.send(Server.requests.release(seen(bo, promised(master, bo, "Agnes", 5, 4))))
+    _ = asks(ann, "Not yet accepted", 5, 4)
+    _ = bars(master, "2027-05-21")
+
+    office = master.open_tab("/book")
+    expect office.is_visible("2 promises are kept each year.")
+    expect office.texts(css("tbody td")).chunks(7).map(cells => cells.join("|")) == [
+      "Edith|1|ann|20 May|3|22 May 2027|Moved",
+      "Walter|2|bo|1 February|1|1 February 2028|On its date",
+      "Agnes|3|bo|4 May|1|—|Released",
+    ]
+
+    office.click("Date")
+    expect office.texts(css(".row-link")) == ["Walter", "Agnes", "Edith"]
+    office.type("Search", "walt")
+    office.click("Walter")
+    expect office.is_visible("bo, on 1 March 2027")
+  })
+}
