@@ -6,11 +6,11 @@ pub type Name = Text
 pub type Pronunciation = Text where it.char_count() <= 100, "Keep this to 100 characters."
 pub type Note = Text where it.char_count() <= 1_000, "Keep this to 1,000 characters."
 
-pub table Intention | label: Str     | heading: Str {
-  departed          | "Departed"     | "For the departed"
-  living            | "Living"       | "For the living"
-  sick              | "Sick"         | "For the sick"
-  thanksgiving      | "Thanksgiving" | "In thanksgiving"
+pub table Intention | heading: Str {
+  departed          | "For the departed"
+  living            | "For the living"
+  sick              | "For the sick"
+  thanksgiving      | "In thanksgiving"
 }
 
 // The note is for the guest master, and the monks see the rest.

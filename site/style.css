@@ -5,6 +5,7 @@
 
 :root {
   --font-heading: "Iowan Old Style", "Palatino Linotype", Palatino, Charter, Georgia, serif;
+  --font-size: 15px;
   --radius: 6px;
   --gold: light-dark(#b8892d, #c9a04c);
   --background: light-dark(#faf6ee, #181412);
@@ -12,11 +13,13 @@
 }
 
 h1 { font-size: 2rem; font-weight: 500 }
-h2 { font-size: 1.3rem; font-weight: 500 }
-h1, h2 { overflow-wrap: anywhere }
+h2 { font-size: 1.4rem; font-weight: 500 }
+h1, h2 { font-family: var(--font-heading); overflow-wrap: anywhere }
 
 .brand { font-family: var(--font-heading) }
-.brand svg { color: var(--primary-text) }
+@media (width >= 48rem) {
+  .shell > header { background: light-dark(#f2eadb, #120f0d) }
+}
 .account { color: inherit; text-decoration: none }
 
 /* A small red heading, as in a liturgical book. */
@@ -40,12 +43,12 @@ h1, h2 { overflow-wrap: anywhere }
 
 .years { display: grid; gap: 0.6rem; padding: 0; list-style: none }
 .years:empty { display: none }
-.years li { display: grid; grid-template-columns: 3rem 1fr; align-items: baseline }
-.years li > :first-child { color: var(--muted-foreground); font-variant-numeric: tabular-nums }
+.years li { padding-inline-start: 0.75rem; border-inline-start: 2px solid var(--border) }
+.years li.moved { border-color: var(--gold) }
 .years small { display: block; color: var(--muted-foreground) }
 .years .badge { margin-inline-start: 0.5rem }
 
-blockquote { font-style: italic; white-space: pre-line; overflow-wrap: anywhere }
+blockquote { margin: 0; padding: 0; font-style: italic; white-space: pre-line; overflow-wrap: anywhere }
 .cards h2 a { color: inherit; text-decoration-color: var(--border) }
 .cards > li { align-content: start }
 .cards > li > footer { margin-top: auto }
@@ -55,7 +58,12 @@ blockquote { font-style: italic; white-space: pre-line; overflow-wrap: anywhere 
 .facts dd { margin: 0; white-space: pre-line; overflow-wrap: anywhere }
 
 .columns.top { align-items: start }
-.button.year[aria-current] { border-color: var(--primary-text); color: var(--primary-text) }
+.pager { display: flex; gap: 2px; overflow-x: auto }
+.pager a { padding: 0.3rem 0.7rem; border-radius: var(--radius); color: var(--muted-foreground); text-decoration: none }
+.pager a:hover { background: var(--muted) }
+.pager a[aria-current] { background: var(--primary); color: var(--primary-foreground) }
+.figure { font: 1.25rem var(--font-heading) }
+.zone { display: grid; gap: 0.35rem }
 .ticks { display: grid; gap: 0.4rem }
 .ticks label { display: flex; align-items: center; gap: 0.6rem }
 .ticks small { margin-inline-start: auto; white-space: nowrap }
@@ -126,6 +134,7 @@ fieldset[name=code] { display: contents }
   background: var(--card);
   text-align: center;
 }
+.leaf p { margin-inline: auto }
 .leaf h2 { font-size: 2rem }
 .leaf ol { display: grid; gap: 0.6rem; margin-top: 0.6rem; padding: 0; list-style: none }
 .leaf li { break-inside: avoid }
@@ -135,7 +144,7 @@ fieldset[name=code] { display: contents }
 
 @media (width < 40rem) {
   .day, .month .day { min-height: 3.75rem; padding: 0.25rem }
-  .day.feast small { font-size: 0.6rem; white-space: nowrap }
+  .day.feast small { display: none }
   .weekday { padding-inline: 0.25rem }
 }
 

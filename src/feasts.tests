@@ -48,6 +48,7 @@ test "a remembrance that moves past New Year is read for both years" with scenar
     id = promised(master, ann, "Edith", 12, 30, days: 2)
     expect bars(master, "2027-12-31") == 1 and bars(master, "2028-01-01") == 1
     expect dates_of(ann, id) == ["2–3 January 2028", "30–31 December 2028", "30–31 December 2029"]
+    expect ann.open_tab("/names").texts(css(".years .badge")) == ["For 2027"]
     expect master.open_tab("/reading?day=2028-01-03")
       .is_visible("day 2 of 2 · moved from 30 December 2027")
   })

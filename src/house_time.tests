@@ -15,7 +15,7 @@ test "the day turns at the monastery's midnight" with scenarios, test_tabs {
     office.type("The monastery's zone", "auckl")
     office.click(css("[role=option]", text: "Pacific/Auckland"))
     office.click("Set the zone")
-    expect office.is_visible("Each day's list is closed at midnight, Pacific/Auckland time.")
+    expect office.is_visible("Each day begins at midnight in this zone: Pacific/Auckland.")
     office.close()
 
     // Auckland is thirteen hours ahead, so it's ten at night there.

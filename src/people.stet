@@ -35,8 +35,9 @@ pub data Person {
   may_change: Bool,
 }
 
+// Gives the community first, and then the guests.
 export query list(staff: Staff) -> List<Person> {
-  database.members().list().items.map(member => Person {
+  database.members().list().items.sorted_by(member => -member.role).map(member => Person {
     id: member.id,
     name: account.name_of(database.state(), member.id),
     email: member.name,

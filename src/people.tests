@@ -1,4 +1,4 @@
-import test_tabs { open_tab }
+import test_tabs { css, open_tab }
 import server/scenarios { TestClient, anonymous, checkpoint }
 import ./account { mailed_code, signed_in }
 import ./main { play }
@@ -30,9 +30,11 @@ test "a guest master invites another, demotes them, and disables them" with scen
 
     ann = signed_in("ann")
     expect ann.send(Server.people.list()).size == 2
-    office.click("Make ann@example.com a monk")
+    office.click("Change ann@example.com")
+    office.click("Make a monk")
     expect ann.send(Server.people.list()) fails e and e.kind is :forbidden
-    office.click("Disable ann@example.com")
+    office.click("Change ann@example.com")
+    office.click("Disable")
     expect ann.send(Server.people.list()) fails e and e.kind is :signed_out
   })
 }
@@ -53,5 +55,20 @@ test "a guest master can disable another, even the first, but not themselves" wi
     ann.send(Server.people.set_disabled(id_of(ann, "admin"), true))
     expect first.send(Server.people.list()) fails e and e.kind is :signed_out
     expect ann.send(Server.people.set_disabled(ann_id, true)) fails e and e.kind is :forbidden
+  })
+}
+
+test "a guest is found by a search, and made a guest master only after a question"
+    with scenarios, test_tabs {
+  play(() => {
+    ((ann, _), _) = (invited("ann"), invited("bo"))
+    office = signed_in("admin").open_tab("/people")
+    office.type("Search", "ann")
+    expect office.texts(css(".list small")) == ["ann@example.com · guest"]
+    office.click("Change ann@example.com")
+    office.click("Make a guest master")
+    expect ann.send(Server.people.list()) fails e and e.kind is :forbidden
+    office.click("Make guest master")
+    expect ann.send(Server.people.list()).size == 3
   })
 }

@@ -58,7 +58,7 @@ test "the calendar counts each day's names, and marks the full ones" with scenar
     tab.click("Month before")
     expect tab.is_visible("February 2027") and tab.count(css(".day")) == 28
 
-    tab.visit("/calendar?month=2027-04")
+    tab.click("April")
     expect tab.count(css(".blank")) == 4  // The month begins on a Thursday.
     expect tab.texts(css(".day small")) == ["12 of 12", "3 of 12"]
     expect tab.texts(css(".day.full b")) == ["1"]

@@ -11,7 +11,7 @@ import ./years
 pub type Standing = on_its_date | moved | released
 
 // `date` is the anniversary in a leap year, so that a table can sort by it. `next` is the first day
-// of the remembrance that's being read or comes next.
+// on which the name is read, from today on.
 pub data Entry {
   number: Int,
   request_id: Text,
@@ -41,7 +41,7 @@ fn entry(db: State, user: User, number: Int, promise: Promise, today: Date) -> E
     guest: account.name_of(db, access.request(db, user, request_id).guest_id),
     date: anniversary.in_year(a_leap_year),
     days,
-    next: next?.dates.first,
+    next: next.map(year => if year.progress is :being_read { today } else { year.dates.first }),
     standing: standing(
       is_released: last_year is not none,
       has_moved: next?.moved_because is not none,

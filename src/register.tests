@@ -1,5 +1,6 @@
 import test_tabs { css }
 import server/scenarios
+import ../share/dates
 import ./account { joined }
 import ./answers { guest_master, promised }
 import ./feasts { bars }
@@ -30,5 +31,14 @@ test "the book lists each promise with its next dates, to search and sort"
     office.type("Search", "walt")
     office.click("Walter")
     expect office.is_visible("bo, on 1 March 2027")
+  })
+}
+
+test "a novena that has begun is next read today" with scenarios {
+  play(() => {
+    master = guest_master()
+    _ = promised(master, joined("ann"), "Edith", 3, 2, days: 9)
+    scenarios.wait(48h)
+    expect master.send(Server.register.entries())[0].next.map(dates.long) == "3 March 2027"
   })
 }

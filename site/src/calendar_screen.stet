@@ -34,6 +34,7 @@ view CalendarScreen(month: YearMonth? = none) at "/calendar" in Shell {
       }
     </div>
   </header>
+  <MonthLinks shown={@shown.month}/>
   <div class="days month">
     <Weekdays/>
     for _ in 0..dates.days_since_sunday(@shown.month.first_day()) { <span class="blank"></span> }
@@ -43,4 +44,27 @@ view CalendarScreen(month: YearMonth? = none) at "/calendar" in Shell {
     <span class="feast">"Feast, with no names"</span>
     <span class="full">"Full"</span>
   </p>
+
+  // A phone's tiles have no room for a feast's name.
+  <ul class="list narrow-only">
+    for day in @shown.days {
+      if day.feast is some(feast) {
+        <li><div>{feast}</div>{dates.day_and_month(day.date)}</li>
+      }
+    }
+  </ul>
+}
+
+view MonthLinks(shown: YearMonth) {
+  <div class="pager screen-only">
+    for month in 1..=12 {
+      <a
+        href="/calendar?month={YearMonth { ..shown, month }}"
+        aria-label={dates.month_name(month)}
+        aria-current={if month == shown.month { "true" }}
+      >
+        {dates.month_name(month).first_bytes(3)}
+      </a>
+    }
+  </div>
 }

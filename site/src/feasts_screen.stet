@@ -17,20 +17,16 @@ view FeastsScreen(year: Int? = none) at "/feasts" in Shell {
       <h1>"Feasts in {@shown.year}"</h1>
       <p>"No names are read on these days. Remembrances move to the next days with room."</p>
     </hgroup>
-    <div class="row">
+    <div class="pager">
       for other in @shown.years {
-        <a
-          class="button year"
-          href="/feasts?year={other}"
-          aria-current={if other == @shown.year { "true" }}
-        >
+        <a href="/feasts?year={other}" aria-current={if other == @shown.year { "true" }}>
           "{other}"
         </a>
       }
     </div>
   </header>
   <div class="columns top">
-    <div class="wide">
+    <div>
       if @shown.entered.is_empty() {
         <p class="empty">"No feasts have been entered for {@shown.year}."</p>
       }

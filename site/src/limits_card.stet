@@ -14,9 +14,10 @@ pub view LimitsCard(current: Limits) {
       </p>
     </hgroup>
     <ul class="list limits" tabindex="-1">
-      <li><div>"Today: {current.names_today.with_noun("name", "names")}"</div></li>
+      <li><div class="figure">"Today: {current.names_today.with_noun("name", "names")}"</div></li>
       for limit in current.coming { <LimitRow limit={limit}/> }
     </ul>
+    // allow(unchecked-edit): The form only suggests tomorrow's date.
     <form
       on.submit={
         tell_moves("The limit is set", await Server.limits.set(form))

@@ -1,11 +1,16 @@
 // The guest master's list of accounts.
 import avatar { Avatar }
+import icons { Icon }
+import text_search
+import widgets/dialog
+import widgets/menus
 import ../../src/people { Person }
 import ../../src/roles { Role }
 import ./layout { Field, Shell }
 
-view PeopleScreen() at "/people" in Shell {
+view PeopleScreen(edit search: Text = "") at "/people" in Shell {
   live everyone = await Server.people.list()
+  live found = @everyone.filter(it => text_search.contains("{it.name} {it.email}", @search))
 
   <title>"People"</title>
   <header>
@@ -14,10 +19,14 @@ view PeopleScreen() at "/people" in Shell {
       <p>"Guests join by themselves. Invite the monks, so that they can see the reading list."</p>
     </hgroup>
   </header>
-  <div class="columns">
-    <ul class="list wide">
-      for person in @everyone { <PersonRow person={person}/> }
-    </ul>
+  <div class="columns top">
+    <div class="stack">
+      <input type="search" aria-label="Search" placeholder="Search" value={edit @search}/>
+      if @found.is_empty() { <p class="empty">"Nobody has that name or address."</p> }
+      <ul class="list">
+        for person in @found { <PersonRow person={person}/> }
+      </ul>
+    </div>
     <InviteForm/>
   </div>
 }
@@ -60,32 +69,27 @@ view PersonRow(person: Person) {
 }
 
 view PersonMenu(person: Person) {
-  for role in Role.all.filter(it => it != person.role) key role {
-    <button
-      class="ghost small"
-      aria-label="Make {person.email} a {role.label}"
-      on.click={await Server.people.set_role(person.id, role)}
-    >
-      "Make {role.label}"
-    </button>
+  fn set_role(role: Role) {
+    question = "Make {person.name} a guest master?"
+    detail = "They'll see every request, and can demote or disable you."
+    if role is not :guest_master
+        or await dialog.confirm(question, detail: detail, accept: "Make guest master") {
+      await Server.people.set_role(person.id, role)
+    }
   }
 
-  verb = if person.is_disabled { "Enable" } else { "Disable" }
-
-  <button
-    class="ghost small"
-    aria-label="{verb} {person.email}"
-    on.click={await Server.people.set_disabled(person.id, not person.is_disabled)}
-  >
-    {verb}
-  </button>
-  if person.is_invited {
-    <button
-      class="ghost small"
-      aria-label="Delete {person.email}"
-      on.click={await Server.people.withdraw(person.id)}
-    >
-      "Delete"
-    </button>
-  }
+  <menus.Menu class="ghost icon" aria-label="Change {person.email}">
+    view label() { <Icon name={icons.ellipsis}/> }
+    for role in Role.all.filter(it => it != person.role) key role {
+      <menus.MenuItem on.click={await set_role(role)}>"Make a {role.label}"</menus.MenuItem>
+    }
+    <menus.MenuItem on.click={await Server.people.set_disabled(person.id, not person.is_disabled)}>
+      if person.is_disabled { "Enable" } else { "Disable" }
+    </menus.MenuItem>
+    if person.is_invited {
+      <menus.MenuItem on.click={await Server.people.withdraw(person.id)}>
+        "Withdraw the invitation"
+      </menus.MenuItem>
+    }
+  </menus.Menu>
 }

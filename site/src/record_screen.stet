@@ -22,8 +22,8 @@ view RecordScreen(id: Text) at "/names/{id}" in Shell {
       <p>{each_year(@asked.anniversary, @asked.days)}</p>
     </hgroup>
   </header>
-  <div class="columns">
-    <div class="card stack wide">
+  <div class="columns top">
+    <div class="card stack">
       <h2>"Dates"</h2>
       <StatusNote followed={@record.followed}/>
       <YearList years={@record.followed.years}/>

@@ -5,17 +5,15 @@ import ../../src/years { Year }
 pub view YearList(years: List<Year>) {
   <ol class="years">
     for year in years {
-      <li>
-        <span>"{year.year}"</span>
-        <div>
-          <span class="dates">{year.dates.in_words()}</span>
-          match year.progress {
-            :read => <span class="badge">"Read"</span>
-            :being_read => <span class="badge success">"Being read"</span>
-            :coming => {}
-          }
-          if year.moved_because is some(reason) { <small>"Moved. {reason}."</small> }
-        </div>
+      <li class.moved={year.moved_because is not none}>
+        <span class="dates">{year.dates.in_words()}</span>
+        match year.progress {
+          :read => <span class="badge">"Read"</span>
+          :being_read => <span class="badge success">"Being read"</span>
+          :coming => {}
+        }
+        if year.dates.first.year != year.year { <span class="badge">"For {year.year}"</span> }
+        if year.moved_because is some(reason) { <small>"Moved. {reason}."</small> }
       </li>
     }
   </ol>

@@ -10,6 +10,7 @@ pub view ZoneCard(zones: Zones) {
   var typed = ""
   live options = zones.known.map(as_option).filter(it => text_search.contains(it.label, @typed))
 
+  // allow(unchecked-edit): The field starts empty, and not from the saved zone.
   <form
     class="card"
     on.submit={
@@ -20,9 +21,9 @@ pub view ZoneCard(zones: Zones) {
   >
     <hgroup>
       <h2>"Time zone"</h2>
-      <p>"Each day's list is closed at midnight, {as_option(zones.chosen).label} time."</p>
+      <p>"Each day begins at midnight in this zone: {as_option(zones.chosen).label}."</p>
     </hgroup>
-    <div>
+    <div class="zone">
       <label for="zone">"The monastery's zone"</label>
       <combobox.SearchableSelect
         id="zone"
