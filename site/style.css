@@ -17,9 +17,14 @@ h2 { font-size: 1.4rem; font-weight: 500 }
 h1, h2 { font-family: var(--font-heading); overflow-wrap: anywhere }
 
 .brand { font-family: var(--font-heading) }
+@media (width < 48rem) {
+  nav .count { position: absolute; inset: 0 0 auto auto }
+}
 @media (width >= 48rem) {
   .shell > header { background: light-dark(#f2eadb, #120f0d) }
 }
+nav a { position: relative }
+nav .count { margin-inline-start: auto }
 .account { color: inherit; text-decoration: none }
 
 /* A small red heading, as in a liturgical book. */
@@ -46,6 +51,7 @@ h1, h2 { font-family: var(--font-heading); overflow-wrap: anywhere }
 .years li { padding-inline-start: 0.75rem; border-inline-start: 2px solid var(--border) }
 .years li.moved { border-color: var(--gold) }
 .years small { display: block; color: var(--muted-foreground) }
+.years i { margin-inline-start: 0.5rem; color: var(--muted-foreground); font-size: 0.85em }
 .years .badge { margin-inline-start: 0.5rem }
 
 blockquote { margin: 0; padding: 0; font-style: italic; white-space: pre-line; overflow-wrap: anywhere }

@@ -101,7 +101,7 @@ fn set_up_users(name: Str) -> Customer {
     staff: [copy admin, copy monk],  // They may see other people's names.
     staff_only: [
       "/_calls/people/*", "/_calls/answers/*", "/_calls/feasts/*", "/_calls/house_time/*",
-      "/_calls/limits/*", "/_calls/register/*", "/_calls/reading/*",
+      "/_calls/limits/*", "/_calls/register/*", "/_calls/reminders/*", "/_calls/reading/*",
     ],
     refused: [(signed_out, "/_calls/account/me"), (monk, refused_to_monks)],
     leavers: [(leaver, admin.new_call(Server.people.set_disabled(leaver_id, true)))],

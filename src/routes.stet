@@ -11,6 +11,7 @@ import ./limits
 import ./people
 import ./reading
 import ./register
+import ./reminders
 import ./requests
 import ./reset
 import ./state { database }
@@ -32,6 +33,7 @@ pub fn add(edit router: backend.Router) {
   people.add_routes(edit router)
   reading.add_routes(edit router)
   register.add_routes(edit router)
+  reminders.add_routes(edit router)
   requests.add_routes(edit router)
   reset.add_routes(edit router)
   backend.add_sign_out(edit router, database)

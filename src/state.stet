@@ -99,6 +99,11 @@ pub fn State.limit_on(self, day: Date) -> NamesPerDay {
   @limits.all().through(day).reversed().limit(1).values().first() else usual_limit
 }
 
+pub fn State.has_feasts_in(self, year: Int) -> Bool {
+  new_year = Anniversary { month: 1, day: 1 }.in_year(year)
+  @feasts.all().from(new_year).limit(1).keys().first()?.year == year
+}
+
 pub fn State.names_on(self, day: Date) -> Int { @remembrances.count_by(it => it.day, day) }
 
 pub const database = saved_state.Database<State>.new()

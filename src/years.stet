@@ -5,8 +5,15 @@ import ./state { Promise, Remembrance, State }
 
 pub type Progress = read | being_read | coming
 
-// `moved_because` is none if the remembrance is on its own date.
-pub data Year { key year: Int, dates: Span, progress: Progress, moved_because: Text? }
+// `moved_because` is none if the remembrance is on its own date. It's provisional until that
+// year's feasts have been entered.
+pub data Year {
+  key year: Int,
+  dates: Span,
+  progress: Progress,
+  moved_because: Text?,
+  is_provisional: Bool,
+}
 
 pub fn of_promise(db: State, number: Int, today: Date) -> List<Year> {
   promise = db.promises.get(number) else panic("a promise is never removed")
@@ -22,6 +29,7 @@ pub fn shown(db: State, promise: Promise, year: Int, placed: Remembrance, today:
     dates: Span { first: placed.first_day, last: placed.last_day() },
     progress: progress(placed, today),
     moved_because: if placed == own { none } else { obstacle(db, own) },
+    is_provisional: not placed.has_begun(today) and not db.has_feasts_in(year),
   }
 }
 

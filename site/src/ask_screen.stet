@@ -5,8 +5,11 @@ import ../../share/dates
 import ../../share/wording { Intention }
 import ./layout { Field, Shell }
 import ../../src/requests
+import ../../src/account
 
 view AskScreen() at "/ask" in Shell {
+  live me = await Server.account.me()
+
   <title>"Ask for a remembrance"</title>
   <header>
     <hgroup>
@@ -20,7 +23,7 @@ view AskScreen() at "/ask" in Shell {
       _ = await Server.requests.ask(form)
       form.reset()
       toasts.show("Your request has gone to the guest master.", kind: :success)
-      router.push("/names")
+      if @me.role is :guest_master { router.push("/requests") } else { router.push("/names") }
     }
   >
     <WhoFields/>

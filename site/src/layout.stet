@@ -4,6 +4,7 @@ import router
 import widgets/dialog
 import widgets/toasts
 import ../../src/roles { Role }
+import ./reminder_parts { WaitingCount }
 import ./sign_in { SignInAgain }
 import ../../src/account
 
@@ -50,7 +51,7 @@ view Navigation(role: Role) {
       <NavLink section="calendar"><Icon name={icons.calendar_days}/>"Calendar"</NavLink>
     }
     if role is :guest_master {
-      <NavLink section="requests"><Icon name={icons.inbox}/>"Requests"</NavLink>
+      <NavLink section="requests"><Icon name={icons.inbox}/>"Requests" <WaitingCount/></NavLink>
       <NavLink section="book"><Icon name={icons.book_heart}/>"Book"</NavLink>
       <NavLink section="feasts"><Icon name={icons.church}/>"Feasts"</NavLink>
       <NavLink section="settings"><Icon name={icons.settings}/>"Settings"</NavLink>

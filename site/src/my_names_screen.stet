@@ -23,6 +23,11 @@ view MyNamesScreen() at "/names" in Shell {
       <NameCard followed={followed}/>
     }
   </ul>
+  if @mine.any(followed => followed.years.any(year => year.is_provisional)) {
+    <p class="muted">
+      "A date is provisional until the guest master has entered that year's feasts."
+    </p>
+  }
 }
 
 // The names that will be read soonest come first.

@@ -69,7 +69,7 @@ view Buttons(record: Record) {
       is_destructive: true,
     ) {
       await Server.requests.take_back(@decision.seen)
-      router.replace("/names")
+      router.replace("/")
     }
   }
 

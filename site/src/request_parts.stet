@@ -5,7 +5,7 @@ import ../../src/years { Year }
 pub view YearList(years: List<Year>) {
   <ol class="years">
     for year in years {
-      <li class.moved={year.moved_because is not none}>
+      <li class.moved={year.moved_because is not none} class.is-provisional={year.is_provisional}>
         <span class="dates">{year.dates.in_words()}</span>
         match year.progress {
           :read => <span class="badge">"Read"</span>
@@ -13,6 +13,7 @@ pub view YearList(years: List<Year>) {
           :coming => {}
         }
         if year.dates.first.year != year.year { <span class="badge">"For {year.year}"</span> }
+        if year.is_provisional { <i>"provisional"</i> }
         if year.moved_because is some(reason) { <small>"Moved. {reason}."</small> }
       </li>
     }

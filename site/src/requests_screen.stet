@@ -7,10 +7,13 @@ import ../../share/dates
 import ../../src/answers { Waiting }
 import ../../src/requests { Asked }
 import ./layout { Shell }
+import ./reminder_parts { SetUpAlerts }
 import ./request_parts { YearList }
+import ../../src/reminders
 
 view RequestsScreen() at "/requests" in Shell {
   live queue = await Server.answers.waiting()
+  live to_do = await Server.reminders.current()
 
   <title>"Requests"</title>
   <header>
@@ -21,6 +24,7 @@ view RequestsScreen() at "/requests" in Shell {
       </p>
     </hgroup>
   </header>
+  <SetUpAlerts reminders={@to_do}/>
   if @queue.is_empty() { <p class="empty">"No requests are waiting."</p> }
   <ul class="cards" tabindex="-1">
     for waiting in @queue key waiting.proposal.asked.id { <RequestCard waiting={waiting}/> }

@@ -1,0 +1,45 @@
+import test_tabs { css }
+import server/scenarios { wait }
+import ./account { joined }
+import ./answers { guest_master, promised }
+import ./feasts { bars }
+import ./main { play }
+import ./requests { asks }
+import ./house_time
+
+test "the guest master is reminded of what's waiting, until it's done" with scenarios, test_tabs {
+  play(() => {
+    (master, ann) = (guest_master(), joined("ann"))
+    _ = promised(master, ann, "Edith", 5, 4)
+    for name in ["Walter", "Agnes"] { _ = asks(ann, name, 5, 4) }
+    office = master.open_tab("/")
+    expect office.texts(css("nav .count")) == ["2"]
+    expect office.texts(css(".alert a"))
+      == ["Set the monastery's time zone", "Enter the feasts for 2027"]
+
+    master.send(Server.house_time.set_zone("UTC"))
+    _ = bars(master, "2027-12-31")
+    for name in ["Walter", "Agnes"] { office.click("Accept {name}") }
+    expect office.count(css("nav .count")) == 0 and office.count(css(".alert")) == 0
+  })
+}
+
+test "the next year's feasts are asked for from October" with scenarios {
+  play(() => {
+    _ = bars(guest_master(), "2027-12-25")
+    wait(213 * 24h)
+    expect guest_master().send(Server.reminders.current()).year_without_feasts is none
+    wait(24h)
+    expect guest_master().send(Server.reminders.current()).year_without_feasts == 2028
+  })
+}
+
+test "a guest's dates are provisional in a year that has no feasts yet" with scenarios, test_tabs {
+  play(() => {
+    (master, ann) = (guest_master(), joined("ann"))
+    _ = promised(master, ann, "Edith", 5, 4)
+    _ = bars(master, "2028-01-01")
+    expect ann.open_tab("/names").texts(css(".is-provisional .dates"))
+      == ["4 May 2027", "4 May 2029"]
+  })
+}
