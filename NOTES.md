@@ -32,4 +32,6 @@ The book:
 - A feast or a limit that would break into a remembrance that has begun is refused.
 - A guest can correct a request until it's answered. After that only a guest master can correct the words, and the date can't be changed.
 - Taking back a request that's waiting or declined erases it. Releasing a promise ends it for good, but a remembrance that has begun is finished.
+- A guest is emailed when their request is answered or its dates move, 15 minutes after the last such change. The email has the dates and a link, but not the name.
+- A date is shown as provisional until its year has at least one feast.
 - "Today" is the monastery's, in the time zone that the guest master sets, which is UTC at first. Changing the zone never turns the date back.

@@ -91,7 +91,7 @@ pub data Spoken { name: Text, said_as: Text, intention: Intention }
 
 // This goes by a promise's number, so it can't reach a request that hasn't been accepted.
 pub fn spoken(db: State, _reader: Community, number: Int) -> Spoken {
-  id = db.promises.get(number)?.request_id else panic("a promise is never removed")
+  id = db.promise(number).request_id
   stored = db.petitions.get(id) else panic("an accepted request is never erased")
   opened = stored.read(private_rows.read_as(stored.owner)) else never
   Wording { name, said_as, intention, .. } = opened.wording

@@ -7,6 +7,7 @@ import ../share/wording { Note }
 import ./access
 import ./account
 import ./book
+import ./letters
 import ./requests { Asked }
 import ./state { Petition, Promise, Request, State }
 import ./years { Year }
@@ -41,11 +42,13 @@ export mutation accept(staff: Staff, edit db: State, edit tx: Tx, seen: Seen<Pro
 
   number = book.add_promise(edit db, promise_for(id, request, today))
   db.requests.put(id, Request { ..request, answer: :accepted(number) })
-  _ = book.rewrite_if_room(edit db, today)
+  changes = book.rewrite_if_room(edit db, today)
+  _ = letters.write_about_moves(db, edit tx, changes)
+  letters.write_about(edit tx, id)
   years.of_promise(db, number, today).first() else panic("a new promise has an open year")
 }
 
-export mutation decline(staff: Staff, edit db: State, seen: Seen<Asked>, reply: Note) {
+export mutation decline(staff: Staff, edit db: State, edit tx: Tx, seen: Seen<Asked>, reply: Note) {
   id = seen.value.id
   request = access.request_to_answer(db, staff, id)
   asked = requests.shown(db, User.of_staff(staff), id)
@@ -53,6 +56,7 @@ export mutation decline(staff: Staff, edit db: State, seen: Seen<Asked>, reply: 
 
   db.requests.put(id, Request { ..request, answer: :declined })
   db.petitions.put(id, Private(request.guest_id, Petition { wording: asked.wording, reply }))
+  letters.write_about(edit tx, id)
 }
 
 fn proposal(db: State, staff: Staff, id: Str, today: Date) -> Proposal {

@@ -35,7 +35,7 @@ pub fn rewrite_if_room(edit db: State, today: Date) -> List<Change> {
   changes = rewrite(edit db, today)
   for change in changes {
     (number, year) = change.key
-    promise = db.promises.get(number) else panic("a promise is never removed")
+    promise = db.promise(number)
     is_put_off = change.was.map(was => was.first_day < change.now.first_day) else true
     if is_put_off and change.now.last_day() >= promise.anniversary.in_year(year + 1) {
       due = dates.long(promise.anniversary.in_year(year))
@@ -47,8 +47,6 @@ pub fn rewrite_if_room(edit db: State, today: Date) -> List<Change> {
 
   changes
 }
-
-pub fn count_moved(changes: [Change]) -> Int { changes.count(change => change.was is not none) }
 
 // Refuses a day whose feast or limit can't be changed.
 pub fn check_open(day: Date, today: Date) {
@@ -133,8 +131,8 @@ pub fn add_promise(edit db: State, take promise: Promise) -> Int {
 }
 
 // Ends a promise. What has begun is finished, and stays in the book.
-pub fn release(edit db: State, number: Int, today: Date) {
-  var promise = db.promises.get(number) else panic("a promise is never removed")
+pub fn release(edit db: State, number: Int, today: Date) -> List<Change> {
+  var promise = db.promise(number)
   var last_year = promise.first_year - 1
   for (key, remembrance) in db.remembrances.all().under(number).to_list() {
     if remembrance.has_begun(today) { last_year = key.1 } else { db.remembrances.remove(key) }
@@ -142,5 +140,5 @@ pub fn release(edit db: State, number: Int, today: Date) {
 
   promise.last_year = last_year
   db.promises.put(number, promise)
-  _ = rewrite(edit db, today)
+  rewrite(edit db, today)
 }

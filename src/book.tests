@@ -57,7 +57,7 @@ test "a release lets a moved remembrance go back to its date" {
   var db = narrow_book()
   (first, second) = (promise(edit db, "2027-03-01", 5, 4), promise(edit db, "2027-03-01", 5, 4))
   expect first_days(db, second) == "2027-05-05 2028-05-05 2029-05-05"
-  release(edit db, first, date("2027-03-01"))
+  _ = release(edit db, first, date("2027-03-01"))
   expect first_days(db, first) == ""
   expect first_days(db, second) == "2027-05-04 2028-05-04 2029-05-04"
 }
@@ -66,7 +66,7 @@ test "a released novena that has begun is finished, and keeps its room" {
   var db = narrow_book()
   novena = promise(edit db, "2027-03-01", 5, 1, days: 9)
   single = promise(edit db, "2027-03-01", 5, 4)
-  release(edit db, novena, date("2027-05-01"))
+  _ = release(edit db, novena, date("2027-05-01"))
   expect first_days(db, novena) == "2027-05-01"
   expect first_days(db, single) == "2027-05-10 2028-05-04 2029-05-04"
 }

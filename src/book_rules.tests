@@ -120,7 +120,7 @@ fn apply(edit db: State, step: Step, today: Date) {
       _ = promise(edit db, "{today}", day.month, day.day, days: days)
     }
     :release(number) if db.promises.get(number) is some(kept) and kept.last_year is none => {
-      book.release(edit db, number, today)
+      _ = book.release(edit db, number, today)
     }
     :toggle_feast(offset) => {
       day = dates.later(today, offset + 1)

@@ -6,6 +6,7 @@ import ../share/anniversary { Anniversary }
 import ../share/dates
 import ./book
 import ./church_year { Feast }
+import ./letters
 import ./state { State }
 
 // `suggested` has the feasts that could still be added with a tick.
@@ -68,7 +69,8 @@ export mutation add(_: Staff, edit db: State, edit tx: Tx, feasts: List<Feast>) 
     db.feasts.put(feast.date, feast.name)
   }
 
-  book.count_moved(book.rewrite_if_room(edit db, today))
+  changes = book.rewrite_if_room(edit db, today)
+  letters.write_about_moves(db, edit tx, changes)
 }
 
 fn check_may_bar(db: State, date: Date, today: Date) {
@@ -91,5 +93,6 @@ export mutation remove(_: Staff, edit db: State, edit tx: Tx, seen: Seen<Feast>)
   seen.check_unchanged(Feast { date, name })
   book.check_open(date, today)
   db.feasts.remove(date)
-  book.count_moved(book.rewrite(edit db, today))
+  changes = book.rewrite(edit db, today)
+  letters.write_about_moves(db, edit tx, changes)
 }

@@ -3,6 +3,7 @@ import calls
 import tzdata
 import server/backend { Staff, Tx }
 import ./book
+import ./letters
 import ./state { HouseClock, State }
 
 pub data Zones { chosen: Text, known: List<Text> }
@@ -22,5 +23,7 @@ export mutation set_zone(_: Staff, edit db: State, edit tx: Tx, zone: Text) {
 // Runs once a day. The book is written years ahead, so it doesn't matter if this is late.
 pub fn open_new_year(edit db: State, edit tx: Tx) {
   today = db.today(tx.now)
-  if db.written_through < book.last_open_year(today) { _ = book.rewrite(edit db, today) }
+  if db.written_through >= book.last_open_year(today) { return }
+  changes = book.rewrite(edit db, today)
+  _ = letters.write_about_moves(db, edit tx, changes)
 }

@@ -5,6 +5,7 @@ import server/backend { Now, Staff, Tx }
 import ../share/anniversary { longest_run }
 import ../share/dates
 import ./book
+import ./letters
 import ./state { NamesPerDay, State }
 
 pub data Limit { key since: Date, names: NamesPerDay }
@@ -22,7 +23,7 @@ export mutation set(_: Staff, edit db: State, edit tx: Tx, limit: Limit) -> Int 
   today = db.today(tx.now)
   book.check_open(limit.since, today)
   db.limits.put(limit.since, limit.names)
-  rewrite(edit db, today)
+  rewrite(edit db, edit tx, today)
 }
 
 export mutation cancel(_: Staff, edit db: State, edit tx: Tx, seen: Seen<Limit>) -> Int {
@@ -31,10 +32,10 @@ export mutation cancel(_: Staff, edit db: State, edit tx: Tx, seen: Seen<Limit>)
   seen.check_unchanged(Limit { since, names })
   book.check_open(since, today)
   db.limits.remove(since)
-  rewrite(edit db, today)
+  rewrite(edit db, edit tx, today)
 }
 
-fn rewrite(edit db: State, today: Date) -> Int {
+fn rewrite(edit db: State, edit tx: Tx, today: Date) -> Int {
   // The last such day is the one that tells the guest master when the limit could start.
   days = dates.later(today, 1).through(dates.later(today, longest_run))
   if days.last_where(day => book.under_way_on(db, day, today) > db.limit_on(day)) is some(day) {
@@ -43,5 +44,6 @@ fn rewrite(edit db: State, today: Date) -> Int {
     )
   }
 
-  book.count_moved(book.rewrite_if_room(edit db, today))
+  changes = book.rewrite_if_room(edit db, today)
+  letters.write_about_moves(db, edit tx, changes)
 }

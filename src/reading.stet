@@ -59,7 +59,7 @@ fn lines(db: State, reader: Community, date: Date) -> List<Line> {
   var found = List<Line>()
   for row in db.remembrances.all_with_key(it => it.day, date) {
     ((number, year), placed) = (row.key(), row.value())
-    promise = db.promises.get(number) else panic("a remembrance has a promise")
+    promise = db.promise(number)
     due = promise.anniversary.in_year(year)
     found.push(Line {
       place: found.size,

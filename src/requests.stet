@@ -9,6 +9,7 @@ import ../share/wording { Wording }
 import ./access
 import ./account
 import ./book
+import ./letters
 import ./state { Petition, Request, State }
 import ./years { Year }
 
@@ -45,7 +46,7 @@ fn status(db: State, request: Request) -> Status {
   match request.answer {
     :waiting => :waiting
     :declined => :declined
-    :accepted(number) if db.promises.get(number)?.last_year is none => :promised
+    :accepted(number) if db.promise(number).last_year is none => :promised
     :accepted(_) => :released
   }
 }
@@ -147,7 +148,8 @@ export mutation release(user: User, edit db: State, edit tx: Tx, seen: Seen<Aske
   asked = shown(db, user, id)
   seen.check_unchanged(asked)
   if access.request(db, user, id).answer is :accepted(number) and asked.status is :promised {
-    book.release(edit db, number, db.today(tx.now))
+    changes = book.release(edit db, number, db.today(tx.now))
+    _ = letters.write_about_moves(db, edit tx, changes)
   } else {
     fail calls.invalid("There's no promise here to release.")
   }

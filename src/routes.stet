@@ -7,6 +7,7 @@ import ./account_mail
 import ./answers
 import ./feasts
 import ./house_time
+import ./letters
 import ./limits
 import ./people
 import ./reading
@@ -39,6 +40,7 @@ pub fn add(edit router: backend.Router) {
   backend.add_sign_out(edit router, database)
   router.background(() => account_mail.send_codes(database))
   router.background(() => account_mail.send_links(database))
+  router.background(() => letters.send_all())
   router.background(() => jobs.every(database, "open the new year", 24h, house_time.open_new_year))
 }
 

@@ -95,6 +95,10 @@ pub fn State.today(self, now: Moment) -> Date {
   if local < @clock.not_before { @clock.not_before } else { local }
 }
 
+pub fn State.promise(self, number: Int) -> Promise {
+  @promises.get(number) else panic("a promise is never removed")
+}
+
 pub fn State.limit_on(self, day: Date) -> NamesPerDay {
   @limits.all().through(day).reversed().limit(1).values().first() else usual_limit
 }

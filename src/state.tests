@@ -112,7 +112,7 @@ test "a guest can release only their own promises" {
   accept(edit before, "edith")
   user_id = each("ann", "bo")
   var after = copy before, tx = saved_state.fake_tx(user_id, Moment.epoch())
-  book.release(edit after, 1, time.date(Moment.epoch()))
+  _ = book.release(edit after, 1, time.date(Moment.epoch()))
   saved_state.run_rules(before, after, edit tx)
   expect (tx.broken_rule is none) == (user_id == "ann")
 }

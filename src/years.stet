@@ -16,7 +16,7 @@ pub data Year {
 }
 
 pub fn of_promise(db: State, number: Int, today: Date) -> List<Year> {
-  promise = db.promises.get(number) else panic("a promise is never removed")
+  promise = db.promise(number)
   db.remembrances.all()
     .under(number)
     .map(row => shown(db, promise, row.key().1, row.value(), today))

@@ -1,0 +1,76 @@
+// Emails a guest when their request is answered, or its dates move. A letter leaves out the name,
+// since mail may be read by others.
+import smtp
+import time { Date }
+import server/backend { Tx }
+import server/jobs
+import server/mail
+import ./book { Change }
+import ./mail_settings { Mailer }
+import ./state { database, Request, State }
+import ./years
+
+// A guest master often makes several changes in one sitting, and a guest needs only the outcome.
+const settling_time = 15m
+
+// Each job holds a request's id, which is also its owner.
+data Letters {}
+
+Letters is jobs.Queue { name = "letters" }
+
+pub fn write_about(edit tx: Tx, request_id: Str) {
+  Letters {}.remove_for(edit tx, request_id)
+  Letters {}.add(edit tx, request_id, request_id)
+}
+
+// Returns how many remembrances have moved.
+pub fn write_about_moves(db: State, edit tx: Tx, changes: [Change]) -> Int {
+  moves = changes.filter(change => change.was is not none)
+  for number in Set.of(moves.map(change => change.key.0)) {
+    write_about(edit tx, db.promise(number).request_id)
+  }
+
+  moves.size
+}
+
+// Runs until the server stops. account_mail.stet logs what's wrong with the settings.
+pub fn send_all() {
+  (mailer, site_url) = (mail_settings.mailer(), mail_settings.site_url()) catch _ { return }
+  Letters {}.run_calls(database, :one_peer, job => {
+    wait = job.added_at + settling_time - Clock.now()
+    if wait > 0s { fail jobs.again_in(wait) }
+    send(mailer, site_url, job.value)
+  })
+}
+
+// The letter says how things stand now, and isn't sent if the request or its guest has gone.
+fn send(mailer: Mailer, site_url: Href, id: Str) {
+  db = database.state()
+  request = db.requests.get(id) else return
+  guest = database.members().get(request.guest_id) else return
+  if guest.disabled { return }
+
+  address = smtp.Address.parse_international(guest.name) else return
+  link: Href = "{site_url}/names/{id}"
+  message = smtp.Mail {
+    sender: smtp.Mailbox { name: "Remembrance Book", address: mailer.sender },
+    to: [smtp.Mailbox { name: "", address }],
+    subject: "Your remembrance for {request.anniversary.in_words()}",
+    text: "{news(db, request, db.today(Clock.now())) else return}\n\n{link}\n",
+  }
+
+  with mail.Transport = mailer.relay { jobs.require_sent(mail.try_send("", message)) }
+}
+
+fn news(db: State, request: Request, today: Date) -> Text? {
+  match request.answer {
+    :waiting => none
+    :declined => "We're sorry that we couldn't accept your request."
+    :accepted(number) => {
+      coming = years.of_promise(db, number, today).filter(year => year.progress is not :read)
+      if coming.is_empty() { return none }
+      lines = coming.map(year => "- {year.dates.in_words()}").join("\n")
+      "The name that you gave us will be read on:\n{lines}\n\nWe'll write again if a date moves."
+    }
+  }
+}
