@@ -10,6 +10,7 @@ import ../share/anniversary { Anniversary, Days }
 import ../share/dates
 import ../share/wording { Name, Note, Wording }
 import ./book_rules
+import ./request_rules
 import ./roles { Role }
 
 // An accepted request has the number of its promise.
@@ -127,48 +128,39 @@ pub State is saved_state.Stored {
   staff_role = Role.guest_master.rank()
 
   // This runs after every change, whichever mutation, job or sign-up made it. If a rule is broken,
-  // nothing is saved.
+  // nothing is saved. One that's followed by `proved require` is proved as well.
   fn rules(before: State, after: State, edit tx: saved_state.Tx) {
-    State { user_names, requests, petitions, promises, feasts, limits, clock, .. } = after
-    is_guest_master = tx.role >= Role.guest_master.rank()
+    (user_id, is_master) = (copy tx.user_id, tx.role >= Role.guest_master.rank())
 
-    only_own_name = user_names.all_changes(before.user_names, (id, _, _) => id == tx.user_id)
-    tx.guard_rule("only a guest master can name someone else", only_own_name or is_guest_master)
+    names_self = after.user_names.all_changes(before.user_names, (id, _, _) => id == user_id)
+    tx.guard_rule("only a guest master can name someone else", is_master or names_self)
 
-    asks_as_self = requests.all_changes(before.requests, (_, old_row, new_row) => {
-      new_row is none or new_row?.guest_id == (old_row?.guest_id else tx.user_id)
-    })
+    kept_guests = tx.keeps_rule(
+      "nobody can ask in someone else's name",
+      request_rules.asks_as(user_id, before, after),
+    )
+    proved require kept_guests
 
-    kept_asks_as_self = tx.keeps_rule("nobody can ask in someone else's name", asks_as_self)
-    proved require kept_asks_as_self
+    kept_requests = tx.keeps_rule(
+      "a guest can change only their own requests",
+      is_master or request_rules.changes_own_requests(user_id, before, after),
+    )
+    proved require kept_requests
 
-    only_own = requests.all_old_rows(before.requests, request => request.guest_id == tx.user_id)
-      and petitions.all_old_rows(before.petitions, petition => petition.owner == tx.user_id)
-    kept_only_own =
-      tx.keeps_rule("a guest can change only their own requests", only_own or is_guest_master)
-    proved require kept_only_own
+    tx.guard_rule(
+      "a guest can release only their own promises",
+      is_master or request_rules.changes_own_promises(user_id, before, after),
+    )
 
-    answers_nothing = requests.all_new_values(
-      before.requests,
-      it => it.answer,
-      it => it is :waiting,
-    ) and promises.all_changes(before.promises, (_, old_row, _) => old_row is not none)
-    kept_answers =
-      tx.keeps_rule("only a guest master answers a request", answers_nothing or is_guest_master)
+    kept_answers = tx.keeps_rule(
+      "only a guest master answers a request",
+      is_master or request_rules.answers_nothing(before, after),
+    )
     proved require kept_answers
 
-    releases_own = promises.all_old_rows(before.promises, promise => {
-      requests.get(promise.request_id)?.guest_id == tx.user_id
-    })
-
-    tx.guard_rule("a guest can release only their own promises", releases_own or is_guest_master)
-
-    has_same_calendar = feasts.all_changes(before.feasts, (_, _, _) => false)
-      and limits.all_changes(before.limits, (_, _, _) => false)
-      and clock == before.clock
     kept_calendar = tx.keeps_rule(
       "only a guest master sets the feasts, the limits and the time zone",
-      has_same_calendar or is_guest_master,
+      is_master or request_rules.has_same_calendar(before, after),
     )
     proved require kept_calendar
 
@@ -177,40 +169,7 @@ pub State is saved_state.Stored {
 
   // These hold of all the rows, so they're also tested when a new release starts.
   fn invariants(before: State, after: State, edit checks: saved_state.Checks) {
-    State { requests, petitions, promises, .. } = after
-
-    is_paired = requests.all_changes(before.requests, (id, _, _) => after.is_paired(id))
-      and petitions.all_changes(before.petitions, (id, _, _) => after.is_paired(id))
-    checks.guard_rule("a request's words belong to the guest who asked", is_paired)
-
-    is_linked = requests.all_changes(before.requests, (id, old_row, new_row) => {
-      if old_row?.answer is some(:accepted(number)) and not after.is_promised(number) {
-        return false
-      }
-
-      new_row?.answer is not some(:accepted(_)) or after.has_promise(id)
-    }) and promises.all_changes(before.promises, (number, _, _) => after.is_promised(number))
-
-    checks.guard_rule("each accepted request has one promise, for what was asked", is_linked)
-
+    request_rules.check_rows(before, after, edit checks)
     book_rules.check_rows(before, after, edit checks)
   }
-}
-
-fn State.is_paired(self, id: Str) -> Bool {
-  @requests.get(id)?.guest_id == @petitions.get(id)?.owner
-}
-
-fn State.has_promise(self, id: Str) -> Bool {
-  request = @requests.get(id) else return false
-  request.answer is :accepted(number)
-    and @promises.get(number)?.request_id == id
-    and @is_promised(number)
-}
-
-fn State.is_promised(self, number: Int) -> Bool {
-  promise = @promises.get(number) else return false
-  request = @requests.get(promise.request_id) else return false
-  request.answer == :accepted(number)
-    and (request.anniversary, request.days) == (promise.anniversary, promise.days)
 }

@@ -1,0 +1,66 @@
+// The tests that `State.rules` makes of who has changed what, and the rules about how a request's
+// rows belong together.
+import server/saved_state { Checks }
+import ./state { Answer, State }
+
+pub fn asks_as(user_id: Str, before: State, after: State) -> Bool {
+  after.requests.all_changes(before.requests, (_, old_row, new_row) => {
+    new_row is none or new_row?.guest_id == (old_row?.guest_id else user_id)
+  })
+}
+
+pub fn changes_own_requests(user_id: Str, before: State, after: State) -> Bool {
+  after.requests.all_old_rows(before.requests, request => request.guest_id == user_id)
+    and after.petitions.all_old_rows(before.petitions, petition => petition.owner == user_id)
+}
+
+pub fn changes_own_promises(user_id: Str, before: State, after: State) -> Bool {
+  after.promises.all_old_rows(before.promises, promise => {
+    before.requests.get(promise.request_id)?.guest_id == user_id
+  })
+}
+
+pub fn answers_nothing(before: State, after: State) -> Bool {
+  after.requests.all_new_values(before.requests, it => it.answer, answer => answer is :waiting)
+    and after.promises.all_changes(before.promises, (_, old_row, _) => old_row is not none)
+}
+
+pub fn has_same_calendar(before: State, after: State) -> Bool {
+  after.clock == before.clock
+    and after.feasts.all_changes(before.feasts, (_, _, _) => false)
+    and after.limits.all_changes(before.limits, (_, _, _) => false)
+}
+
+pub fn check_rows(before: State, after: State, edit checks: Checks) {
+  are_paired = after.requests.all_changes(before.requests, (id, _, _) => is_paired(after, id))
+    and after.petitions.all_changes(before.petitions, (id, _, _) => is_paired(after, id))
+  checks.guard_rule("a request's words belong to the guest who asked", are_paired)
+
+  requests_agree = after.requests.all_changes(before.requests, (id, old_row, new_row) => {
+    has_promise(after, id, old_row?.answer) and has_promise(after, id, new_row?.answer)
+  })
+
+  promises_agree =
+    after.promises.all_changes(before.promises, (number, _, _) => { has_request(after, number) })
+  checks.guard_rule(
+    "each accepted request has one promise, for what was asked",
+    requests_agree and promises_agree,
+  )
+}
+
+fn is_paired(db: State, id: Str) -> Bool {
+  db.requests.get(id)?.guest_id == db.petitions.get(id)?.owner
+}
+
+// This is true of any answer but an acceptance.
+fn has_promise(db: State, id: Str, answer: Answer?) -> Bool {
+  some(:accepted(number)) = answer else return true
+  db.promises.get(number)?.request_id == id and has_request(db, number)
+}
+
+fn has_request(db: State, number: Int) -> Bool {
+  promise = db.promises.get(number) else return false
+  request = db.requests.get(promise.request_id) else return false
+  request.answer == :accepted(number)
+    and (request.anniversary, request.days) == (promise.anniversary, promise.days)
+}
