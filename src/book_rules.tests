@@ -104,13 +104,19 @@ test "whatever is done around New Year, the rewritten book keeps every rule" (st
       else => apply(edit db, step, today)
     }
 
+    // The server refuses such a step, as feasts.tests and limits.tests show.
+    if breaks_into_begun(db, today) { db = copy before }
+
     _ = book.rewrite(edit db, today)
     expect broken_rule(before, db, today) == ""
     expect is_each_year_placed(db) and is_in_order(db, today)
-    expect db.remembrances.all()
-      .values()
-      .all(placed => placed.first_day <= today or all_fit(db, placed))
+    expect db.remembrances.all().values().all(placed => all_fit(db, placed))
   }
+}
+
+fn breaks_into_begun(db: State, today: Date) -> Bool {
+  today.through(dates.later(today, 9))
+    .any(day => book.under_way_on(db, day, today) > room_on(db, day))
 }
 
 fn apply(edit db: State, step: Step, today: Date) {
