@@ -1,0 +1,74 @@
+#!/usr/bin/env python3
+"""Fills the built server's book nearly to its limit, and reads a whole year back day by day."""
+import collections, datetime, http.cookiejar, json, os, random, subprocess, time, urllib.request, uuid
+
+PROMISES = 1500
+LIMIT = 12
+URL = os.environ["URL"]
+opener = urllib.request.build_opener(
+    urllib.request.ProxyHandler({}), urllib.request.HTTPCookieProcessor(http.cookiejar.CookieJar())
+)
+slowest = collections.defaultdict(float)
+
+
+def call(export, **arguments):
+    headers = {"content-type": "application/json", "idempotency-key": str(uuid.uuid4())}
+    request = urllib.request.Request(f"{URL}/_calls/{export}", json.dumps(arguments).encode(), headers)
+    began = time.monotonic()
+    with opener.open(request, timeout=60) as reply:
+        result = json.loads(reply.read() or "null")
+    slowest[export] = max(slowest[export], time.monotonic() - began)
+    return result
+
+
+def wait_until_up():
+    for _ in range(300):
+        try:
+            return opener.open(f"{URL}/healthz", timeout=5).close()
+        except OSError:
+            time.sleep(0.1)
+    raise SystemExit("the server didn't start")
+
+
+def fill_book():
+    """Returns how many days each name was promised."""
+    choices, promised = random.Random(1), {}
+    for number in range(PROMISES):
+        name, days = f"Soul {number}", choices.choice([1] * 7 + [3, 3, 9])
+        anniversary = {"month": choices.randint(1, 12), "day": choices.randint(1, 28)}
+        wording = {"name": name, "intention": "departed"}
+        call("requests/ask", wording=wording, anniversary=anniversary, days=days)
+        call("answers/accept", seen=call("answers/waiting")[0]["proposal"])
+        promised[name] = days
+    return promised
+
+
+def check_year(year, feasts, promised):
+    day, read_yesterday = datetime.date(year, 1, 1), None
+    while day.year == year:
+        lines = call("reading/list", date=str(day))["lines"]
+        assert len(lines) <= (0 if str(day) in feasts else LIMIT), day
+        read = {(line["spoken"]["name"], line["day_of_run"]) for line in lines}
+        if read_yesterday is not None:
+            unfinished = {(name, nth + 1) for name, nth in read_yesterday if nth < promised[name]}
+            assert unfinished == {(name, nth) for name, nth in read if nth > 1}, day
+        day, read_yesterday = day + datetime.timedelta(days=1), read
+
+
+settings = {"ADMIN_EMAIL": "master@example.com", "ADMIN_PASSWORD": "a-long-password", "SMTP": "log"}
+with open("server.log", "w") as log:
+    server = subprocess.Popen([os.environ["PROGRAM"]], env=os.environ | settings, stdout=log, stderr=log)
+try:
+    wait_until_up()
+    call("account/sign_in", email=settings["ADMIN_EMAIL"], password=settings["ADMIN_PASSWORD"])
+    promised = fill_book()
+    year = call("feasts/of_year")["year"] + 1
+    feasts = call("feasts/of_year", wanted=year)["suggested"]
+    print("The feasts moved", call("feasts/add", feasts=feasts), "remembrances.")
+    check_year(year, {feast["date"] for feast in feasts}, promised)
+    assert len(call("register/entries")) == PROMISES
+    for export, seconds in slowest.items():
+        print(f"{export}: {seconds * 1000:.0f} ms at most")
+finally:
+    server.terminate()
+    server.wait()
