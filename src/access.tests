@@ -50,6 +50,7 @@ test "no other guest can tell whose name was asked for" with scenarios {
     )
     _ = accepts(master, ann.send(Server.requests.mine())[0].asked.id)
     bo.send(Server.requests.release(seen(bo, walter)))
+    expect bo.send(Server.reading.month(YearMonth { year: 2027, month: 3 })) fails _
   })
 }
 

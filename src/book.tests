@@ -79,3 +79,22 @@ test "room that opens after a remembrance's date brings it to tomorrow, and not 
   _ = rewrite(edit db, date("2027-05-03"))
   expect first_days(db, novena) == "2027-05-04 2028-05-01 2029-05-01"
 }
+
+test "a run that has begun keeps even its last day, in a rewrite and in a preview" {
+  var db = narrow_book()
+  _ = promise(edit db, "2027-03-01", 5, 1, days: 3)
+  today = date("2027-05-02")
+  anniversary = Anniversary { month: 5, day: 3 }
+  next = Promise { request_id: "", anniversary, days: 1, first_year: 2027 }
+  expect Room(db, today).first_days(next, today).first_day == date("2027-05-04")
+  number = promise(edit db, "{today}", 5, 3)
+  expect first_days(db, number).starts_with("2027-05-04")
+}
+
+test "a remembrance has to be over, and not just begun, before its date comes round" {
+  var db = State {}
+  _ = promise(edit db, "2027-03-01", 5, 4, days: 3)
+  (last_feast, is_refused) = each(("2028-04-30", false), ("2028-05-01", true))
+  for day in date("2027-05-04").through(date(last_feast)) { db.feasts.put(day, "A feast") }
+  expect (rewrite_if_room(edit db, date("2027-03-01")) fails _) == is_refused
+}

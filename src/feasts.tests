@@ -117,3 +117,11 @@ test "neither a guest nor a monk can add or remove a feast" with scenarios {
     expect ann.send(Server.feasts.remove(feast)) fails e and e.kind is :forbidden
   })
 }
+
+test "a feast that the house keeps on another date isn't suggested again" with scenarios {
+  play(() => {
+    master = guest_master()
+    _ = bars(master, "2028-01-02", name: "Epiphany")
+    expect master.send(Server.feasts.of_year(2028)).suggested[0].name == "Candlemas"
+  })
+}

@@ -37,8 +37,9 @@ test "a limit holds only until the next one" with scenarios, test_tabs {
     _ = sets_limit(master, "2027-05-04", 1)
     _ = sets_limit(master, "2027-05-05", 2)
     for number in 1..=4 { _ = promised(master, ann, "Soul {number}", 5, 4) }
-    expect master.open_tab("/calendar?month=2027-05").texts(css(".day small"))
-      == ["1 of 1", "2 of 2", "1 of 2"]
+    calendar = master.open_tab("/calendar?month=2027-05")
+    expect calendar.texts(css(".day small")) == ["1 of 1", "2 of 2", "1 of 2"]
+    expect calendar.attribute(css(".day:not(.full) .gauge span"), "style")?.contains("50%") == true
   })
 }
 

@@ -167,3 +167,27 @@ test "another guest or a monk can't open, correct, take back or release a reques
     expect bo.send(Server.requests.release(anns)) fails e and e.kind is :not_found
   })
 }
+
+test "a remembrance is being read through its last day, and then leaves the guest's card"
+    with scenarios, test_tabs {
+  play(() => {
+    ann = joined("ann")
+    _ = promised(guest_master(), ann, "Edith", 3, 2, days: 2)
+    wait(48h)
+    tab = ann.open_tab("/names")
+    expect tab.is_visible("Being read") and tab.texts(css(".dates"))[0] == "2–3 March 2027"
+    tab.close()
+    wait(24h)
+    expect ann.open_tab("/names").texts(css(".dates")) == ["2–3 March 2028", "2–3 March 2029"]
+  })
+}
+
+test "a name that's promised can't be asked for again until it's released" with scenarios {
+  play(() => {
+    ann = joined("ann")
+    id = promised(guest_master(), ann, "Edith", 5, 4)
+    expect asks(ann, "Edith", 5, 4) fails e and e.message.contains("already asked")
+    ann.send(Server.requests.release(seen(ann, id)))
+    _ = asks(ann, "Edith", 5, 4)
+  })
+}
