@@ -17,15 +17,13 @@ h2 { font-size: 1.4rem; font-weight: 500 }
 h1, h2 { font-family: var(--font-heading); overflow-wrap: anywhere }
 
 .brand { font-family: var(--font-heading) }
-@media (width < 48rem) {
-  nav .count { position: absolute; inset: 0 0 auto auto }
-}
+.account { display: flex; color: inherit; text-decoration: none }
+.alert { max-width: none }
+
 @media (width >= 48rem) {
   .shell > header { background: light-dark(#f2eadb, #120f0d) }
+  .shell nav a[aria-current] { background: var(--card) }
 }
-nav a { position: relative }
-nav .count { margin-inline-start: auto }
-.account { color: inherit; text-decoration: none }
 
 /* A small red heading, as in a liturgical book. */
 .rubric {
@@ -64,7 +62,7 @@ blockquote { margin: 0; padding: 0; font-style: italic; white-space: pre-line; o
 .facts dd { margin: 0; white-space: pre-line; overflow-wrap: anywhere }
 
 .columns.top { align-items: start }
-.pager { display: flex; gap: 2px; overflow-x: auto }
+.pager { display: flex; flex-wrap: wrap; gap: 2px }
 .pager a { padding: 0.3rem 0.7rem; border-radius: var(--radius); color: var(--muted-foreground); text-decoration: none }
 .pager a:hover { background: var(--muted) }
 .pager a[aria-current] { background: var(--primary); color: var(--primary-foreground) }
@@ -152,9 +150,11 @@ fieldset[name=code] { display: contents }
   .day, .month .day { min-height: 3.75rem; padding: 0.25rem }
   .day.feast small { display: none }
   .weekday { padding-inline: 0.25rem }
+  .pager a { flex: 0 0 calc(100% / 6 - 2px); padding-inline: 0; text-align: center }
 }
 
 @media print {
+  :root { --background: white }
   .screen-only, .shell > header { display: none !important }
   .leaf { border: 0; outline: 0; background: none }
 }

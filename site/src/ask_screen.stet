@@ -67,5 +67,7 @@ view WhenFields() {
     </div>
     <Field label="Days in a row" name="days" type="number" value="1" min="1" max="40" required/>
   </div>
-  <p class="muted">"A triduum is 3 days, and a novena is 9. The days are never split."</p>
+  <p class="muted">
+    "A triduum is 3 days, and a novena is 9. The days are never split. If this year's date has come by the time your request is accepted, it begins next year."
+  </p>
 }

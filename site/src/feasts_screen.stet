@@ -49,7 +49,8 @@ view FeastRow(feast: Feast, is_past: Bool) {
   live decision = calls.deciding_on(feast)
 
   fn remove() {
-    detail = "Names will be read on {dates.long(feast.date)}, and those that moved for it go back."
+    detail =
+      "Names will be read on {dates.long(feast.date)}, and those that moved for it can go back."
     if await dialog.confirm("Remove {feast.name}?", detail: detail, accept: "Remove") {
       tell_moves("Removed", await Server.feasts.remove(@decision.seen))
     }

@@ -36,7 +36,10 @@ pub view Shell(children: view()) in Layout {
       <a class="brand" href="/"><Icon name={icons.flame}/>"Remembrance Book"</a>
       <Navigation role={@me.role}/>
       <div class="row">
-        <a class="account" href="/account">{@me.name}</a>
+        <a class="account" href="/account" aria-label="Your account, {@me.name}">
+          <Icon name={icons.circle_user} class="narrow-only"/>
+          <span class="wide-only">{@me.name}</span>
+        </a>
         <button class="ghost small" on.click={Server.sign_out("/")}>"Sign out"</button>
       </div>
     </header>
