@@ -12,9 +12,9 @@ The brief leaves these open. Each says what the app does today.
 ## Rules that always hold
 Who may do what:
 - A visitor sees nothing, and anyone may join as a guest.
-- A guest asks for names, sees their dates, and can take back their own. Guests see only the names they asked for.
+- A guest asks for names, sees their dates, and can take back or release their own. Guests see only the names they asked for.
 - A monk also sees each day's reading list and the calendar, but not who asked, a guest's note, or a request that hasn't been accepted.
-- Only a guest master accepts or declines a request, enters feasts, sets how many names are read in a day, and gives roles. They see every request.
+- Only a guest master accepts or declines a request, enters feasts, sets how many names are read in a day, and gives roles. They may open any request.
 - Nobody can ask in someone else's name.
 
 The book:
@@ -28,10 +28,11 @@ The book:
 ## Other rules that a user would notice
 - A request is for one name, on 1 to 40 days in a row. The same name and date can't be asked for twice by one person, and each may have 30 requests waiting.
 - The book is written for this year and the next two, and gains a year within a day of New Year.
-- Twelve names are read in a day until the guest master says otherwise. A limit holds from its date until the next limit.
+- Twelve names are read in a day until the guest master says otherwise. A limit is from 1 to 1,000, holds from its date until the next limit, and replaces one that starts on the same date.
 - A feast or a limit that would break into a remembrance that has begun is refused.
 - A guest can correct a request until it's answered. After that only a guest master can correct the words, and the date can't be changed.
 - Taking back a request that's waiting or declined erases it. Releasing a promise ends it for good, but a remembrance that has begun is finished.
 - A guest is emailed when their request is answered or its dates move, 15 minutes after the last such change. The email has the dates and a link, but not the name.
 - A date is shown as provisional until its year has at least one feast.
+- Disabling a guest's account stops their emails, but their promises are still kept.
 - "Today" is the monastery's, in the time zone that the guest master sets, which is UTC at first. Changing the zone never turns the date back.
