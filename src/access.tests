@@ -95,7 +95,8 @@ fn set_up_users(name: Str) -> Customer {
   _ = promised(admin, user, "{name}kept", 5, 4)
   user.send(Server.requests.release(seen(user, promised(admin, user, "{name}released", 6, 4))))
   _ = monk.send(Server.reading.month(YearMonth { year: 2027, month: 5 }))
-  _ = admin.send(Server.feasts.of_year(2028))
+  suggested = admin.send(Server.feasts.of_year(2028)).suggested
+  _ = admin.send(Server.feasts.add(suggested[..2]))
   admin.send(Server.house_time.set_zone("UTC"))
   Customer {
     people: [user],
