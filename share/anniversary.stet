@@ -16,11 +16,18 @@ pub data Anniversary { month: time.Month, day: DayOfMonth }
 
 // In a common year, 29 February is kept on the 28th.
 pub fn Anniversary.in_year(self, year: Int) -> Date {
+  spec is_leap_year = year % 4 == 0 and (year % 100 != 0 or year % 400 == 0)
+  claim result.year == year and result.month == @month
+  claim result.day == if (@month, @day) == (2, 29) and not is_leap_year { 28 } else { @day }
+
   day = min(@day, time.days_in_month(year, @month))
   Date.of(year, @month, day) else panic("the book ends before the year 10000")
 }
 
 pub fn Anniversary.next_after(self, today: Date) -> Date {
+  claim result > today and result == @in_year(result.year)
+  claim every year in 0..result.year { @in_year(year) <= today }
+
   this_year = @in_year(today.year)
   if this_year > today { this_year } else { @in_year(today.year + 1) }
 }

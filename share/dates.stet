@@ -2,6 +2,8 @@
 import time { Date }
 
 pub fn later(date: Date, days: Int) -> Date {
+  claim result.day_number() == date.day_number() + days
+
   date.plus_days(days) else panic("the book ends before the year 10000")
 }
 

@@ -108,11 +108,22 @@ fn wanted_run(promise: Promise, year: Int, today: Date) -> Run {
 }
 
 fn calendar(db: State) -> Calendar {
-  Calendar {
-    feasts: Set.of(db.feasts.all().keys().map(day => Int(day.day_number()))),
-    limits: db.limits.all().map(row => Limit { since: row.key().day_number(), names: row.value() }),
-    usual_limit: state.usual_limit,
+  claim result.is_in_order()
+  claim every day: Date { result.capacity(day.day_number()) == room_on(db, day) }
+
+  feasts = Set.of(db.feasts.all().keys().map(day => Int(day.day_number())))
+  saved = db.limits.all().to_list()
+  limits = saved.map(((since, names)) => Limit { since: since.day_number(), names })
+  prove every day: Date {
+    feasts.has(day.day_number()) == (db.feasts.row(day) is not none)
   }
+
+  prove every day: Date {
+    limits.last_where(limit => limit.since <= day.day_number())?.names
+      == saved.last_where(((since, _)) => since <= day).map(((_, names)) => Size(names))
+  }
+
+  Calendar { feasts, limits, usual_limit: state.usual_limit }
 }
 
 fn as_run(remembrance: Remembrance) -> Run {
@@ -141,4 +152,11 @@ pub fn release(edit db: State, number: Int, today: Date) -> List<Change> {
   promise.last_year = last_year
   db.promises.put(number, promise)
   rewrite(edit db, today)
+}
+
+// How many names may be read on a day, going by what the guest master has entered.
+spec fn room_on(db: State, day: Date) -> Int {
+  if db.feasts.row(day) is not none { return 0 }
+  (_, names) = db.limits.entries().last_where(((since, _)) => since <= day) else return 12
+  names
 }

@@ -12,9 +12,28 @@ pub data Limit { since: Int, names: Size }
 // The limits are in the order of their days, and `usual_limit` holds before the first.
 pub data Calendar { feasts: Set<Int>, limits: List<Limit>, usual_limit: Size }
 
+pub spec fn Calendar.is_in_order(self) -> Bool {
+  every j in 0..@limits.size {
+    every i in 0..j { @limits[i].since < @limits[j].since }
+  }
+}
+
 // How many names may be read on a day.
 pub fn Calendar.capacity(self, day: Int) -> Size {
   claim if @feasts.has(day) { result == 0 }
+
+  // Any other day has the limit that started most recently, or the usual one if none has started.
+  claim if not @feasts.has(day) and @is_in_order() {
+    every limit in @limits {
+      if limit.since <= day and every other in @limits { not (limit.since < other.since <= day) } {
+        result == limit.names
+      }
+    }
+  }
+
+  claim if not @feasts.has(day) and every limit in @limits { limit.since > day } {
+    result == @usual_limit
+  }
 
   if @feasts.has(day) { return 0 }
   @limits.last_where(limit => limit.since <= day)?.names else @usual_limit
