@@ -2,6 +2,7 @@
 // promises, the feasts or the limits ends by calling `rewrite`.
 import calls
 import time { Date }
+import ../share/anniversary { Anniversary }
 import ../share/dates
 import ./placing { Calendar, Limit, Run, Tally }
 import ./state { Promise, Remembrance, RemembranceKey, State }
@@ -15,11 +16,53 @@ pub fn last_open_year(today: Date) -> Int { today.year + years_ahead }
 pub data Change { key: RemembranceKey, was: Remembrance?, now: Remembrance }
 
 pub fn rewrite(edit db: State, today: Date) -> List<Change> {
+  claim db.written_through == max(old db.written_through, today.year + 2)
+  claim identical(db, State {
+    ..old db,
+    remembrances: db.remembrances,
+    written_through: db.written_through,
+  })
+
+  // Each year of each promise that hasn't begun gets its days, and no other row is touched.
+  claim every key: RemembranceKey {
+    if is_to_place(old db, db.written_through, key, today) {
+      is_placed_whole(db, key)
+        and db.remembrances.row(key) is some(placed)
+        and placed.first_day > today
+    } else {
+      db.remembrances.row(key) == (old db).remembrances.row(key)
+    }
+  }
+
+  // It reports exactly the rows that it changed.
+  claim are_changes(old db, db, result)
+
   db.written_through = max(db.written_through, last_open_year(today))
   Unplaced { begun, keys, wanted } = unplaced(db, today)
+  runs = placing.place(calendar(db), begun, wanted)
+  save(edit db, keys, runs)
+}
+
+// Saves `runs[i]` under `keys[i]`.
+fn save(edit db: State, keys: [RemembranceKey], runs: [Run]) -> List<Change> {
+  proved require runs.size == keys.size and is_ascending(keys)
+  claim identical(db, State { ..old db, remembrances: db.remembrances })
+  claim every i in 0..keys.size { db.remembrances.row(keys[i]) == as_remembrance(runs[i]) }
+  claim every key: RemembranceKey {
+    keys.has(key) or db.remembrances.row(key) == (old db).remembrances.row(key)
+  }
+
+  claim are_changes(old db, db, result)
 
   var changes = List<Change>()
-  for i, run in placing.place(calendar(db), begun, wanted) {
+  for i, run in runs {
+    invariant every j in 0..i { db.remembrances.row(keys[j]) == as_remembrance(runs[j]) }
+    invariant every key: RemembranceKey {
+      keys[..i].has(key) or db.remembrances.row(key) == (old db).remembrances.row(key)
+    }
+
+    invariant are_changes(old db, db, changes)
+
     (was, now) = (db.remembrances.get(keys[i]), as_remembrance(run))
     if was == now { continue }
     db.remembrances.put(keys[i], now)
@@ -85,14 +128,49 @@ data Unplaced { begun: List<Run> = [], keys: List<RemembranceKey> = [], wanted: 
 // All of a promise's years come before the next promise's. So if last year's remembrance spills
 // past New Year, it still gives way only to the promises that were accepted before it.
 fn unplaced(db: State, today: Date) -> Unplaced {
+  claim every key: RemembranceKey {
+    result.keys.has(key) == is_to_place(db, db.written_through, key, today)
+  }
+
+  claim is_ascending(result.keys)
+  claim are_wanted(db, result.keys, result.wanted, today)
+
   var found = Unplaced {}
-  for row in db.promises.all() {
-    promise = row.value()
-    for year in promise.first_year..=(promise.last_year else db.written_through) {
-      if db.remembrances.get((row.key(), year)) is some(saved) and saved.has_begun(today) {
+  promises = db.promises.all().to_list()
+  for at, (number, promise) in promises {
+    invariant every key in found.keys {
+      is_to_place(db, db.written_through, key, today) and at > 0 and key.0 <= promises[at - 1].0
+    }
+
+    invariant every key: RemembranceKey {
+      if is_to_place(db, db.written_through, key, today)
+          and at > 0
+          and key.0 <= promises[at - 1].0 {
+        found.keys.has(key)
+      }
+    }
+
+    invariant is_ascending(found.keys)
+    invariant are_wanted(db, found.keys, found.wanted, today)
+
+    for year in promise.first_year..(promise.last_year else db.written_through) + 1 {
+      invariant every key in found.keys {
+        is_to_place(db, db.written_through, key, today) and key < (number, year)
+      }
+
+      invariant every key: RemembranceKey {
+        if is_to_place(db, db.written_through, key, today) and key < (number, year) {
+          found.keys.has(key)
+        }
+      }
+
+      invariant is_ascending(found.keys)
+      invariant are_wanted(db, found.keys, found.wanted, today)
+
+      if db.remembrances.get((number, year)) is some(saved) and saved.has_begun(today) {
         if saved.last_day() > today { found.begun.push(as_run(saved)) }
       } else {
-        found.keys.push((row.key(), year))
+        found.keys.push((number, year))
         found.wanted.push(wanted_run(promise, year, today))
       }
     }
@@ -103,6 +181,8 @@ fn unplaced(db: State, today: Date) -> Unplaced {
 
 // A remembrance whose date passed while it waited for room can't go back to it.
 fn wanted_run(promise: Promise, year: Int, today: Date) -> Run {
+  claim is_wanted(promise, year, today, result)
+
   due = promise.anniversary.in_year(year)
   Run { start: max(due.day_number(), dates.later(today, 1).day_number()), days: promise.days }
 }
@@ -159,4 +239,61 @@ spec fn room_on(db: State, day: Date) -> Int {
   if db.feasts.row(day) is not none { return 0 }
   (_, names) = db.limits.entries().last_where(((since, _)) => since <= day) else return 12
   names
+}
+
+// Whether a book that reaches to `last_open` owes this promise a remembrance for this year.
+pub spec fn is_owed(db: State, last_open: Int, key: RemembranceKey) -> Bool {
+  db.promises.row(key.0) is some(promise)
+    and promise.first_year <= key.1 <= (promise.last_year else last_open)
+}
+
+spec fn is_to_place(db: State, last_open: Int, key: RemembranceKey, today: Date) -> Bool {
+  is_owed(db, last_open, key)
+    and not (db.remembrances.row(key) is some(saved) and saved.first_day <= today)
+}
+
+// It has all the days that were promised, and doesn't start before its date.
+pub spec fn is_placed_whole(db: State, key: RemembranceKey) -> Bool {
+  db.promises.row(key.0) is some(promise)
+    and db.remembrances.row(key) is some(placed)
+    and placed.days == promise.days
+    and own_date(promise, key.1) is some(due)
+    and placed.first_day >= due
+}
+
+// This is none only for a year that the calendar doesn't have.
+spec fn own_date(promise: Promise, year: Int) -> Date? {
+  if not (0 <= year <= 9999) { return none }
+  Anniversary { month, day } = promise.anniversary
+  Date.of(year, month, min(day, time.days_in_month(year, month)))
+}
+
+spec fn is_wanted(promise: Promise, year: Int, today: Date, run: Run) -> Bool {
+  own_date(promise, year) is some(due)
+    and run.start == max(due.day_number(), today.day_number() + 1)
+    and run.days == promise.days
+}
+
+spec fn are_wanted(db: State, keys: [RemembranceKey], runs: [Run], today: Date) -> Bool {
+  runs.size == keys.size and every i in 0..keys.size {
+    db.promises.row(keys[i].0) is some(promise) and is_wanted(promise, keys[i].1, today, runs[i])
+  }
+}
+
+spec fn is_ascending(keys: [RemembranceKey]) -> Bool {
+  every j in 0..keys.size {
+    every i in 0..j { keys[i] < keys[j] }
+  }
+}
+
+spec fn are_changes(before: State, after: State, changes: [Change]) -> Bool {
+  (every change in changes {
+    change.was == before.remembrances.row(change.key)
+      and after.remembrances.row(change.key) == change.now
+      and change.was != change.now
+  })
+    and every key: RemembranceKey {
+      after.remembrances.row(key) == before.remembrances.row(key)
+        or any change in changes { change.key == key }
+    }
 }
