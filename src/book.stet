@@ -1,5 +1,8 @@
 // Writes the book: works out the days of every remembrance that hasn't begun. Each change to the
 // promises, the feasts or the limits ends by calling `rewrite`.
+part book_spec
+part book_lemmas
+
 import calls
 import time { Date }
 import ../share/anniversary { Anniversary }
@@ -34,13 +37,40 @@ pub fn rewrite(edit db: State, today: Date) -> List<Change> {
     }
   }
 
+  claim every key: RemembranceKey {
+    if is_to_place(db, db.written_through, key, today) { has_first_days_with_room(db, key, today) }
+  }
+
+  // The harms: it puts a name on a feast, or gives the monks more than they can read.
+  claim every day: Int {
+    added = placing.names_on(runs_of(rows_to_come(db, today)), day)
+    added == 0
+      or placing.names_on(runs_of(rows_under_way(db, today)), day) + added <= room_on(db, day)
+  }
+
   // It reports exactly the rows that it changed.
   claim are_changes(old db, db, result)
 
   db.written_through = max(db.written_through, last_open_year(today))
-  Unplaced { begun, keys, wanted } = unplaced(db, today)
-  runs = placing.place(calendar(db), begun, wanted)
-  save(edit db, keys, runs)
+  Unplaced { keys, wanted } = unplaced(db, today)
+  (days, begun) = (calendar(db), under_way(db, today))
+  runs = placing.place(days, begun, wanted)
+  spec unsaved = db
+  changes = save(edit db, keys, runs)
+
+  // The placing speaks of its lists, and the claims above speak of the saved rows.
+  prove every key: RemembranceKey {
+    keys.has(key) == is_to_place(db, db.written_through, key, today)
+  }
+
+  proof rows_to_come_are_runs(db, keys, runs, today)
+  proof same_rows(rows_under_way(unsaved, today), rows_under_way(db, today))
+  prove every i in 0..keys.size { has_first_days_with_room(db, keys[i], today) } by {
+    rows_ahead_are_earlier_runs(db, keys, runs, i, today)
+    is_first_in_book(db, keys[i], today, days, begun, runs[..i], wanted[i], runs[i])
+  }
+
+  changes
 }
 
 // Saves `runs[i]` under `keys[i]`.
@@ -123,7 +153,7 @@ pub fn Room.first_days(self, promise: Promise, today: Date) -> Remembrance {
 }
 
 // `wanted[i]` is where the remembrance `keys[i]` would be if it had room.
-data Unplaced { begun: List<Run> = [], keys: List<RemembranceKey> = [], wanted: List<Run> = [] }
+data Unplaced { keys: List<RemembranceKey> = [], wanted: List<Run> = [] }
 
 // All of a promise's years come before the next promise's. So if last year's remembrance spills
 // past New Year, it still gives way only to the promises that were accepted before it.
@@ -167,16 +197,25 @@ fn unplaced(db: State, today: Date) -> Unplaced {
       invariant is_ascending(found.keys)
       invariant are_wanted(db, found.keys, found.wanted, today)
 
-      if db.remembrances.get((number, year)) is some(saved) and saved.has_begun(today) {
-        if saved.last_day() > today { found.begun.push(as_run(saved)) }
-      } else {
-        found.keys.push((number, year))
-        found.wanted.push(wanted_run(promise, year, today))
-      }
+      if db.remembrances.get((number, year)) is some(saved) and saved.has_begun(today) { continue }
+      found.keys.push((number, year))
+      found.wanted.push(wanted_run(promise, year, today))
     }
   }
 
   found
+}
+
+// The remembrances that have begun, and still have days to come.
+fn under_way(db: State, today: Date) -> List<Run> {
+  claim result == runs_of(rows_under_way(db, today))
+
+  rows = db.remembrances.all().to_list().filter(((_, placed)) => {
+    placed.has_begun(today) and placed.first_day.day_number() + placed.days - 1 > today.day_number()
+  })
+
+  prove rows == rows_under_way(db, today)
+  rows.map(((_, placed)) => as_run(placed))
 }
 
 // A remembrance whose date passed while it waited for room can't go back to it.
@@ -189,18 +228,17 @@ fn wanted_run(promise: Promise, year: Int, today: Date) -> Run {
 
 fn calendar(db: State) -> Calendar {
   claim result.is_in_order()
-  claim every day: Date { result.capacity(day.day_number()) == room_on(db, day) }
+  claim every day: Int { result.capacity(day) == room_on(db, day) }
 
   feasts = Set.of(db.feasts.all().keys().map(day => Int(day.day_number())))
   saved = db.limits.all().to_list()
   limits = saved.map(((since, names)) => Limit { since: since.day_number(), names })
-  prove every day: Date {
-    feasts.has(day.day_number()) == (db.feasts.row(day) is not none)
-  }
-
-  prove every day: Date {
-    limits.last_where(limit => limit.since <= day.day_number())?.names
-      == saved.last_where(((since, _)) => since <= day).map(((_, names)) => Size(names))
+  prove every day: Int { feasts.has(day) == is_feast(db, day) }
+  prove every day: Int {
+    limits.last_where(limit => limit.since <= day)?.names
+      == saved
+        .last_where(((since, _)) => since.day_number() <= day)
+        .map(((_, names)) => Size(names))
   }
 
   Calendar { feasts, limits, usual_limit: state.usual_limit }
@@ -232,68 +270,4 @@ pub fn release(edit db: State, number: Int, today: Date) -> List<Change> {
   promise.last_year = last_year
   db.promises.put(number, promise)
   rewrite(edit db, today)
-}
-
-// How many names may be read on a day, going by what the guest master has entered.
-spec fn room_on(db: State, day: Date) -> Int {
-  if db.feasts.row(day) is not none { return 0 }
-  (_, names) = db.limits.entries().last_where(((since, _)) => since <= day) else return 12
-  names
-}
-
-// Whether a book that reaches to `last_open` owes this promise a remembrance for this year.
-pub spec fn is_owed(db: State, last_open: Int, key: RemembranceKey) -> Bool {
-  db.promises.row(key.0) is some(promise)
-    and promise.first_year <= key.1 <= (promise.last_year else last_open)
-}
-
-spec fn is_to_place(db: State, last_open: Int, key: RemembranceKey, today: Date) -> Bool {
-  is_owed(db, last_open, key)
-    and not (db.remembrances.row(key) is some(saved) and saved.first_day <= today)
-}
-
-// It has all the days that were promised, and doesn't start before its date.
-pub spec fn is_placed_whole(db: State, key: RemembranceKey) -> Bool {
-  db.promises.row(key.0) is some(promise)
-    and db.remembrances.row(key) is some(placed)
-    and placed.days == promise.days
-    and own_date(promise, key.1) is some(due)
-    and placed.first_day >= due
-}
-
-// This is none only for a year that the calendar doesn't have.
-spec fn own_date(promise: Promise, year: Int) -> Date? {
-  if not (0 <= year <= 9999) { return none }
-  Anniversary { month, day } = promise.anniversary
-  Date.of(year, month, min(day, time.days_in_month(year, month)))
-}
-
-spec fn is_wanted(promise: Promise, year: Int, today: Date, run: Run) -> Bool {
-  own_date(promise, year) is some(due)
-    and run.start == max(due.day_number(), today.day_number() + 1)
-    and run.days == promise.days
-}
-
-spec fn are_wanted(db: State, keys: [RemembranceKey], runs: [Run], today: Date) -> Bool {
-  runs.size == keys.size and every i in 0..keys.size {
-    db.promises.row(keys[i].0) is some(promise) and is_wanted(promise, keys[i].1, today, runs[i])
-  }
-}
-
-spec fn is_ascending(keys: [RemembranceKey]) -> Bool {
-  every j in 0..keys.size {
-    every i in 0..j { keys[i] < keys[j] }
-  }
-}
-
-spec fn are_changes(before: State, after: State, changes: [Change]) -> Bool {
-  (every change in changes {
-    change.was == before.remembrances.row(change.key)
-      and after.remembrances.row(change.key) == change.now
-      and change.was != change.now
-  })
-    and every key: RemembranceKey {
-      after.remembrances.row(key) == before.remembrances.row(key)
-        or any change in changes { change.key == key }
-    }
 }

@@ -132,9 +132,9 @@ pub fn place(calendar: Calendar, begun: [Run], wanted: [Run]) -> List<Run> {
 
 spec fn covers(run: Run, day: Int) -> Bool { run.start <= day < run.start + run.days }
 
-spec fn names_on(runs: [Run], day: Int) -> Int { runs.count(run => covers(run, day)) }
+pub spec fn names_on(runs: [Run], day: Int) -> Int { runs.count(run => covers(run, day)) }
 
-spec fn has_room(
+pub spec fn has_room(
   calendar: Calendar,
   begun: [Run],
   earlier: [Run],

@@ -1,0 +1,116 @@
+// What the claims in book.stet mean, in terms of the saved rows. None of this runs.
+part of book
+
+// How many names may be read on a day, going by what the guest master has entered.
+spec fn room_on(db: State, day: Int) -> Int {
+  if is_feast(db, day) { return 0 }
+  (_, names) =
+    db.limits.entries().last_where(((since, _)) => since.day_number() <= day) else return 12
+  names
+}
+
+spec fn is_feast(db: State, day: Int) -> Bool {
+  any date: Date { date.day_number() == day and db.feasts.row(date) is not none }
+}
+
+// Whether a book that reaches to `last_open` owes this promise a remembrance for this year.
+pub spec fn is_owed(db: State, last_open: Int, key: RemembranceKey) -> Bool {
+  db.promises.row(key.0) is some(promise)
+    and promise.first_year <= key.1 <= (promise.last_year else last_open)
+}
+
+spec fn is_to_place(db: State, last_open: Int, key: RemembranceKey, today: Date) -> Bool {
+  is_owed(db, last_open, key)
+    and not (db.remembrances.row(key) is some(saved) and saved.first_day <= today)
+}
+
+// It has all the days that were promised, and doesn't start before its date.
+pub spec fn is_placed_whole(db: State, key: RemembranceKey) -> Bool {
+  db.promises.row(key.0) is some(promise)
+    and db.remembrances.row(key) is some(placed)
+    and placed.days == promise.days
+    and own_date(promise, key.1) is some(due)
+    and placed.first_day >= due
+}
+
+// This is none only for a year that the calendar doesn't have.
+spec fn own_date(promise: Promise, year: Int) -> Date? {
+  if not (0 <= year <= 9999) { return none }
+  Anniversary { month, day } = promise.anniversary
+  Date.of(year, month, min(day, time.days_in_month(year, month)))
+}
+
+spec fn is_wanted(promise: Promise, year: Int, today: Date, run: Run) -> Bool {
+  own_date(promise, year) is some(due)
+    and run.start == max(due.day_number(), today.day_number() + 1)
+    and run.days == promise.days
+}
+
+spec fn are_wanted(db: State, keys: [RemembranceKey], runs: [Run], today: Date) -> Bool {
+  runs.size == keys.size and every i in 0..keys.size {
+    db.promises.row(keys[i].0) is some(promise) and is_wanted(promise, keys[i].1, today, runs[i])
+  }
+}
+
+spec fn is_ascending(keys: [RemembranceKey]) -> Bool {
+  every j in 0..keys.size {
+    every i in 0..j { keys[i] < keys[j] }
+  }
+}
+
+spec fn are_changes(before: State, after: State, changes: [Change]) -> Bool {
+  (every change in changes {
+    change.was == before.remembrances.row(change.key)
+      and after.remembrances.row(change.key) == change.now
+      and change.was != change.now
+  })
+    and every key: RemembranceKey {
+      after.remembrances.row(key) == before.remembrances.row(key)
+        or any change in changes { change.key == key }
+    }
+}
+
+type Row = (RemembranceKey, Remembrance)
+
+// It starts on its own date, or tomorrow if that has passed, unless it has no room there. Then it
+// has the next days that do have room.
+spec fn has_first_days_with_room(db: State, key: RemembranceKey, today: Date) -> Bool {
+  opaque
+  promise = db.promises.row(key.0) else return false
+  placed = db.remembrances.row(key) else return false
+  due = own_date(promise, key.1) else return false
+  (earliest, start) = (max(due.day_number(), today.day_number() + 1), placed.first_day.day_number())
+  start >= earliest
+    and has_room(db, key, today, start, promise.days)
+    and every other in earliest..start { not has_room(db, key, today, other, promise.days) }
+}
+
+spec fn has_room(db: State, key: RemembranceKey, today: Date, start: Int, days: Int) -> Bool {
+  every day in start..start + days {
+    placing.names_on(runs_of(rows_under_way(db, today)), day)
+        + placing.names_on(runs_of(rows_ahead(db, key, today)), day)
+      < room_on(db, day)
+  }
+}
+
+spec fn rows_under_way(db: State, today: Date) -> [Row] {
+  db.remembrances.entries().filter(((_, placed)) => {
+    placed.first_day <= today
+      and placed.first_day.day_number() + placed.days - 1 > today.day_number()
+  })
+}
+
+spec fn rows_to_come(db: State, today: Date) -> [Row] {
+  db.remembrances.entries().filter(((key, _)) => is_to_place(db, db.written_through, key, today))
+}
+
+// Those still to begin whose promise was accepted earlier, or that are for an earlier year of the
+// same one.
+spec fn rows_ahead(db: State, key: RemembranceKey, today: Date) -> [Row] {
+  db.remembrances.entries()
+    .filter(((other, _)) => other < key and is_to_place(db, db.written_through, other, today))
+}
+
+spec fn runs_of(rows: [Row]) -> [Run] {
+  rows.map(((_, placed)) => Run { start: placed.first_day.day_number(), days: placed.days })
+}
