@@ -20,7 +20,20 @@ pub fn check_change(before: State, after: State, edit tx: Tx) {
   if is_same_book(before, after) { return }
 
   tx.guard_rule("the order of the promises never changes", is_order_kept(before, after))
-  tx.guard_rule("what has begun is never changed", is_past_kept(before, after, today))
+
+  kept_past = tx.keeps_rule("what has begun is never changed", is_past_kept(before, after, today))
+  proved require kept_past
+
+  kept_start =
+    tx.keeps_rule("a promise starts on its next date", starts_on_time(before, after, today))
+  proved require kept_start
+
+  kept_years = tx.keeps_rule(
+    "the book is written for this year and the next two",
+    after.written_through == max(before.written_through, today.year + 2),
+  )
+  proved require kept_years
+
   tx.guard_rule("each remembrance has the first days with room", is_in_order(after, today))
 }
 
@@ -69,6 +82,16 @@ fn is_order_kept(before: State, after: State) -> Bool {
       none => before.promises.size() < number <= after.promises.size()
       some(was) => was == Promise { ..promise, last_year: none }
     }
+  })
+}
+
+// A new promise is first kept this year if its date is still to come, and otherwise next year.
+fn starts_on_time(before: State, after: State, today: Date) -> Bool {
+  after.promises.all_changes(before.promises, (_, old_promise, new_promise) => {
+    (none, some(promise)) = (old_promise, new_promise) else return true
+    has_passed = promise.anniversary.in_year(today.year) <= today
+    promise.first_year == (if has_passed { today.year + 1 } else { today.year })
+      and promise.last_year is none
   })
 }
 

@@ -1,4 +1,5 @@
 // These break each rule on purpose, and then check that book.stet never does.
+import ../share/anniversary { Anniversary }
 import ./book { date, narrow_book, promise }
 
 fn broken_rule(before: State, after: State, today: Date) -> Text {
@@ -75,6 +76,39 @@ test "a promise can't be removed or rewritten" {
   expect broken_by("2027-03-01", db => {
     _ = db.promises.update(2, it => { it.days = 2 })
   }).contains(rule)
+}
+
+fn add(edit db: State, day: Int, first_year: Int, last_year: Int? = none) {
+  anniversary = Anniversary { month: 3, day }
+  _ = book.add_promise(edit db, Promise {
+    request_id: "",
+    anniversary,
+    days: 1,
+    first_year,
+    last_year,
+  })
+
+  _ = book.rewrite(edit db, date("2027-03-01"))
+}
+
+test "a promise can't start a year late or early, or be released from the start" {
+  rule = "starts on its next date"
+  expect broken_by("2027-03-01", db => add(edit db, 2, 2027)) == ""
+  expect broken_by("2027-03-01", db => add(edit db, 1, 2028)) == ""
+  expect broken_by("2027-03-01", db => add(edit db, 2, 2028)).contains(rule)
+  expect broken_by("2027-03-01", db => add(edit db, 1, 2027)).contains(rule)
+  expect broken_by("2027-03-01", db => add(edit db, 2, 2027, last_year: 2028)).contains(rule)
+}
+
+test "a change to the book can't leave it a year short, or a year too long" {
+  rule = "this year and the next two"
+  expect broken_by("2028-01-01", db => { _ = book.rewrite(edit db, date("2028-01-01")) }) == ""
+  expect broken_by("2028-01-01", db => db.feasts.put(date("2028-02-02"), "Candlemas"))
+    .contains(rule)
+  expect broken_by("2027-12-31", db => { db.written_through = each(2028, 2030) }).contains(rule)
+
+  // People can still join while the New Year's job is awaited.
+  expect broken_by("2028-01-01", db => db.user_names.put("ann", "Ann")) == ""
 }
 
 test "the date can't be turned back" {

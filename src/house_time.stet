@@ -22,6 +22,8 @@ export mutation set_zone(_: Staff, edit db: State, edit tx: Tx, zone: Text) {
 
 // Runs once a day. The book is written years ahead, so it doesn't matter if this is late.
 pub fn open_new_year(edit db: State, edit tx: Tx) {
+  claim db.written_through >= (old db).today(old tx.now).year + 2
+
   today = db.today(tx.now)
   if db.written_through >= book.last_open_year(today) { return }
   changes = book.rewrite(edit db, today)

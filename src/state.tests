@@ -5,7 +5,7 @@ import ./book
 // Returns the name of the rule that this edit breaks, or "" if it's allowed. It starts from a State
 // in which Ann has one request.
 fn broken_rule(user_id: Str, role: Role, make_edit: fn(edit State)) -> Text {
-  var before = State {}
+  var before = State { written_through: 1972 }
   put_request(edit before, "edith", "ann")
   var after = copy before, tx = saved_state.fake_tx(user_id, Moment.epoch(), role.rank())
   make_edit(edit after)
