@@ -20,6 +20,27 @@ pub fn changes_own_promises(user_id: Str, before: State, after: State) -> Bool {
   })
 }
 
+pub fn keeps_answered_words(before: State, after: State) -> Bool {
+  after.petitions.all_changes(before.petitions, (id, _, new_row) => {
+    may_change(before.requests.get(id)?.answer, is_erased: new_row is none)
+  })
+}
+
+// Otherwise a guest could set their request waiting again, and then change its words.
+pub fn keeps_answers(before: State, after: State) -> Bool {
+  after.requests.all_changes(before.requests, (_, old_row, new_row) => {
+    may_change(old_row?.answer, is_erased: new_row is none)
+  })
+}
+
+fn may_change(answer: Answer?, is_erased: Bool) -> Bool {
+  match answer {
+    none | some(:waiting) => true
+    some(:declined) => is_erased
+    some(:accepted(_)) => false
+  }
+}
+
 pub fn answers_nothing(before: State, after: State) -> Bool {
   after.requests.all_new_values(before.requests, it => it.answer, answer => answer is :waiting)
     and after.promises.all_changes(before.promises, (_, old_row, _) => old_row is not none)
@@ -40,13 +61,26 @@ pub fn check_rows(before: State, after: State, edit checks: Checks) {
     has_promise(after, id, old_row?.answer) and has_promise(after, id, new_row?.answer)
   })
 
-  promises_agree =
-    after.promises.all_changes(before.promises, (number, _, _) => { has_request(after, number) })
+  promises_agree = after.promises.all_changes(before.promises, (number, old_row, new_row) => {
+    has_request(after, number) and (old_row is none or old_row?.request_id == new_row?.request_id)
+  })
+
   checks.guard_rule(
     "each accepted request has one promise, for what was asked",
     requests_agree and promises_agree,
   )
 }
+
+// An accepted request has the number of its own promise, which is how a release finds that.
+pub spec fn are_answers_linked(db: State) -> Bool {
+  every id: Text {
+    if db.requests.row(id)?.answer is some(:accepted(number)) {
+      db.promises.row(number)?.request_id == id
+    }
+  }
+}
+
+pub proof fn new_state_has_answers_linked() { claim are_answers_linked(State {}) }
 
 fn is_paired(db: State, id: Str) -> Bool {
   db.requests.get(id)?.guest_id == db.petitions.get(id)?.owner

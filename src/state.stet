@@ -147,10 +147,23 @@ pub State is saved_state.Stored {
     )
     proved require kept_requests
 
-    tx.guard_rule(
-      "a guest can release only their own promises",
-      is_master or request_rules.changes_own_promises(user_id, before, after),
+    releases_own = is_master or request_rules.changes_own_promises(user_id, before, after)
+    tx.guard_rule("a guest can release only their own promises", releases_own)
+    if not tx.skips_proof {
+      proved require if request_rules.are_answers_linked(before) { releases_own }
+      proved require if request_rules.are_answers_linked(before) {
+        request_rules.are_answers_linked(after)
+      }
+    }
+
+    kept_words = tx.keeps_rule(
+      "only a guest master changes the words of a request that's been answered",
+      is_master or request_rules.keeps_answered_words(before, after),
     )
+    proved require kept_words
+
+    kept_final = tx.keeps_rule("an answer is final", request_rules.keeps_answers(before, after))
+    proved require kept_final
 
     kept_answers = tx.keeps_rule(
       "only a guest master answers a request",

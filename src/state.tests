@@ -5,8 +5,19 @@ import ./book
 // Returns the name of the rule that this edit breaks, or "" if it's allowed. It starts from a State
 // in which Ann has one request.
 fn broken_rule(user_id: Str, role: Role, make_edit: fn(edit State)) -> Text {
+  broken_rule_after(_ => {}, user_id, role, make_edit)
+}
+
+// The same, once `prepare` has changed that State.
+fn broken_rule_after(
+  prepare: fn(edit State),
+  user_id: Str,
+  role: Role,
+  make_edit: fn(edit State),
+) -> Text {
   var before = State { written_through: 1972 }
   put_request(edit before, "edith", "ann")
+  prepare(edit before)
   var after = copy before, tx = saved_state.fake_tx(user_id, Moment.epoch(), role.rank())
   make_edit(edit after)
   saved_state.run_rules(before, after, edit tx)
@@ -115,4 +126,39 @@ test "a guest can release only their own promises" {
   _ = book.release(edit after, 1, time.date(Moment.epoch()))
   saved_state.run_rules(before, after, edit tx)
   expect (tx.broken_rule is none) == (user_id == "ann")
+}
+
+fn answer(edit db: State, is_accepted: Bool) {
+  if is_accepted { return accept(edit db, "edith") }
+  _ = db.requests.update("edith", request => { request.answer = :declined })
+}
+
+fn reword(edit db: State) {
+  wording = Wording { name: "Rex", intention: :departed }
+  db.petitions.put("edith", Private("ann", Petition { wording }))
+}
+
+test "only a guest master changes the words of a request that's been answered" {
+  (is_accepted, role) = (each(true, false), each(Role.guest, Role.monk, Role.guest_master))
+  expect broken_rule("ann", role, reword) == ""
+  rule = broken_rule_after(db => answer(edit db, is_accepted), "ann", role, reword)
+  expect if role is :guest_master { rule == "" } else { rule.contains("changes the words") }
+}
+
+test "a guest can erase a request that was declined, but not one that was accepted" {
+  is_accepted = each(true, false)
+  rule = broken_rule_after(
+    db => answer(edit db, is_accepted),
+    "ann",
+    :guest,
+    db => erase_request(edit db, "edith"),
+  )
+  expect if is_accepted { rule.contains("changes the words") } else { rule == "" }
+}
+
+test "an answer is final" {
+  (is_accepted, role) = (each(true, false), each(Role.guest, Role.guest_master))
+  expect broken_rule_after(db => answer(edit db, is_accepted), "ann", role, db => {
+    _ = db.requests.update("edith", request => { request.answer = :waiting })
+  }).contains("is final")
 }
