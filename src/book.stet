@@ -19,24 +19,7 @@ pub fn last_open_year(today: Date) -> Int { today.year + years_ahead }
 pub data Change { key: RemembranceKey, was: Remembrance?, now: Remembrance }
 
 pub fn rewrite(edit db: State, today: Date) -> List<Change> {
-  claim db.written_through == max(old db.written_through, today.year + 2)
-  claim identical(db, State {
-    ..old db,
-    remembrances: db.remembrances,
-    written_through: db.written_through,
-  })
-
-  // Each year of each promise that hasn't begun gets its days, and no other row is touched.
-  claim every key: RemembranceKey {
-    if is_to_place(old db, db.written_through, key, today) {
-      is_placed_whole(db, key)
-        and db.remembrances.row(key) is some(placed)
-        and placed.first_day > today
-    } else {
-      db.remembrances.row(key) == (old db).remembrances.row(key)
-    }
-  }
-
+  claim is_rewritten(old db, db, today)
   claim every key: RemembranceKey {
     if is_to_place(db, db.written_through, key, today) { has_first_days_with_room(db, key, today) }
   }
@@ -105,12 +88,18 @@ fn save(edit db: State, keys: [RemembranceKey], runs: [Run]) -> List<Change> {
 // The same, but refuses a change that would keep a remembrance waiting into its next anniversary.
 // Without that, an overfull book would put off its last promises for ever.
 pub fn rewrite_if_room(edit db: State, today: Date) -> List<Change> {
+  claim is_rewritten(old db, db, today)
+  claim fails == any key: RemembranceKey { is_put_off_too_long(old db, db, key) }
+
   changes = rewrite(edit db, today)
-  for change in changes {
+  for at, change in changes {
+    invariant every earlier in changes[..at] { not is_put_off_too_long(old db, db, earlier.key) }
+
     (number, year) = change.key
     promise = db.promise(number)
     is_put_off = change.was.map(was => was.first_day < change.now.first_day) else true
     if is_put_off and change.now.last_day() >= promise.anniversary.in_year(year + 1) {
+      prove is_put_off_too_long(old db, db, change.key)
       due = dates.long(promise.anniversary.in_year(year))
       fail calls.invalid(
         "The book is too full for that. A remembrance due on {due} wouldn't be over within a year. Allow more names in a day first."

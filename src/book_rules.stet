@@ -34,6 +34,12 @@ pub fn check_change(before: State, after: State, edit tx: Tx) {
   )
   proved require kept_years
 
+  kept_room = tx.keeps_rule(
+    "a promise, a feast or a limit can't leave the book too full",
+    not asks_for_room(before, after) or is_none_put_off_too_long(before, after),
+  )
+  proved require kept_room
+
   tx.guard_rule("each remembrance has the first days with room", is_in_order(after, today))
 }
 
@@ -100,6 +106,23 @@ fn is_past_kept(before: State, after: State, today: Date) -> Bool {
     and after.limits.all_changes(before.limits, (day, _, _) => day > today)
     and after.remembrances.all_old_rows(before.remembrances, it => it.first_day > today)
     and after.remembrances.all_new_values(before.remembrances, it => it.first_day, it => it > today)
+}
+
+// A release, a removed feast and a new year don't count, since they're never refused (NOTES.md).
+fn asks_for_room(before: State, after: State) -> Bool {
+  not after.promises.all_changes(before.promises, (_, old_promise, _) => old_promise is not none)
+    or not after.feasts.all_changes(before.feasts, (_, old_feast, _) => old_feast is not none)
+    or not after.limits.all_changes(before.limits, (_, _, _) => false)
+}
+
+// Each remembrance that's new, or later than it was, is over before its date comes round again.
+fn is_none_put_off_too_long(before: State, after: State) -> Bool {
+  after.remembrances.all_changes(before.remembrances, ((number, year), old_row, new_row) => {
+    placed = new_row else return true
+    if old_row is some(was) and placed.first_day <= was.first_day { return true }
+    promise = after.promises.get(number) else return false
+    placed.last_day() < promise.anniversary.in_year(year + 1)
+  })
 }
 
 // Goes through the book in the order of acceptance, and tries each remembrance on every earlier

@@ -111,6 +111,88 @@ test "a change to the book can't leave it a year short, or a year too long" {
   expect broken_by("2028-01-01", db => db.user_names.put("ann", "Ann")) == ""
 }
 
+fn bar(edit db: State, first: Str, last: Str) {
+  for day in date(first).through(date(last)) { db.feasts.put(day, "A feast") }
+}
+
+// Each of these promises takes forty days from 1 April.
+fn book_of_long_runs(promises: Int, limit: Int) -> State {
+  var db = State {}
+  db.limits.put(date("2027-01-01"), limit)
+  for _ in 0..promises { _ = promise(edit db, "2027-03-01", 4, 1, days: 40) }
+  db
+}
+
+test "a promise, a feast or a limit that skipped the refusal of a full book isn't saved" {
+  (today, change) = (date("2027-03-01"), each("promise", "feast", "limit"))
+  before = if change == "limit" { book_of_long_runs(10, 2) } else { book_of_long_runs(9, 1) }
+  var after = copy before
+  match change {
+    "promise" => _ = promise(edit after, "{today}", 4, 1, days: 9)
+    "feast" => after.feasts.put(date("2027-04-20"), "A feast")
+    else => after.limits.put(date("2027-03-02"), 1)
+  }
+
+  _ = book.rewrite(edit after, today)
+  expect broken_rule(before, after, today).contains("too full")
+}
+
+test "the book is too full once a remembrance's last day reaches its next date" {
+  var before = State {}
+  _ = promise(edit before, "2027-03-01", 5, 4, days: 3)
+  (last_feast, is_too_full) = each(("2028-04-30", false), ("2028-05-01", true))
+  var after = copy before
+  bar(edit after, "2027-05-04", last_feast)
+  _ = book.rewrite(edit after, date("2027-03-01"))
+  rule = broken_rule(before, after, date("2027-03-01"))
+  expect if is_too_full { rule.contains("too full") } else { rule == "" }
+}
+
+test "a release or a removed feast is saved, even if another remembrance then waits a year" {
+  (today, is_release) = (date("2027-03-01"), each(true, false))
+  var before = narrow_book()
+  bar(edit before, "2027-05-08", "2028-05-01")
+  if is_release {
+    _ = promise(edit before, "{today}", 5, 5)
+  } else {
+    bar(edit before, "2027-05-05", "2027-05-05")
+  }
+
+  // Once 5 May is free, the first of these moves back, and takes a day that the second needs.
+  _ = promise(edit before, "{today}", 5, 4, days: 2)
+  last = promise(edit before, "{today}", 5, 2, days: 3)
+  expect before.remembrances.get((last, 2027))?.first_day == date("2027-05-02")
+
+  var after = copy before
+  after.feasts.remove(date("2027-05-05"))
+  _ = if is_release { book.release(edit after, 1, today) } else { book.rewrite(edit after, today) }
+  expect after.remembrances.get((last, 2027))?.first_day == date("2028-05-06")
+  expect after.remembrances.get((last, 2028))?.first_day == date("2028-05-09")
+  expect broken_rule(before, after, today) == "" and is_each_year_placed(after)
+}
+
+test "a new year is opened even if it's too full, and a higher limit then mends that" {
+  var before = book_of_long_runs(10, 2)
+  before.limits.put(date("2029-12-31"), 1)
+  _ = book.rewrite_if_room(edit before, date("2027-03-01"))
+
+  new_year = date("2028-01-01")
+  var opened = copy before
+  _ = book.rewrite(edit opened, new_year)
+  expect opened.remembrances.get((10, 2030))?.last_day() == date("2031-05-05")
+  expect broken_rule(before, opened, new_year) == "" and is_each_year_placed(opened)
+
+  // A feast that doesn't put it off any further is still allowed.
+  var barred = copy opened
+  barred.feasts.put(date("2028-02-02"), "Candlemas")
+  expect book.rewrite_if_room(edit barred, new_year).is_empty()
+  expect broken_rule(opened, barred, new_year) == ""
+
+  barred.limits.put(date("2029-12-31"), 2)
+  _ = book.rewrite_if_room(edit barred, new_year)
+  expect barred.remembrances.get((10, 2030))?.last_day() == date("2030-10-17")
+}
+
 test "the date can't be turned back" {
   expect broken_by("2027-03-01", db => { db.clock.zone = "America/Denver" }).contains("turned back")
 }

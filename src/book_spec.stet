@@ -1,6 +1,26 @@
 // What the claims in book.stet mean, in terms of the saved rows. None of this runs.
 part of book
 
+// The book reaches two years ahead, each year of each promise that hadn't begun has its days, and
+// nothing else is touched.
+spec fn is_rewritten(before: State, after: State, today: Date) -> Bool {
+  after.written_through == max(before.written_through, today.year + 2)
+    and identical(after, State {
+      ..before,
+      remembrances: after.remembrances,
+      written_through: after.written_through,
+    })
+    and every key: RemembranceKey {
+      if is_to_place(before, after.written_through, key, today) {
+        is_placed_whole(after, key)
+          and after.remembrances.row(key) is some(placed)
+          and placed.first_day > today
+      } else {
+        after.remembrances.row(key) == before.remembrances.row(key)
+      }
+    }
+}
+
 // How many names may be read on a day, going by what the guest master has entered.
 spec fn room_on(db: State, day: Int) -> Int {
   if is_feast(db, day) { return 0 }
@@ -113,4 +133,16 @@ spec fn rows_ahead(db: State, key: RemembranceKey, today: Date) -> [Row] {
 
 spec fn runs_of(rows: [Row]) -> [Run] {
   rows.map(((_, placed)) => Run { start: placed.first_day.day_number(), days: placed.days })
+}
+
+// It's new, or later than it was, and won't be over before its date comes round again.
+spec fn is_put_off_too_long(before: State, after: State, key: RemembranceKey) -> Bool {
+  promise = after.promises.row(key.0) else return false
+  placed = after.remembrances.row(key) else return false
+  if before.remembrances.row(key) is some(was) and was.first_day >= placed.first_day {
+    return false
+  }
+
+  own_date(promise, key.1 + 1) is some(next)
+    and placed.first_day.day_number() + placed.days > next.day_number()
 }
