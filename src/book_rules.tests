@@ -1,6 +1,7 @@
 // These break each rule on purpose, and then check that book.stet never does.
-import ../share/anniversary { Anniversary }
+import ../share/anniversary { Anniversary, Days, longest_run }
 import ./book { date, narrow_book, promise }
+import ./house_time
 
 fn broken_rule(before: State, after: State, today: Date) -> Text {
   var tx = saved_state.fake_tx("gm", today.start_of_day())
@@ -197,58 +198,130 @@ test "the date can't be turned back" {
   expect broken_by("2027-03-01", db => { db.clock.zone = "America/Denver" }).contains("turned back")
 }
 
-// The days crowd around New Year, counting from 15 December.
+// A test's anniversaries fall within 30 strides of `first_day`, so that they get in each other's
+// way.
+table Season | first_day: Str | stride: Int {
+  new_year   | "2027-12-15"   | 1
+  leap_day   | "2028-02-26"   | 1
+  all_year   | "2028-01-01"   | 12
+}
+
 type Offset = Int where 0 <= it <= 30
-type FewDays = Int where 1 <= it <= 9
 type FewNames = Int where 1 <= it <= 3
 
 type Step =
-  | accept(Offset, FewDays)
+  | accept(Offset, Days)
+  | accept_longest(Offset)
+  | accept_leap_day(Days)
   | release(Offset)
   | toggle_feast(Offset)
   | set_limit(Offset, FewNames)
+  | cancel_next_limit
   | wait(Offset)
   | wait_most_of_a_year
+  | daily_job
 
-test "whatever is done around New Year, the rewritten book keeps every rule" (steps: List<Step>) {
-  var db = narrow_book(), today = date("2027-12-10")
-  for step in steps[..min(steps.size, 30)] {
+test "whatever is done, in any season, the book keeps every rule" (
+  season: Season,
+  steps: List<Step>,
+) {
+  set_time_limit(3m)
+  _ = play_steps(season, steps[..min(steps.size, 30)])
+}
+
+test "forty days from 29 February are kept whole, in leap years and common ones" {
+  var steps: List<Step> = [:accept_leap_day(40), :accept_leap_day(1), :toggle_feast(7)]
+  for _ in 0..3 { steps.extend([:wait_most_of_a_year, :daily_job]) }
+  db = play_steps(:leap_day, steps)
+  expect db.remembrances.all().values().map(it => "{it.first_day} {it.last_day()}") == [
+    "2028-03-01 2028-04-09", "2029-02-28 2029-04-08", "2030-02-28 2030-04-08",
+    "2031-02-28 2031-04-08", "2032-02-29 2032-04-08", "2033-02-28 2033-04-08",
+    "2028-04-10 2028-04-10", "2029-04-09 2029-04-09", "2030-04-09 2030-04-09",
+    "2031-04-09 2031-04-09", "2032-04-09 2032-04-09", "2033-04-09 2033-04-09",
+  ]
+}
+
+test "a book that's filled until it refuses keeps every rule as the years go by" {
+  var steps = List.filled_by(12, i => Step.accept_longest(i))
+  for number in 1..=3 {
+    steps.extend([:wait_most_of_a_year, :daily_job, :toggle_feast(30), :release(number)])
+  }
+
+  expect play_steps(each(Season.new_year, Season.leap_day), steps).promises.size() == 9
+}
+
+// As on the server, a refused step saves nothing, and the passing of time rewrites nothing. The
+// daily job is a step of its own, since it may be late.
+fn play_steps(season: Season, steps: [Step]) -> State {
+  var db = narrow_book(), today = dates.later(date(season.first_day), -5)
+  for step in steps {
     before = copy db
     match step {
       :wait(days) => today = dates.later(today, days)
       :wait_most_of_a_year => today = dates.later(today, 350)
-      else => apply(edit db, step, today)
+      else => apply(edit db, season, step, today) catch _ {
+        expect not is_none_put_off_too_long(before, db)
+        db = copy before
+      }
     }
 
-    // The server refuses such a step, as feasts.tests and limits.tests show.
-    if breaks_into_begun(db, today) { db = copy before }
+    // The server refuses such a feast or limit, as feasts.tests and limits.tests show.
+    may_take_room = step is :toggle_feast(_) | :set_limit(_, _) | :cancel_next_limit
+    if may_take_room and breaks_into_begun(db, today) { db = copy before }
 
-    _ = book.rewrite(edit db, today)
     expect broken_rule(before, db, today) == ""
     expect is_each_year_placed(db) and is_in_order(db, today)
     expect db.remembrances.all().values().all(placed => all_fit(db, placed))
+    if step is :daily_job { expect db.written_through == today.year + 2 }
   }
+
+  db
 }
 
 fn breaks_into_begun(db: State, today: Date) -> Bool {
-  today.through(dates.later(today, 9))
+  today.through(dates.later(today, longest_run))
     .any(day => book.under_way_on(db, day, today) > room_on(db, day))
 }
 
-fn apply(edit db: State, step: Step, today: Date) {
+fn apply(edit db: State, season: Season, step: Step, today: Date) {
   match step {
-    :accept(offset, days) => {
-      day = dates.later(date("2027-12-15"), offset)
-      _ = promise(edit db, "{today}", day.month, day.day, days: days)
-    }
+    :accept(offset, days) => accept(edit db, season.anniversary(offset), days, today)
+    :accept_longest(offset) => accept(edit db, season.anniversary(offset), longest_run, today)
+    :accept_leap_day(days) => accept(edit db, Anniversary { month: 2, day: 29 }, days, today)
     :release(number) if db.promises.get(number) is some(kept) and kept.last_year is none => {
       _ = book.release(edit db, number, today)
     }
-    :toggle_feast(offset) => {
-      day = dates.later(today, offset + 1)
-      if db.feasts.has(day) { db.feasts.remove(day) } else { db.feasts.put(day, "A feast") }
+    :toggle_feast(offset) if db.feasts.has(dates.later(today, offset + 1)) => {
+      db.feasts.remove(dates.later(today, offset + 1))
+      _ = book.rewrite(edit db, today)
     }
-    :set_limit(offset, names) => db.limits.put(dates.later(today, offset + 1), names)
+    :toggle_feast(offset) => {
+      db.feasts.put(dates.later(today, offset + 1), "A feast")
+      _ = book.rewrite_if_room(edit db, today)
+    }
+    :set_limit(offset, names) => {
+      db.limits.put(dates.later(today, offset + 1), names)
+      _ = book.rewrite_if_room(edit db, today)
+    }
+    :cancel_next_limit => if db.limits.all().after(today).keys().first() is some(since) {
+      db.limits.remove(since)
+      _ = book.rewrite_if_room(edit db, today)
+    }
+    :daily_job => {
+      var tx = saved_state.fake_tx("", today.start_of_day())
+      house_time.open_new_year(edit db, edit tx)
+    }
     else => {}
   }
+}
+
+fn Season.anniversary(self, offset: Offset) -> Anniversary {
+  day = dates.later(date(@first_day), offset * @stride)
+  Anniversary { month: day.month, day: day.day }
+}
+
+fn accept(edit db: State, anniversary: Anniversary, days: Days, today: Date) {
+  first_year = anniversary.next_after(today).year
+  _ = book.add_promise(edit db, Promise { request_id: "", anniversary, days, first_year })
+  _ = book.rewrite_if_room(edit db, today)
 }
