@@ -64,7 +64,9 @@ fn followed(db: State, user: User, id: Str, today: Date) -> Followed {
 
 export query mine(user: User, db: State, now: Now) -> List<Followed> {
   today = db.today(now)
-  access.own_request_ids(db, user).map(id => followed(db, user, id, today))
+  access.own_request_ids(db, user).map(id => {
+    followed(db, user, id, today) catch _ { panic("a guest can open their own request") }
+  })
 }
 
 pub data Record {
@@ -95,7 +97,7 @@ export mutation ask(
   anniversary: Anniversary,
   days: Days,
 ) -> Text {
-  check_may_ask(db, user, wording, anniversary)
+  check_may_ask(asked_by(db, user), wording, anniversary)
   id = tx.new_id()
   db.requests.insert(id, Request {
     guest_id: user.id,
@@ -108,8 +110,13 @@ export mutation ask(
   id
 }
 
-fn check_may_ask(db: State, user: User, wording: Wording, anniversary: Anniversary) {
-  earlier = access.own_request_ids(db, user).map(id => shown(db, user, id))
+pub fn asked_by(db: State, user: User) -> List<Asked> {
+  access.own_request_ids(db, user).map(id => {
+    shown(db, user, id) catch _ { panic("a guest can open their own request") }
+  })
+}
+
+fn check_may_ask(earlier: [Asked], wording: Wording, anniversary: Anniversary) {
   if earlier.count(it => it.status is :waiting) >= max_waiting {
     fail calls.invalid(
       "You have {max_waiting} requests waiting. Please let those be answered first."

@@ -1,6 +1,8 @@
 // A promise's dates for each year, and why they've moved, as the page shows them.
 import time { Date }
+import server/store
 import ../share/dates { Span }
+import ../share/wording { Name }
 import ./state { Promise, Remembrance, State }
 
 pub type Progress = read | being_read | coming
@@ -19,7 +21,8 @@ pub fn of_promise(db: State, number: Int, today: Date) -> List<Year> {
   promise = db.promise(number)
   db.remembrances.all()
     .under(number)
-    .map(row => shown(db, promise, row.key().1, row.value(), today))
+    .to_list()
+    .map(((key, placed)) => shown(db, promise, key.1, placed, today))
 }
 
 pub fn shown(db: State, promise: Promise, year: Int, placed: Remembrance, today: Date) -> Year {
@@ -28,7 +31,7 @@ pub fn shown(db: State, promise: Promise, year: Int, placed: Remembrance, today:
     year,
     dates: Span { first: placed.first_day, last: placed.last_day() },
     progress: progress(placed, today),
-    moved_because: if placed == own { none } else { obstacle(db, own) },
+    moved_because: if placed == own { none } else { obstacle(db.feasts, own) },
     is_provisional: not placed.has_begun(today) and not db.has_feasts_in(year),
   }
 }
@@ -38,9 +41,9 @@ fn progress(placed: Remembrance, today: Date) -> Progress {
   if placed.has_begun(today) { :being_read } else { :coming }
 }
 
-fn obstacle(db: State, own: Remembrance) -> Text {
+fn obstacle(feasts: store.Table<Date, Name>, own: Remembrance) -> Text {
   for day in own.each_day() {
-    if db.feasts.get(day) is some(feast) { return "{dates.day_and_month(day)} is a feast: {feast}" }
+    if feasts.get(day) is some(feast) { return "{dates.day_and_month(day)} is a feast: {feast}" }
   }
 
   if own.days == 1 { "No room on its own day" } else { "No room on one of its own days" }
