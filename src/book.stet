@@ -251,12 +251,63 @@ pub fn add_promise(edit db: State, take promise: Promise) -> Int {
 // Ends a promise. What has begun is finished, and stays in the book.
 pub fn release(edit db: State, number: Int, today: Date) -> List<Change> {
   var promise = db.promise(number)
-  var last_year = promise.first_year - 1
-  for (key, remembrance) in db.remembrances.all().under(number).to_list() {
-    if remembrance.has_begun(today) { last_year = key.1 } else { db.remembrances.remove(key) }
-  }
-
-  promise.last_year = last_year
+  promise.last_year = remove_coming_years(edit db, number, today) else (promise.first_year - 1)
   db.promises.put(number, promise)
   rewrite(edit db, today)
+}
+
+// Returns the last of the promise's years that has begun.
+fn remove_coming_years(edit db: State, number: Int, today: Date) -> Int? {
+  spec saved = (old db).remembrances
+  claim identical(db, State { ..old db, remembrances: db.remembrances })
+  claim every key: RemembranceKey {
+    is_removed = key.0 == number and saved.row(key) is some(placed) and placed.first_day > today
+    db.remembrances.row(key) == if is_removed { none } else { saved.row(key) }
+  }
+
+  claim if result is some(last) { db.remembrances.row((number, last)) is not none }
+  claim every key: RemembranceKey {
+    if key.0 == number and db.remembrances.row(key) is not none {
+      result is some(last) and key.1 <= last
+    }
+  }
+
+  rows = db.remembrances.all().under(number).to_list()
+  prove every (key, placed) in rows { key.0 == number and saved.row(key) == placed }
+  prove every key: RemembranceKey {
+    if key.0 == number and saved.row(key) is not none {
+      any row in rows { row.0 == key }
+    }
+  }
+
+  var last_begun: Int? = none
+  for at, (key, remembrance) in rows {
+    invariant every (done, placed) in rows[..at] {
+      if placed.first_day > today {
+        db.remembrances.row(done) is none
+      } else {
+        last_begun is some(last) and done.1 <= last
+      }
+    }
+
+    invariant every other: RemembranceKey {
+      db.remembrances.row(other) == saved.row(other)
+        or (db.remembrances.row(other) is none
+          and other.0 == number
+          and saved.row(other) is some(placed)
+          and placed.first_day > today)
+    }
+
+    invariant if last_begun is some(last) {
+      saved.row((number, last)) is some(placed) and placed.first_day <= today
+    }
+
+    if remembrance.has_begun(today) {
+      last_begun = max(key.1, last_begun else key.1)
+    } else {
+      db.remembrances.remove(key)
+    }
+  }
+
+  last_begun
 }

@@ -19,7 +19,9 @@ pub fn check_change(before: State, after: State, edit tx: Tx) {
   tx.guard_rule("the date is never turned back", after.today(tx.now) >= today)
   if is_same_book(before, after) { return }
 
-  tx.guard_rule("the order of the promises never changes", is_order_kept(before, after))
+  kept_order =
+    tx.keeps_rule("the order of the promises never changes", is_order_kept(before, after))
+  proved require kept_order
 
   kept_past = tx.keeps_rule("what has begun is never changed", is_past_kept(before, after, today))
   proved require kept_past

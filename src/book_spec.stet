@@ -33,8 +33,21 @@ spec fn is_feast(db: State, day: Int) -> Bool {
   any date: Date { date.day_number() == day and db.feasts.row(date) is not none }
 }
 
+// There's one whole remembrance for each year of each promise, and there are no others.
+pub spec fn is_complete(db: State) -> Bool {
+  every key: RemembranceKey {
+    if is_owed(db, db.written_through, key) {
+      is_placed_whole(db, key)
+    } else {
+      db.remembrances.row(key) is none
+    }
+  }
+}
+
+pub proof fn new_book_is_complete() { claim is_complete(State {}) }
+
 // Whether a book that reaches to `last_open` owes this promise a remembrance for this year.
-pub spec fn is_owed(db: State, last_open: Int, key: RemembranceKey) -> Bool {
+spec fn is_owed(db: State, last_open: Int, key: RemembranceKey) -> Bool {
   db.promises.row(key.0) is some(promise)
     and promise.first_year <= key.1 <= (promise.last_year else last_open)
 }
@@ -45,7 +58,7 @@ spec fn is_to_place(db: State, last_open: Int, key: RemembranceKey, today: Date)
 }
 
 // It has all the days that were promised, and doesn't start before its date.
-pub spec fn is_placed_whole(db: State, key: RemembranceKey) -> Bool {
+spec fn is_placed_whole(db: State, key: RemembranceKey) -> Bool {
   db.promises.row(key.0) is some(promise)
     and db.remembrances.row(key) is some(placed)
     and placed.days == promise.days

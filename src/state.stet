@@ -9,6 +9,7 @@ import server/store
 import ../share/anniversary { Anniversary, Days }
 import ../share/dates
 import ../share/wording { Name, Note, Wording }
+import ./book
 import ./book_rules
 import ./request_rules
 import ./roles { Role }
@@ -178,6 +179,9 @@ pub State is saved_state.Stored {
     proved require kept_calendar
 
     book_rules.check_change(before, after, edit tx)
+    if not tx.skips_proof {
+      proved require if book.is_complete(before) { book.is_complete(after) }
+    }
   }
 
   // These hold of all the rows, so they're also tested when a new release starts.

@@ -1,6 +1,5 @@
 // These tests break each rule on purpose. The mutations never do, so nothing else would notice if a
 // rule were weakened or removed.
-import ./book
 
 // Returns the name of the rule that this edit breaks, or "" if it's allowed. It starts from a State
 // in which Ann has one request.
