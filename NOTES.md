@@ -17,9 +17,11 @@ Who may do what:
 - A monk also sees each day's reading list and the calendar, but not who asked, a guest's note, or a request that hasn't been accepted.
 - Only a guest master accepts or declines a request, enters feasts, sets how many names are read in a day, and gives roles. They may open any request.
 - Nobody can ask in someone else's name.
+- An answer is final, and after it only a guest master can change the request's words.
 
 The book:
 - Every promise is placed exactly once for each year, even if it moves past New Year.
+- A promise starts on its next date after the day that it's accepted.
 - Consecutive days are never split, and never cut short.
 - No name is read on a feast day, and no day has more names than its limit.
 - Promises are placed in the order they were accepted, and that order never changes.

@@ -9,20 +9,30 @@ Open http://127.0.0.1:8081 and sign in with those, as the guest master. Invite t
 Any guest master can demote or disable another.
 
 ## What's proved, and what's only tested
-**Proved of the placing** (src/placing.stet), for any feasts, limits and queue of remembrances that it's given:
-- Each is placed once, with all of its days in a row, and never before the day that it wants.
-- Each gets the first days with room, where only those ahead of it in the queue, or already begun, can take its room. So it moves only if one of its days is barred or full.
-- None is put on a feast, or takes a day over its limit.
+The proofs are about calls that return, so none says that the search for room ends, or that nothing panics. They trust Stet's store, and take today's date as `State.today` gives it.
 
-Making that queue from the book, working out dates, and finding which limit holds on a day aren't proved. Nor is it proved that the search ends.
+**Proved of the rows that rewriting the book saves** (src/book.stet, in the terms of src/book_spec.stet):
+- Each year of each promise that hasn't begun is placed once, with all of its days in a row, after today, and never before its date. No other row is touched.
+- Each gets the first days with room, where only remembrances that have begun, promises accepted earlier, and its own earlier years can take its room. So it moves only if one of its days is barred or full, or its date has passed while it waited.
+- None is put on a feast, or takes a day over its limit. A day's limit is the last one to have started, or 12 before the first.
+- An anniversary is on its own day of its own month, except that 29 February is the 28th in a common year.
+- The check for a full book refuses exactly when a remembrance that's new or put off wouldn't be over before its next anniversary.
 
-**Proved of every mutation:** nobody asks in someone else's name, a guest can't change another's request, and only a guest master answers a request or sets the feasts, the limits or the time zone.
+**Proved of every change,** whichever mutation or job makes it (`State.rules` and src/book_rules.stet):
+- Nobody asks in someone else's name. A guest can't change another's request, release another's promise, or change the words of a request that's been answered.
+- Only a guest master answers a request, or sets the feasts, the limits or the time zone. An answer is final, and an accepted request is never erased.
+- Every promise has exactly one whole remembrance for each of its years in the book. A new promise goes at the end, and can only be released afterward.
+- A new promise starts on its next date after today. A change to the book leaves it written for this year and the next two, and so does each run of the daily job.
+- What has begun is never moved or removed, and no feast or limit changes for today or earlier.
+- A new promise, a new feast or a change of limit never puts a remembrance off into its next anniversary. A release, a removed feast and a new year can (NOTES.md).
 
-**Proved of the access checks** (src/access.stet): the one that opens a request lets in only its guest or a guest master, and the one for the reading list lets in only monks and guest masters. The compiler checks that no other code can look at a request's saved words.
+The rules about releasing and about one remembrance a year are proved of a book that this program has written from the start. Rows that another release saved are checked when the server starts.
 
-**Checked before each change is saved,** by code that's separate from the placing (src/book_rules.stet): every promise has one whole remembrance for each of its open years, no day is overfilled, each remembrance has the first days with room in the order of acceptance, and what has begun is never changed. A change that fails these saves nothing.
+**Proved of what a guest is sent** (src/privacy.stet): changing the name, the note or the reply in someone else's request makes no difference to what `account.me` or any export in src/requests.stet returns or refuses, apart from a new request's id, which isn't compared. The same goes for a monk who calls those. The reading list and the calendar refuse every guest. The compiler checks that only src/access.stet can look at a request's saved words. The proof doesn't cover timing, emails, the exports for signing in, or an export that's added later. A guest can tell from their own dates that a day is full.
 
-**Only tested:** that no reply shows a guest someone else's name, or a monk a note; which year a promise begins and ends in, and that New Year adds one; time zones; the suggested feasts; the emails; and all that the page shows. The tests include old screens, simultaneous answers, crashes, and a book of 1,500 promises on the built server.
+**Checked before each change is saved,** by code that's separate from the placing: all of those rules about changes, and three that aren't proved of every change. No day is overfilled, even by remembrances that have begun. Each remembrance still to begin has the first days with room, which catches a change that forgets to rewrite the book. And no change turns the date back. A change that fails these saves nothing.
+
+**Only tested:** that a valid request, answer, feast or limit is accepted; that the guest master's queries refuse everyone else, and a monk's list has no notes; that the server runs the daily job; time zones; repeated requests and the limit of 30; the preview of a request's dates; the suggested feasts; the emails; and all that the page shows. The tests include generated years of changes, with runs of up to 40 days and leap days, as well as old screens, simultaneous answers, crashes, and a book of 1,500 promises on the built server.
 
     stet prove --thorough && stet test --thorough --scripts
 
