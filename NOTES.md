@@ -29,7 +29,7 @@ The book:
 - What has been read, or has begun, is never moved or removed.
 
 ## Other rules that a user would notice
-- A request is for one name, on 1 to 40 days in a row. The same name and date can't be asked for twice by one person, and each may have 30 requests waiting.
+- A request is for one name, on 1 to 40 days in a row. The same name and date can't be asked for twice by one person, even by correcting their own request, and each may have 30 requests waiting.
 - The book is written for this year and the next two, and gains a year within a day of New Year.
 - Twelve names are read in a day until the guest master says otherwise. A limit is from 1 to 1,000, holds from its date until the next limit, and replaces one that starts on the same date.
 - A feast or a limit that would break into a remembrance that has begun is refused.

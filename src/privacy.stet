@@ -105,11 +105,12 @@ pub fn correct_hides_words(
 ) -> ProofOnly<Bool> fails nothing {
   claim result
 
+  other = swapped(db, user, swap)
+  (earlier, other_earlier) = (requests.asked_by(db, user), requests.asked_by(other, user))
+  prove identical(earlier, other_earlier)
+
   first = outcome_of_change(db, draft => requests.correct(user, edit draft, id, change))
-  second = outcome_of_change(
-    swapped(db, user, swap),
-    draft => requests.correct(user, edit draft, id, change),
-  )
+  second = outcome_of_change(other, draft => requests.correct(user, edit draft, id, change))
   proof_only(identical(first, second))
 }
 

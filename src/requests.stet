@@ -123,7 +123,11 @@ fn check_may_ask(earlier: [Asked], wording: Wording, anniversary: Anniversary) {
     )
   }
 
-  for other in earlier {
+  check_not_repeated(earlier, wording, anniversary)
+}
+
+fn check_not_repeated(others: [Asked], wording: Wording, anniversary: Anniversary) {
+  for other in others {
     is_same = other.anniversary == anniversary
       and unicode.name_key(other.wording.name) == unicode.name_key(wording.name)
     if is_same and other.status is :waiting | :promised {
@@ -133,11 +137,24 @@ fn check_may_ask(earlier: [Asked], wording: Wording, anniversary: Anniversary) {
 }
 
 export mutation correct(user: User, edit db: State, id: Text, change: Edit<Wording>) -> Wording {
+  own = asked_by(db, user)
   request = access.request_to_correct(db, user, id)
   saved = access.petition(db, user, id)
   wording = change.over(saved.wording)
+  check_may_rename(own, id, wording)
   db.petitions.put(id, Private(request.guest_id, Petition { ..saved, wording }))
   wording
+}
+
+// Otherwise a guest could ask for a name twice, by correcting another request to it.
+fn check_may_rename(own: [Asked], id: Str, wording: Wording) {
+  claim if fails {
+    any other in own { other.id == id }
+  }
+
+  renamed = own.first_where(it => it.id == id) else return
+  if unicode.name_key(renamed.wording.name) == unicode.name_key(wording.name) { return }
+  check_not_repeated(own, wording, renamed.anniversary)
 }
 
 // Erases a request that's waiting, or was declined.

@@ -191,3 +191,18 @@ test "a name that's promised can't be asked for again until it's released" with 
     _ = asks(ann, "Edith", 5, 4)
   })
 }
+
+test "a guest can't ask for a name twice by correcting another request" with scenarios, test_tabs {
+  play(() => {
+    ann = joined("ann")
+    _ = asks(ann, "Edith", 5, 4)
+    tab = ann.open_tab("/names/{asks(ann, "Walter", 5, 4)}")
+    tab.click("Correct the words")
+    tab.type("Name to be read", "edith")
+    tab.click("Save")
+    expect tab.has_text(css("form"), "You've already asked for that name on that date.")
+    tab.type("Name to be read", "WALTER")
+    tab.click("Save")
+    expect tab.texts(css("h1")) == ["WALTER"]
+  })
+}
