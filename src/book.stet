@@ -69,12 +69,9 @@ fn save(edit db: State, keys: [RemembranceKey], runs: [Run]) -> List<Change> {
 
   var changes = List<Change>()
   for i, run in runs {
-    invariant every j in 0..i { db.remembrances.row(keys[j]) == as_remembrance(runs[j]) }
     invariant every key: RemembranceKey {
       keys[..i].has(key) or db.remembrances.row(key) == (old db).remembrances.row(key)
     }
-
-    invariant are_changes(old db, db, changes)
 
     (was, now) = (db.remembrances.get(keys[i]), as_remembrance(run))
     if was == now { continue }
@@ -99,7 +96,6 @@ pub fn rewrite_if_room(edit db: State, today: Date) -> List<Change> {
     promise = db.promise(number)
     is_put_off = change.was.map(was => was.first_day < change.now.first_day) else true
     if is_put_off and change.now.last_day() >= promise.anniversary.in_year(year + 1) {
-      prove is_put_off_too_long(old db, db, change.key)
       due = dates.long(promise.anniversary.in_year(year))
       fail calls.invalid(
         "The book is too full for that. A remembrance due on {due} wouldn't be over within a year. Allow more names in a day first."
@@ -183,9 +179,6 @@ fn unplaced(db: State, today: Date) -> Unplaced {
         }
       }
 
-      invariant is_ascending(found.keys)
-      invariant are_wanted(db, found.keys, found.wanted, today)
-
       if db.remembrances.get((number, year)) is some(saved) and saved.has_begun(today) { continue }
       found.keys.push((number, year))
       found.wanted.push(wanted_run(promise, year, today))
@@ -203,7 +196,6 @@ fn under_way(db: State, today: Date) -> List<Run> {
     placed.has_begun(today) and placed.first_day.day_number() + placed.days - 1 > today.day_number()
   })
 
-  prove rows == rows_under_way(db, today)
   rows.map(((_, placed)) => as_run(placed))
 }
 
@@ -223,12 +215,6 @@ fn calendar(db: State) -> Calendar {
   saved = db.limits.all().to_list()
   limits = saved.map(((since, names)) => Limit { since: since.day_number(), names })
   prove every day: Int { feasts.has(day) == is_feast(db, day) }
-  prove every day: Int {
-    limits.last_where(limit => limit.since <= day)?.names
-      == saved
-        .last_where(((since, _)) => since.day_number() <= day)
-        .map(((_, names)) => Size(names))
-  }
 
   Calendar { feasts, limits, usual_limit: state.usual_limit }
 }

@@ -13,12 +13,7 @@ proof fn same_rows(a: [Row], b: [Row]) {
   require every row in b { a.has(row) }
   claim a == b
 
-  if a.size > 0 { prove b.has(a[0]) }
-  if b.size > 0 { prove a.has(b[0]) }
-  if a.size > 0 and b.size > 0 {
-    prove a[0] == b[0]
-    same_rows(a[1..], b[1..])
-  }
+  if a.size > 0 and b.size > 0 { same_rows(a[1..], b[1..]) }
 }
 
 spec fn is_saved_queue(db: State, keys: [RemembranceKey], runs: [Run], today: Date) -> Bool {
@@ -36,7 +31,6 @@ proof fn rows_to_come_are_runs(db: State, keys: [RemembranceKey], runs: [Run], t
 
   queue = range_list(0, keys.size).map(i => (keys[i], as_remembrance(runs[i])))
   prove every i in 0..keys.size { queue[i] == (keys[i], as_remembrance(runs[i])) }
-  prove every i in 0..keys.size { db.remembrances.entries().has(queue[i]) }
   same_rows(rows_to_come(db, today), queue)
 }
 
