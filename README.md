@@ -30,7 +30,7 @@ The rules about releasing and about one remembrance a year are proved of a book 
 
 **Proved of what a guest is sent** (src/privacy.stet): changing the name, the note or the reply in someone else's request makes no difference to what `account.me` or any export in src/requests.stet returns or refuses, apart from a new request's id, which isn't compared. The same goes for a monk who calls those. The reading list and the calendar refuse every guest. The compiler checks that only src/access.stet can look at a request's saved words. The proof doesn't cover timing, emails, the exports for signing in, or an export that's added later. A guest can tell from their own dates that a day is full.
 
-**Checked before each change is saved,** by code that's separate from the placing: all of those rules about changes, and three that aren't proved of every change. No day is overfilled, even by remembrances that have begun. Each remembrance still to begin has the first days with room, which catches a change that forgets to rewrite the book. And no change turns the date back. A change that fails these saves nothing.
+**Checked before each change is saved,** by code that's separate from the placing: those rules about changes, apart from that the daily job does its work, and three that aren't proved of every change. No day is overfilled, even by remembrances that have begun. Each remembrance still to begin has the first days with room, which catches a change that forgets to rewrite the book. And no change turns the date back. A change that fails these saves nothing.
 
 **Only tested:** that a valid request, answer, feast or limit is accepted; that the guest master's queries refuse everyone else, and a monk's list has no notes; that the server runs the daily job; time zones; repeated requests and the limit of 30; the preview of a request's dates; the suggested feasts; the emails; and all that the page shows. The tests include generated years of changes, with runs of up to 40 days and leap days, as well as old screens, simultaneous answers, crashes, and a book of 1,500 promises on the built server.
 

@@ -148,6 +148,7 @@ export mutation correct(user: User, edit db: State, id: Text, change: Edit<Wordi
 
 // Otherwise a guest could ask for a name twice, by correcting another request to it.
 fn check_may_rename(own: [Asked], id: Str, wording: Wording) {
+  // A guest master can always correct someone else's.
   claim if fails {
     any other in own { other.id == id }
   }
