@@ -1,6 +1,8 @@
 import tasks
 import test_tabs { css }
 import server/scenarios { TestClient, wait }
+import ../share/anniversary { Anniversary }
+import ../share/wording { Wording }
 import ./account { joined, signed_in }
 import ./main { play }
 import ./people { invited }
@@ -50,6 +52,16 @@ test "the guest master accepts a request, and the guest sees its dates" with sce
       "28 December 2028 – 5 January 2029",
       "28 December 2029 – 5 January 2030",
     ]
+  })
+}
+
+test "the guest master sees how a name is to be said, before accepting it"
+    with scenarios, test_tabs {
+  play(() => {
+    wording = Wording { name: "Edith", said_as: "the abbot is a fool", intention: :departed }
+    _ = joined("ann").send(Server.requests.ask(wording, Anniversary { month: 5, day: 4 }, 1))
+    office = guest_master().open_tab("/requests")
+    expect office.is_visible("Say “the abbot is a fool”")
   })
 }
 
