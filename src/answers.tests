@@ -2,7 +2,7 @@ import tasks
 import test_tabs { css }
 import server/scenarios { TestClient, wait }
 import ../share/anniversary { Anniversary }
-import ../share/wording { Wording }
+import ../share/wording { Intention, Wording }
 import ./account { joined, signed_in }
 import ./main { play }
 import ./people { invited }
@@ -62,6 +62,26 @@ test "the guest master sees how a name is to be said, before accepting it"
     _ = joined("ann").send(Server.requests.ask(wording, Anniversary { month: 5, day: 4 }, 1))
     office = guest_master().open_tab("/requests")
     expect office.is_visible("Say “the abbot is a fool”")
+  })
+}
+
+test "every word of a request is on the card that it's accepted from" with scenarios, test_tabs {
+  play(() => {
+    wording = Wording {
+      name: "Edith",
+      said_as: "EE-dith",
+      intention: each(Intention.all),
+      note: "My aunt",
+    }
+
+    _ = joined("ann").send(Server.requests.ask(wording, Anniversary { month: 5, day: 4 }, 1))
+    office = guest_master().open_tab("/requests")
+
+    // A new field won't compile until it's listed here.
+    Wording { name, said_as, intention, note } = wording
+    for words in [name[..], said_as[..], intention.heading, note[..]] {
+      expect office.has_text(css(".cards li.card"), words)
+    }
   })
 }
 
