@@ -54,7 +54,7 @@ h1, h2 { font-family: var(--font-heading); overflow-wrap: anywhere }
 
 blockquote { margin: 0; padding: 0; font-style: italic; white-space: pre-line; overflow-wrap: anywhere }
 .cards h2 a { color: inherit; text-decoration-color: var(--border) }
-.cards > li { align-content: start }
+.cards > li { align-content: start; overflow-wrap: anywhere }
 .cards > li > footer { margin-top: auto }
 
 .facts { display: grid; gap: 0.75rem }

@@ -41,6 +41,7 @@ view RequestCard(waiting: Waiting) {
     <hgroup>
       <p class="rubric">{@asked.wording.intention.heading}</p>
       <h2><a href="/names/{@asked.id}">{@name}</a></h2>
+      if not @asked.wording.said_as.is_blank() { <p>"Say “{@asked.wording.said_as}”"</p> }
       <p>{each_year(@asked.anniversary, @asked.days)}</p>
     </hgroup>
     if not @asked.wording.note.is_blank() { <blockquote>{@asked.wording.note}</blockquote> }
