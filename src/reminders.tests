@@ -43,3 +43,18 @@ test "a guest's dates are provisional in a year that has no feasts yet" with sce
       == ["4 May 2027", "4 May 2029"]
   })
 }
+
+test "days that fall past New Year are provisional until that year has its feasts"
+    with scenarios, test_tabs {
+  play(() => {
+    (master, ann) = (guest_master(), joined("ann"))
+    _ = promised(master, ann, "Edith", 12, 28, days: 9)
+    (feast, placed) =
+      each(("2027-12-25", "28 December 2027 – 5 January 2028"), ("2027-12-31", "1–9 January 2028"))
+    _ = bars(master, feast)
+    expect ann.open_tab("/names").texts(css(".is-provisional .dates"))[0] == placed
+
+    _ = bars(master, "2028-02-02")
+    expect not ann.open_tab("/names").texts(css(".is-provisional .dates")).has(placed)
+  })
+}
