@@ -36,6 +36,6 @@ The book:
 - A guest can correct a request until it's answered. After that only a guest master can correct the words, and the date can't be changed.
 - Taking back a request that's waiting or declined erases it. Releasing a promise ends it for good, but a remembrance that has begun is finished.
 - A guest is emailed when their request is answered or its dates move, 15 minutes after the last such change. The email has the dates and a link, but not the name.
-- A date is shown as provisional until its year has at least one feast.
+- A remembrance is shown as provisional until its year has at least one feast. If its days run or move past New Year, so must each year that they reach.
 - Disabling a guest's account stops their emails, but their promises are still kept.
 - "Today" is the monastery's, in the time zone that the guest master sets, which is UTC at first. Changing the zone never turns the date back.

@@ -7,8 +7,8 @@ import ./state { Promise, Remembrance, State }
 
 pub type Progress = read | being_read | coming
 
-// `moved_because` is none if the remembrance is on its own date. It's provisional until that
-// year's feasts have been entered.
+// `moved_because` is none if the remembrance is on its own date. It's provisional until feasts
+// have been entered for its own year, and for each later one that its days reach.
 pub data Year {
   key year: Int,
   dates: Span,
@@ -32,8 +32,16 @@ pub fn shown(db: State, promise: Promise, year: Int, placed: Remembrance, today:
     dates: Span { first: placed.first_day, last: placed.last_day() },
     progress: progress(placed, today),
     moved_because: if placed == own { none } else { obstacle(db.feasts, own) },
-    is_provisional: not placed.has_begun(today) and not db.has_feasts_in(year),
+    is_provisional: not placed.has_begun(today) and awaits_feasts(db, year, placed.last_day().year),
   }
+}
+
+fn awaits_feasts(db: State, first_year: Int, last_year: Int) -> Bool {
+  for year in first_year..=last_year {
+    if not db.has_feasts_in(year) { return true }
+  }
+
+  false
 }
 
 fn progress(placed: Remembrance, today: Date) -> Progress {
