@@ -4,6 +4,7 @@ import server/scenarios { TestClient, wait }
 import ./account { joined }
 import ./answers { accepts, guest_master, promised }
 import ./book { date }
+import ./limits { sets_limit }
 import ./main { play }
 import ./people { invited }
 import ./requests { asks, dates_of }
@@ -91,6 +92,22 @@ test "a feast can't split days that have begun, or change a day that has come"
     chad = Seen.of(Feast { date: date("2027-03-02"), name: "Saint Chad" })
     expect master.send(Server.feasts.remove(chad)) fails e and e.message.contains("after today")
     expect dates_of(ann, id)[0] == "3–5 March 2027"
+  })
+}
+
+test "feasts that leave no forty days in a row aren't blamed on the limit" with scenarios {
+  play(() => {
+    master = guest_master()
+    _ = sets_limit(master, "2027-03-02", 1_000)
+    _ = promised(master, joined("ann"), "Edith", 4, 1, days: 40)
+    monthly = List.filled_by(12, i => {
+      Feast { date: dates.later(date("2027-04-15"), 30 * i), name: "A feast" }
+    })
+
+    expect master.send(Server.feasts.add(monthly)) fails e
+      and e.message.contains("The feasts would leave no 40 days in a row")
+      and e.message.contains("due on 1 April 2027")
+      and not e.message.contains("Allow more names")
   })
 }
 
