@@ -1,4 +1,4 @@
-import ../share/anniversary { Anniversary }
+import ../share/anniversary { Anniversary, Days }
 
 pub fn date(text: Str) -> Date { Date.parse(text) else panic("that's not a date") }
 
@@ -97,4 +97,29 @@ test "a remembrance has to be over, and not just begun, before its date comes ro
   (last_feast, is_refused) = each(("2028-04-30", false), ("2028-05-01", true))
   for day in date("2027-05-04").through(date(last_feast)) { db.feasts.put(day, "A feast") }
   expect (rewrite_if_room(edit db, date("2027-03-01")) fails _) == is_refused
+}
+
+type Spacing = Int where 2 <= it <= 60
+type FewPromises = Int where 1 <= it <= 12
+
+test "a refusal asks for more names in a day exactly when that would let the change through" (
+  promises: FewPromises,
+  days: Days,
+  feast_every: Spacing,
+) {
+  var db = State {}
+  for _ in 0..promises { _ = promise(edit db, "2027-03-01", 4, 1, days: days) }
+  for day in 0..1_000 by feast_every {
+    db.feasts.put(dates.later(date("2027-04-01"), day), "A feast")
+  }
+
+  refusal = refusal_at_limit(db, 1) else return
+  expect refusal.contains("Allow more names") == (refusal_at_limit(db, 1_000) is none)
+}
+
+fn refusal_at_limit(db: State, names: Int) -> Text? {
+  var draft = copy db
+  draft.limits.put(date("2027-03-02"), names)
+  _ = rewrite_if_room(edit draft, date("2027-03-01")) catch refusal { return refusal.message }
+  none
 }
