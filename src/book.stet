@@ -95,15 +95,29 @@ pub fn rewrite_if_room(edit db: State, today: Date) -> List<Change> {
     (number, year) = change.key
     promise = db.promise(number)
     is_put_off = change.was.map(was => was.first_day < change.now.first_day) else true
-    if is_put_off and change.now.last_day() >= promise.anniversary.in_year(year + 1) {
-      due = dates.long(promise.anniversary.in_year(year))
-      fail calls.invalid(
-        "The book is too full for that. A remembrance due on {due} wouldn't be over within a year. Allow more names in a day first."
-      )
+    if is_put_off and is_overdue(promise, year, change.now) {
+      fail calls.invalid(why_no_room(db, promise, year, today))
     }
   }
 
   changes
+}
+
+// It won't be over before its date comes round again.
+fn is_overdue(promise: Promise, year: Int, placed: Remembrance) -> Bool {
+  placed.last_day() >= promise.anniversary.in_year(year + 1)
+}
+
+// If it wouldn't fit even with the book to itself, the feasts are the cause.
+fn why_no_room(db: State, promise: Promise, year: Int, today: Date) -> Text {
+  due = dates.long(promise.anniversary.in_year(year))
+  alone = placing.first_with_room(calendar(db), Tally([]), wanted_run(promise, year, today))
+  if not is_overdue(promise, year, as_remembrance(alone)) {
+    return "The book is too full for that. A remembrance due on {due} wouldn't be over within a year. Allow more names in a day first."
+  }
+
+  needed = if promise.days == 1 { "day" } else { "{promise.days} days in a row" }
+  "The feasts would leave no {needed} within a year for a remembrance due on {due}, whatever the limit. Leave a longer gap between feasts, or decline or release it."
 }
 
 // Refuses a day whose feast or limit can't be changed.
