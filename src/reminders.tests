@@ -1,10 +1,11 @@
 import test_tabs { css }
-import server/scenarios { wait }
+import server/scenarios { kill, start, wait }
 import ./account { joined }
 import ./answers { guest_master, promised }
 import ./feasts { bars }
+import ./limits { sets_limit }
 import ./main { play }
-import ./requests { asks }
+import ./requests { asks, dates_of }
 import ./house_time
 
 test "the guest master is reminded of what's waiting, until it's done" with scenarios, test_tabs {
@@ -31,6 +32,41 @@ test "the next year's feasts are asked for from October" with scenarios {
     expect guest_master().send(Server.reminders.current()).year_without_feasts is none
     wait(24h)
     expect guest_master().send(Server.reminders.current()).year_without_feasts == 2028
+  })
+}
+
+fn skip_a_year() {
+  kill()
+  wait(365 * 24h)
+  start([])
+  wait(1m)
+}
+
+test "the guest master is warned of a promise that each new year puts off, until there's room"
+    with scenarios, test_tabs {
+  set_time_limit(2m)
+  play(() => {
+    // Ten runs of forty days don't fit in a year at one name a day, but this limit starts too late
+    // to crowd the years that are written.
+    (master, ann) = (guest_master(), joined("ann"))
+    ids = List.filled_by(10, i => promised(master, ann, "Soul {i}", 4, 1, days: 40))
+    expect sets_limit(master, "2029-06-01", 1) == 0
+    warning = css(".alert.danger")
+
+    skip_a_year()
+    expect dates_of(guest_master(), ids[9])[3] == "27 March – 5 May 2031"
+    expect guest_master().open_tab("/requests").texts(warning).size == 1
+
+    skip_a_year()
+    expect dates_of(guest_master(), ids[9])[3] == "26 March – 4 May 2032"
+    office = guest_master().open_tab("/requests")
+    expect office.has_text(warning, "2 remembrances won't be over within a year")
+    office.click("due on 1 April 2030")
+    expect office.texts(css("h1")) == ["Soul 9"]
+
+    _ = sets_limit(guest_master(), "2029-06-01", 2)
+    expect dates_of(guest_master(), ids[9])[3] == "8 September – 17 October 2030"
+    expect guest_master().open_tab("/requests").count(warning) == 0
   })
 }
 
