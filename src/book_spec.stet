@@ -159,3 +159,12 @@ spec fn is_put_off_too_long(before: State, after: State, key: RemembranceKey) ->
   own_date(promise, key.1 + 1) is some(next)
     and placed.first_day.day_number() + placed.days > next.day_number()
 }
+
+// It hasn't begun, and won't be over before its date comes round again, however that came about.
+pub spec fn waits_too_long(db: State, key: RemembranceKey, today: Date) -> Bool {
+  promise = db.promises.row(key.0) else return false
+  placed = db.remembrances.row(key) else return false
+  placed.first_day > today
+    and own_date(promise, key.1 + 1) is some(next)
+    and placed.first_day.day_number() + placed.days > next.day_number()
+}
