@@ -8,7 +8,7 @@ The brief leaves these open. Each says what the app does today.
 - **When is 29 February kept in a common year?** On 28 February.
 - **Can today's list change?** No, since it may have been read already. Changes begin tomorrow, and a promise that's accepted on or after its date begins the next year.
 - **What if the book is too full?** A promise, a feast or a change of limit is refused if it would place a remembrance, or put one off, so that it wasn't over before its date came round again. So a long promise can keep a feast out: with forty days promised, the feasts have to leave forty in a row each year, or the promise has to be released. The other choice is to take the feast and let the promise wait.
-- **May a remembrance ever wait longer than that?** Yes, after a release, a removed feast or a new year, which are never refused for want of room. The first two can let an earlier promise move back onto a later one's days. A new year can be too full if a low limit starts near the end of the book, and the wait then grows each year until the limit is raised. Every rule below still holds, so the remembrance is read late, but whole. Nothing warns the guest master.
+- **May a remembrance ever wait longer than that?** Yes, after a release, a removed feast or a new year, which are never refused for want of room. The first two can let an earlier promise move back onto a later one's days. A new year can be too full if a low limit starts in the book's last year. Each New Year then puts the last promises off again, so **they aren't read at all until the limit is raised.** The guest master's first screen warns of any such remembrance until it has room or has begun, but nobody is emailed a warning. The other choices are to refuse such a limit, or to place every promise's earlier year before anyone's later one.
 
 ## Rules that always hold
 Who may do what:

@@ -103,6 +103,23 @@ pub fn rewrite_if_room(edit db: State, today: Date) -> List<Change> {
   changes
 }
 
+// The remembrances still to begin that a release, a removed feast or a new year has put off into
+// their next anniversary.
+pub fn overdue(db: State, today: Date) -> List<RemembranceKey> {
+  claim every key: RemembranceKey { result.has(key) == waits_too_long(db, key, today) }
+
+  var found = List<RemembranceKey>()
+  rows = db.remembrances.all().to_list()
+  for at, (key, placed) in rows {
+    invariant every other in found { waits_too_long(db, other, today) }
+    invariant every (done, _) in rows[..at] { found.has(done) or not waits_too_long(db, done, today) }
+
+    if not placed.has_begun(today) and is_overdue(db.promise(key.0), key.1, placed) { found.push(key) }
+  }
+
+  found
+}
+
 // It won't be over before its date comes round again.
 fn is_overdue(promise: Promise, year: Int, placed: Remembrance) -> Bool {
   placed.last_day() >= promise.anniversary.in_year(year + 1)

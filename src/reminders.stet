@@ -2,7 +2,7 @@
 import time { Date }
 import server/backend { Now, Staff }
 import ./book
-import ./state { RemembranceKey, State }
+import ./state { Promise, RemembranceKey, State }
 
 // From October on, it's time to enter the next year's feasts.
 const planning_month = 10
@@ -24,6 +24,13 @@ export query current(_: Staff, db: State, now: Now) -> Reminders {
     waiting: db.requests.all_by(it => it.waiting).count(),
     year_without_feasts: [today.year, last_year].first_where(year => not db.has_feasts_in(year)),
     needs_zone: db.clock == state.HouseClock {},
-    overdue: none,
+    overdue: overdue(db, today),
   }
+}
+
+fn overdue(db: State, today: Date) -> Overdue? {
+  keys = book.overdue(db, today)
+  (number, year) = try keys.min_by(key => db.promise(key.0).anniversary.in_year(key.1))
+  Promise { anniversary, request_id, .. } = db.promise(number)
+  Overdue { count: keys.size, due: anniversary.in_year(year), request_id }
 }

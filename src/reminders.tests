@@ -55,7 +55,9 @@ test "the guest master is warned of a promise that each new year puts off, until
 
     skip_a_year()
     expect dates_of(guest_master(), ids[9])[3] == "27 March – 5 May 2031"
-    expect guest_master().open_tab("/requests").texts(warning).size == 1
+    first_look = guest_master().open_tab("/requests")
+    expect first_look.texts(warning).size == 1
+    first_look.close()  // or it would try to reconnect for a year
 
     skip_a_year()
     expect dates_of(guest_master(), ids[9])[3] == "26 March – 4 May 2032"

@@ -1,4 +1,5 @@
 // Tells the guest master what's left to do.
+import ../../share/dates
 import ../../src/reminders { Reminders }
 
 // Goes beside Requests in the navigation.
@@ -10,7 +11,17 @@ pub view WaitingCount() {
   }
 }
 
-pub view SetUpAlerts(reminders: Reminders) {
+pub view Alerts(reminders: Reminders) {
+  if reminders.overdue is some(overdue) {
+    <p class="alert danger">
+      <span>
+        "The book is too full. {overdue.count.with_noun("remembrance", "remembrances")} won't be over within a year, and may be put off again each New Year. The first is "
+        <a href="/names/{overdue.request_id}">"due on {dates.long(overdue.due)}"</a>
+        ". "
+        <a href="/settings">"Allow more names in a day"</a>
+      </span>
+    </p>
+  }
   if reminders.needs_zone {
     <p class="alert warning">
       <span>

@@ -7,7 +7,7 @@ import ../../share/dates
 import ../../src/answers { Waiting }
 import ../../src/requests { Asked }
 import ./layout { Shell }
-import ./reminder_parts { SetUpAlerts }
+import ./reminder_parts { Alerts }
 import ./request_parts { YearList }
 import ../../src/reminders
 
@@ -24,7 +24,7 @@ view RequestsScreen() at "/requests" in Shell {
       </p>
     </hgroup>
   </header>
-  <SetUpAlerts reminders={@to_do}/>
+  <Alerts reminders={@to_do}/>
   if @queue.is_empty() { <p class="empty">"No requests are waiting."</p> }
   <ul class="cards" tabindex="-1">
     for waiting in @queue key waiting.proposal.asked.id { <RequestCard waiting={waiting}/> }
