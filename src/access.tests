@@ -1,14 +1,15 @@
 import time { YearMonth }
 import server/access_test { Customer }
-import server/scenarios { Reply, TestClient, anonymous, wait }
+import server/scenarios { Reply, TestClient, anonymous, checkpoint, wait }
 import server/two_worlds
 import ../share/anniversary { Anniversary }
-import ./account { joined, signed_in }
+import ./account { joined, mailed_code, signed_in }
 import ./answers { accepts, promised }
 import ./main { play }
 import ./people { invited }
 import ./requests { seen }
 import ./reading
+import ./reset
 import ./feasts
 import ./house_time
 
@@ -40,17 +41,22 @@ test "only a guest master can tell what someone's email address is" with scenari
 test "no other guest can tell whose name was asked for" with scenarios {
   set_time_limit(5m)
   two_worlds.run(play, worlds => {
-    (master, ann, bo) = (signed_in("admin"), joined("ann"), joined("bo"))
+    (master, ann, bo, visitor) = (signed_in("admin"), joined("ann"), joined("bo"), anonymous())
     walter = promised(master, bo, "Walter", 3, 2)
     _ = worlds.secretly_either(
       owner: ann,
-      outsiders: [bo, anonymous()],
+      outsiders: [bo, visitor],
       () => ask_with_note(ann, "Edith", ""),
       () => ask_with_note(ann, "Agnes", ""),
     )
     _ = accepts(master, ann.send(Server.requests.mine())[0].asked.id)
     bo.send(Server.requests.release(seen(bo, walter)))
     expect bo.send(Server.reading.month(YearMonth { year: 2027, month: 3 })) fails _
+
+    // The test can't make up a code that works, so the visitor brings a real one.
+    since = checkpoint()
+    master.send(Server.people.invite("Cy", "cy@example.com", :guest))
+    visitor.send(Server.reset.set_password(mailed_code("cy", since), "a-password"))
   })
 }
 
