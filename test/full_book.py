@@ -43,11 +43,23 @@ def fill_book():
     return promised
 
 
+def names_by_guests_dates():
+    """Returns the names that each day should have, going by the dates that the guest is given."""
+    names = collections.defaultdict(list)
+    for followed in call("requests/mine"):
+        for placed in followed["years"]:
+            first, last = (datetime.date.fromisoformat(placed["dates"][end]) for end in ("first", "last"))
+            for offset in range((last - first).days + 1):
+                names[first + datetime.timedelta(days=offset)].append(followed["asked"]["wording"]["name"])
+    return names
+
+
 def check_year(year, feasts, promised):
-    day, read_yesterday = datetime.date(year, 1, 1), None
+    day, read_yesterday, expected = datetime.date(year, 1, 1), None, names_by_guests_dates()
     while day.year == year:
         lines = call("reading/list", date=str(day))["lines"]
         assert len(lines) <= (0 if str(day) in feasts else LIMIT), day
+        assert sorted(line["spoken"]["name"] for line in lines) == sorted(expected[day]), day
         read = {(line["spoken"]["name"], line["day_of_run"]) for line in lines}
         if read_yesterday is not None:
             unfinished = {(name, nth + 1) for name, nth in read_yesterday if nth < promised[name]}
@@ -67,6 +79,7 @@ try:
     print("The feasts moved", call("feasts/add", feasts=feasts), "remembrances.")
     check_year(year, {feast["date"] for feast in feasts}, promised)
     assert len(call("register/entries")) == PROMISES
+    assert call("reminders/current").get("overdue") is None
     for export, seconds in slowest.items():
         print(f"{export}: {seconds * 1000:.0f} ms at most")
 finally:
