@@ -3,10 +3,11 @@
 ## Open questions
 The brief leaves these open. Each says what the app does today.
 
-- **Should a moved remembrance move back when room opens?** It does, until it has begun. So it's off its date only while it has to be, but a guest's dates can change more than once.
+- **Should a moved remembrance move back when room opens?** It does, until it has begun. So it's off its date only while it has to be, but a guest's dates can change more than once. If its own date has passed, it comes forward to tomorrow at the earliest, though the days that it had weren't barred or full: removing a feast on 3 March can bring a novena from the 11th to the 4th. The other choice is to leave it on the days that the guest was told.
 - **Who wins at New Year,** when last year's remembrance spills onto the date of this year's? The promise that was accepted first, as on any other day.
 - **When is 29 February kept in a common year?** On 28 February.
-- **Can today's list change?** No, since it may have been read already. Changes begin tomorrow, and a promise that's accepted on or after its date begins the next year.
+- **Can today's list change?** No, since it may have been read already. Changes begin tomorrow, and a promise that's accepted on or after its date begins the next year. But a guest master's correction of the words shows at once, on past lists too.
+- **Should a guest be emailed when the guest master releases their promise?** They aren't, so their last letter still lists dates that won't be kept. Their own screen says Released.
 - **What if the book is too full?** A promise, a feast or a change of limit is refused if it would place a remembrance, or put one off, so that it wasn't over before its date came round again. So a long promise can keep a feast out: with forty days promised, the feasts have to leave forty in a row each year, or the promise has to be released. The other choice is to take the feast and let the promise wait.
 - **May a remembrance ever wait longer than that?** Yes, after a release, a removed feast or a new year, which are never refused for want of room. The first two can let an earlier promise move back onto a later one's days. A new year can be too full if a low limit starts in the book's last year. Each New Year then puts the last promises off again, so **they aren't read at all until the limit is raised.** The guest master's first screen warns of any such remembrance until it has room or has begun, but nobody is emailed a warning. The other choices are to refuse such a limit, or to place every promise's earlier year before anyone's later one.
 
@@ -29,7 +30,7 @@ The book:
 - What has been read, or has begun, is never moved or removed.
 
 ## Other rules that a user would notice
-- A request is for one name, on 1 to 40 days in a row. The same name and date can't be asked for twice by one person, even by correcting their own request, and each may have 30 requests waiting.
+- A request is for one name, on 1 to 40 days in a row. The same name and date can't be asked for twice by one person, even by correcting their own request, and each may have 30 requests waiting. Names that differ only in case or in the spaces at their ends count as the same.
 - The book is written for this year and the next two, and gains a year within a day of New Year.
 - Twelve names are read in a day until the guest master says otherwise. A limit is from 1 to 1,000, holds from its date until the next limit, and replaces one that starts on the same date.
 - A feast or a limit that would break into a remembrance that has begun is refused.

@@ -9,7 +9,7 @@ Open http://127.0.0.1:8081 and sign in with those, as the guest master. Invite t
 Any guest master can demote or disable another.
 
 ## What's proved, and what's only tested
-The proofs are about calls that return, so none says that the search for room ends, or that nothing panics. They trust Stet's store, and take today's date as `State.today` gives it.
+The proofs are about calls that return, so none says that the search for room ends, or that nothing panics. They trust Stet's store, and take today's date as `State.today` gives it, so setting the machine's clock back past midnight would reopen a day's list.
 
 **Proved of the rows that rewriting the book saves** (src/book.stet, in the terms of src/book_spec.stet):
 - Each year of each promise that hasn't begun is placed once, with all of its days in a row, after today, and never before its date. No other row is touched.
@@ -34,7 +34,7 @@ The rules about releasing and about one remembrance a year are proved of a book 
 
 **Checked before each change is saved,** by code that's separate from the placing: those rules about changes, apart from that the daily job does its work, and three that aren't proved of every change. No day is overfilled, even by remembrances that have begun. Each remembrance still to begin has the first days with room, which catches a change that forgets to rewrite the book. And no change turns the date back. A change that fails these saves nothing.
 
-**Only tested:** that a valid request, answer, feast or limit is accepted; that the guest master's queries refuse everyone else, and a monk's list has no notes; that the server runs the daily job; time zones; repeated requests and the limit of 30; the preview of a request's dates; which dates are provisional; the cause that a refusal gives; the suggested feasts; the emails; and all that the page shows. The tests include generated years of changes, with runs of up to 40 days and leap days, as well as old screens, simultaneous answers, crashes, and a book of 1,500 promises on the built server.
+**Only tested:** that a valid request, answer, feast or limit is accepted; that a release ends the years to come; that the reading lists and a guest's dates follow the saved rows; that the guest master's queries refuse everyone else, and a monk's list has no notes; that the server runs the daily job; time zones; repeated requests and the limit of 30; the preview of a request's dates; which dates are provisional; the cause that a refusal gives; the suggested feasts; the emails; and all that the page shows. The tests include generated years of changes, with runs of up to 40 days and leap days, as well as old screens, simultaneous answers, crashes, and a book of 1,500 promises on the built server.
 
     stet prove --thorough && stet test --thorough --scripts
 
