@@ -112,9 +112,13 @@ pub fn overdue(db: State, today: Date) -> List<RemembranceKey> {
   rows = db.remembrances.all().to_list()
   for at, (key, placed) in rows {
     invariant every other in found { waits_too_long(db, other, today) }
-    invariant every (done, _) in rows[..at] { found.has(done) or not waits_too_long(db, done, today) }
+    invariant every (done, _) in rows[..at] {
+      found.has(done) or not waits_too_long(db, done, today)
+    }
 
-    if not placed.has_begun(today) and is_overdue(db.promise(key.0), key.1, placed) { found.push(key) }
+    if not placed.has_begun(today) and is_overdue(db.promise(key.0), key.1, placed) {
+      found.push(key)
+    }
   }
 
   found
