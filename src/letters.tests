@@ -5,7 +5,11 @@ import ./answers { guest_master, promised }
 import ./feasts { bars }
 import ./limits { sets_limit }
 import ./main { play }
+import ./people { invited }
 import ./requests { asks, seen }
+
+const released =
+  "Our promise is released, and the name that you gave us will no longer be read each year."
 
 fn letters_to(name: Str, since: Checkpoint) -> List<Text> {
   since.outgoing_calls("MAIL {name}@example.com").map(call => call.body)
@@ -53,5 +57,61 @@ test "a guest is told that a request was declined" with scenarios {
     master.send(Server.answers.decline(seen(master, asks(ann, "Rex", 5, 4)), ""))
     wait(1h)
     expect letters_to("ann", since).map(it => it.contains("couldn't accept")) == [true]
+  })
+}
+
+test "a released promise gets a last letter, whoever releases it" with scenarios {
+  play(() => {
+    (master, ann) = (guest_master(), joined("ann"))
+    id = promised(master, ann, "Edith", 5, 4)
+    wait(1h + 15m)
+
+    since = checkpoint()
+    releaser = if each(true, false) { master } else { ann }
+    releaser.send(Server.requests.release(seen(releaser, id)))
+    wait(14m)
+    expect letters_to("ann", since).is_empty()
+    wait(46m)
+    expect letters_to("ann", since).size == 1
+    expect letters_to("ann", since)[0].lines() == [released, "", "https://app.example/names/{id}"]
+  })
+}
+
+test "the letter about a release gives the days that have begun, unless they're over"
+    with scenarios {
+  play(() => {
+    (master, ann) = (guest_master(), joined("ann"))
+    id = promised(master, ann, "Edith", 3, 2, days: 3)
+    day_of_march = each(2..6)
+    wait((day_of_march - 1) * 24h)
+
+    since = checkpoint()
+    master.send(Server.requests.release(seen(master, id)))
+    wait(1h)
+    unfinished = if day_of_march <= 4 {
+      "The days that have begun will be finished:\n- 2–4 March 2027\n\n"
+    } else {
+      ""
+    }
+
+    expect letters_to("ann", since).map(it => it.lines().join("\n"))
+      == ["{released}\n\n{unfinished}https://app.example/names/{id}"]
+  })
+}
+
+test "the letter about a release replaces one that's waiting, and a disabled guest gets neither"
+    with scenarios {
+  play(() => {
+    (master, (ann, anns_id)) = (guest_master(), invited("ann"))
+    (since, is_disabled) = (checkpoint(), each(false, true))
+    id = promised(master, ann, "Edith", 5, 4)
+    wait(5m)
+    if is_disabled { master.send(Server.people.set_disabled(anns_id, true)) }
+    master.send(Server.requests.release(seen(master, id)))
+    wait(14m)
+    expect letters_to("ann", since).is_empty()
+    wait(1h)
+    expect letters_to("ann", since).size == if is_disabled { 0 } else { 1 }
+    expect letters_to("ann", since).all(it => it.starts_with(released))
   })
 }
