@@ -1,12 +1,13 @@
 import calls { Seen }
 import server/scenarios { Checkpoint, checkpoint, kill, start, wait }
-import ./account { joined }
+import ./account { joined, signed_in }
 import ./answers { guest_master, promised }
 import ./feasts { bars }
+import ./histories { History, act_out }
 import ./limits { sets_limit }
 import ./main { play }
 import ./people { invited }
-import ./requests { asks, seen }
+import ./requests { asks, dates_of, seen }
 
 const released =
   "Our promise is released, and the name that you gave us will no longer be read each year."
@@ -113,5 +114,29 @@ test "the letter about a release replaces one that's waiting, and a disabled gue
     wait(1h)
     expect letters_to("ann", since).size == if is_disabled { 0 } else { 1 }
     expect letters_to("ann", since).all(it => it.starts_with(released))
+  })
+}
+
+test "whatever is done, the last letter about a promise gives only days on which it's kept" (
+  history: History,
+) with scenarios {
+  set_time_limit(3m)
+  play(() => {
+    since = checkpoint()
+    promises = act_out(history)
+    wait(1h)
+
+    for made in promises {
+      guest = signed_in(made.guest.name)
+      letters = letters_to(made.guest.name, since)
+      last = letters.last_where(it => it.contains(made.id)) else panic("the guest never heard")
+      kept = dates_of(guest, made.id).map(dates => "- {dates}")
+      for line in last.lines() {
+        if line.contains(" 202") { expect kept.has(line) }
+      }
+
+      expect last.contains("is released") == made.is_released
+      expect last.contains("write again") == not made.is_released
+    }
   })
 }
