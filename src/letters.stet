@@ -1,5 +1,5 @@
-// Emails a guest when their request is answered, or its dates move. A letter leaves out the name,
-// since mail may be read by others.
+// Emails a guest when their request is answered, its dates move, or its promise is released. A
+// letter leaves out the name, since mail may be read by others.
 import smtp
 import time { Date }
 import server/backend { Tx }
@@ -8,7 +8,7 @@ import server/mail
 import ./book { Change }
 import ./mail_settings { Mailer }
 import ./state { database, Request, State }
-import ./years
+import ./years { Year }
 
 // A guest master often makes several changes in one sitting, and a guest needs only the outcome.
 const settling_time = 15m
@@ -68,9 +68,20 @@ fn news(db: State, request: Request, today: Date) -> Text? {
     :declined => "We're sorry that we couldn't accept your request."
     :accepted(number) => {
       coming = years.of_promise(db, number, today).filter(year => year.progress is not :read)
+      if db.promise(number).last_year is not none { return news_of_release(coming) }
       if coming.is_empty() { return none }
-      lines = coming.map(year => "- {year.dates.in_words()}").join("\n")
-      "The name that you gave us will be read on:\n{lines}\n\nWe'll write again if a date moves."
+      "The name that you gave us will be read on:\n{listed(coming)}\n\nWe'll write again if a date moves."
     }
   }
+}
+
+// A release leaves only the remembrances that have begun.
+fn news_of_release(unfinished: [Year]) -> Text {
+  ended = "Our promise is released, and the name that you gave us will no longer be read each year."
+  if unfinished.is_empty() { return ended }
+  "{ended}\n\nThe days that have begun will be finished:\n{listed(unfinished)}"
+}
+
+fn listed(remembrances: [Year]) -> Text {
+  remembrances.map(year => "- {year.dates.in_words()}").join("\n")
 }

@@ -33,7 +33,7 @@ test "an acceptance and the moves that follow it make one letter, without the na
   })
 }
 
-test "only the guest whose dates move is written to, whatever moves them" with scenarios {
+test "only the guest whose dates move is told of a move, whatever moves them" with scenarios {
   play(() => {
     (master, ann, bo) = (guest_master(), joined("ann"), joined("bo"))
     anns = promised(master, ann, "Edith", 5, 4)
@@ -43,11 +43,12 @@ test "only the guest whose dates move is written to, whatever moves them" with s
     since = checkpoint()
     _ = sets_limit(master, "2027-04-01", 1)
     wait(1h)
+    expect letters_to("ann", since).is_empty()
     ann.send(Server.requests.release(seen(ann, anns)))
     wait(1h)
     expect letters_to("bo", since).map(it => Text(it.lines()[1]))
       == ["- 5 May 2027", "- 4 May 2027"]
-    expect letters_to("ann", since).is_empty()
+    expect letters_to("ann", since).map(it => Text(it.lines()[0])) == [released]
   })
 }
 

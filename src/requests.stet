@@ -175,6 +175,7 @@ export mutation release(user: User, edit db: State, edit tx: Tx, seen: Seen<Aske
   if access.request(db, user, id).answer is :accepted(number) and asked.status is :promised {
     changes = book.release(edit db, number, db.today(tx.now))
     _ = letters.write_about_moves(db, edit tx, changes)
+    letters.write_about(edit tx, id)
   } else {
     fail calls.invalid("There's no promise here to release.")
   }
