@@ -2,8 +2,10 @@ import test_tabs { BrowserTab, css }
 import server/scenarios { TestClient, anonymous, kill, start, wait }
 import ./account { joined }
 import ./answers { accepts, guest_master, promised }
+import ./book { date }
 import ./main { play }
 import ./people { invited }
+import ./reading
 import ./roles { Role }
 
 // Asks for a departed person, and returns the request's id.
@@ -19,6 +21,11 @@ pub fn seen(reader: TestClient, id: Str) -> Seen<Asked> {
 // A request's dates for each year, in words.
 pub fn dates_of(reader: TestClient, id: Str) -> List<Text> {
   reader.send(Server.requests.one(id)).followed.years.map(year => year.dates.in_words())
+}
+
+fn renames(user: TestClient, id: Str, name: Str) {
+  was = seen(user, id).value.wording
+  _ = user.send(Server.requests.correct(id, Edit.of(was, Wording { ..was, name })))
 }
 
 fn fill_in(tab: BrowserTab, name: Str, day: Str, month: Str, days: Str) {
@@ -204,5 +211,49 @@ test "a guest can't ask for a name twice by correcting another request" with sce
     tab.type("Name to be read", "WALTER")
     tab.click("Save")
     expect tab.texts(css("h1")) == ["WALTER"]
+  })
+}
+
+test "other spaces or unseen characters don't make a new name, but other letters do"
+    with scenarios {
+  play(() => {
+    ann = joined("ann")
+    (_, other) = (asks(ann, "Edith Marsh", 5, 3), asks(ann, "Walter", 5, 3))
+    repeats: [Str] = [
+      "Edith  Marsh",
+      "Edith\u{a0}Marsh",
+      "Edith\nMarsh",
+      "Edith Marsh\u{200b}",
+      "Ed\u{ad}ith Marsh",
+    ]
+
+    for name in repeats {
+      expect asks(ann, name, 5, 3) fails e and e.message.contains("already asked")
+      expect renames(ann, other, name) fails e and e.message.contains("already asked")
+    }
+
+    _ = asks(ann, "EdithMarsh", 5, 3)
+    _ = asks(ann, "Édith Marsh", 5, 3)
+  })
+}
+
+test "a name with no letter or digit is refused, whoever puts it in" with scenarios {
+  play(() => {
+    (master, ann, name) = (guest_master(), joined("ann"), each("\u{3164}", "\u{2800}", "..."))
+    id = asks(ann, "Edith", 5, 3)
+    expect asks(ann, name, 5, 3) fails e and e.field == "name"
+    expect renames(ann, id, name) fails e and e.field == "name"
+    _ = accepts(master, id)
+    expect renames(master, id, name) fails e and e.field == "name"
+  })
+}
+
+test "a name in any script is taken, and is read as it was typed" with scenarios {
+  play(() => {
+    (master, ann) = (guest_master(), joined("ann"))
+    names: List<Text> = ["李明", "علی\u{200c}رضا", "٤٠", " Edith  Marsh"]
+    for name in names { _ = promised(master, ann, name, 5, 3) }
+    lines = master.send(Server.reading.list(date("2027-05-03"))).lines
+    expect lines.map(line => line.spoken.name) == names
   })
 }
