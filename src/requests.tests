@@ -257,3 +257,83 @@ test "a name in any script is taken, and is read as it was typed" with scenarios
     expect lines.map(line => line.spoken.name) == names
   })
 }
+
+// What a reader sees, and two ways to type it. The other é has an unseen character inside it.
+table Glyph     | usual: Str | other: Str        | is_letter_or_digit: Bool {
+  e             | "e"        | "E"               | true
+  e_acute       | "\u{e9}"   | "E\u{34f}\u{301}" | true
+  han           | "李"       | "李"              | true
+  arabic_four   | "٤"        | "٤"               | true
+  dot           | "."        | "."               | false
+  empty_braille | "\u{2800}" | "\u{2800}"        | false
+}
+
+// The ends of each range of Unicode's White_Space, and of its Default_Ignorable_Code_Point.
+const white_space =
+  "\t\n\r \u{85}\u{a0}\u{1680}\u{2000}\u{200a}\u{2028}\u{2029}\u{202f}\u{205f}\u{3000}"
+
+const ignorable = "\u{ad}\u{34f}\u{61c}\u{115f}\u{1160}\u{17b4}\u{17b5}\u{180b}\u{180f}\u{200b}"
+  + "\u{200f}\u{202a}\u{202e}\u{2060}\u{206f}\u{3164}\u{fe00}\u{fe0f}\u{feff}\u{ffa0}\u{fff0}"
+  + "\u{fff8}\u{1bca0}\u{1bca3}\u{1d173}\u{1d17a}\u{e0000}\u{e0fff}"
+
+type Keystroke = glyph(Glyph, is_usual: Bool) | space(u8) | unseen(u8)
+type Typing = List<Keystroke> where it.size <= 12
+type Attempts = List<Typing> where it.size <= 6
+
+fn as_typed(typing: [Keystroke]) -> Text {
+  var text = ""
+  for stroke in typing {
+    match stroke {
+      :glyph(glyph, is_usual) => text.add(if is_usual { glyph.usual } else { glyph.other })
+      :space(which) => text.push_char(one_of(white_space, which))
+      :unseen(which) => text.push_char(one_of(ignorable, which))
+    }
+  }
+
+  text
+}
+
+fn one_of(choices: Str, which: Int) -> Char { choices.chars.list()[which % choices.char_count()] }
+
+fn as_seen(typing: [Keystroke]) -> Text {
+  var text = ""
+  for stroke in typing {
+    if stroke is :glyph(glyph, _) { text.add(glyph.usual) }
+    if stroke is :space(_) and not text.ends_with(" ") { text.add(" ") }
+  }
+
+  text.trim()
+}
+
+test "however a name is typed, it's taken exactly when it can be read and looks new" (
+  attempts: Attempts,
+  is_correction: Bool,
+) with scenarios {
+  play(() => {
+    ann = joined("ann")
+    var taken = Set<Text>()
+    for number, typing in attempts {
+      can_be_read = typing.any(it => it is :glyph(glyph, _) and glyph.is_letter_or_digit)
+      for spelling, name in [as_typed(typing), as_seen(typing)] {
+        if name.is_blank() { continue }  // A Name can't hold it, so it can't be sent.
+        refusal = refusal_of(() => {
+          id = asks(ann, if is_correction { "Soul {number} {spelling}" } else { name }, 5, 3)
+          if is_correction { renames(ann, id, name) }
+        })
+
+        if not can_be_read {
+          expect refusal.contains("letter or digit")
+        } else if taken.add(as_seen(typing)) {
+          expect refusal == ""
+        } else {
+          expect refusal.contains("already asked")
+        }
+      }
+    }
+  })
+}
+
+fn refusal_of(call: fn() fails calls.CallError) -> Text {
+  call() catch refusal { return refusal.message }
+  ""
+}
