@@ -30,7 +30,10 @@ The book:
 - Once a guest's letters have gone out, the last one about a promise gives no coming day on which the name won't be read, unless their account was disabled.
 
 ## Other rules that a user would notice
-- A request is for one name, on 1 to 40 days in a row. The same name and date can't be asked for twice by one person, even by correcting their own request, and each may have 30 requests waiting. Names that differ only in case or in the spaces at their ends count as the same.
+- A request is for one name, on 1 to 40 days in a row. The same name and date can't be asked for twice by one person, even by correcting their own request, and each may have 30 requests waiting. A guest master's correction of someone else's request isn't checked for a repeat.
+- Names are compared without their case, the spaces at their ends or Unicode's default ignorable characters, and any run of white space, line breaks included, counts as one space. Each name is kept as it was typed.
+- A name to be read needs a letter or a decimal digit, in any script, that isn't one of those ignorable characters. That goes for asking and for anyone's correction, even one that leaves the name alone.
+- A saved request whose name is blank or repeated by those rules still opens, can be accepted, and is read.
 - The book is written for this year and the next two, and gains a year within a day of New Year.
 - Twelve names are read in a day until the guest master says otherwise. A limit is from 1 to 1,000, holds from its date until the next limit, and replaces one that starts on the same date.
 - A feast or a limit that would break into a remembrance that has begun is refused.

@@ -6,6 +6,8 @@ A monastery's book of promised prayers. **Guests** ask for a name to be read eac
 
 Open http://127.0.0.1:8081 and sign in with those, as the guest master. Invite the monks from Settings, under People and roles. Guests join by themselves. With no mail settings, each email is printed, including the codes for joining. It needs Node 22.15 or later, and test/full_book.py needs Python 3.
 
+A guest can't repeat a name by changing its case, its white space or its unseen characters. Other look-alikes, such as a Cyrillic "а" for a Latin "a", are left to the guest master, who reads each request before accepting it.
+
 Any guest master can demote or disable another.
 
 ## What's proved, and what's only tested

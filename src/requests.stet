@@ -1,7 +1,6 @@
 // What a guest does: asks for a name to be remembered, and follows what becomes of the request.
 import calls { Edit, Seen }
 import time { Date }
-import unicode
 import server/backend { Now, Tx, User }
 import server/private_rows { Private }
 import ../share/anniversary { Anniversary, Days }
@@ -10,6 +9,7 @@ import ./access
 import ./account
 import ./book
 import ./letters
+import ./names
 import ./state { Petition, Request, State }
 import ./years { Year }
 
@@ -97,6 +97,7 @@ export mutation ask(
   anniversary: Anniversary,
   days: Days,
 ) -> Text {
+  check_can_be_read(wording)
   check_may_ask(asked_by(db, user), wording, anniversary)
   id = tx.new_id()
   db.requests.insert(id, Request {
@@ -116,6 +117,13 @@ pub fn asked_by(db: State, user: User) -> List<Asked> {
   })
 }
 
+// This isn't a `where` on the name's type, since a saved request that fails it still has to open.
+fn check_can_be_read(wording: Wording) {
+  if not names.has_letter_or_digit(wording.name) {
+    fail calls.invalid("Enter a name with at least one letter or digit.", field: "name")
+  }
+}
+
 fn check_may_ask(earlier: [Asked], wording: Wording, anniversary: Anniversary) {
   if earlier.count(it => it.status is :waiting) >= max_waiting {
     fail calls.invalid(
@@ -128,8 +136,7 @@ fn check_may_ask(earlier: [Asked], wording: Wording, anniversary: Anniversary) {
 
 fn check_not_repeated(others: [Asked], wording: Wording, anniversary: Anniversary) {
   for other in others {
-    is_same = other.anniversary == anniversary
-      and unicode.name_key(other.wording.name) == unicode.name_key(wording.name)
+    is_same = other.anniversary == anniversary and names.are_same(other.wording.name, wording.name)
     if is_same and other.status is :waiting | :promised {
       fail calls.invalid("You've already asked for that name on that date.", field: "name")
     }
@@ -141,6 +148,7 @@ export mutation correct(user: User, edit db: State, id: Text, change: Edit<Wordi
   request = access.request_to_correct(db, user, id)
   saved = access.petition(db, user, id)
   wording = change.over(saved.wording)
+  check_can_be_read(wording)
   check_may_rename(own, id, wording)
   db.petitions.put(id, Private(request.guest_id, Petition { ..saved, wording }))
   wording
@@ -154,7 +162,7 @@ fn check_may_rename(own: [Asked], id: Str, wording: Wording) {
   }
 
   renamed = own.first_where(it => it.id == id) else return
-  if unicode.name_key(renamed.wording.name) == unicode.name_key(wording.name) { return }
+  if names.are_same(renamed.wording.name, wording.name) { return }
   check_not_repeated(own, wording, renamed.anniversary)
 }
 

@@ -248,6 +248,19 @@ test "a name with no letter or digit is refused, whoever puts it in" with scenar
   })
 }
 
+test "both forms show the refusal of a blank name at the name's field" with scenarios, test_tabs {
+  play(() => {
+    (master, ann, is_correction) = (guest_master(), joined("ann"), each(false, true))
+    id = promised(master, ann, "Edith", 5, 3)
+    tab = if is_correction { master.open_tab("/names/{id}") } else { ann.open_tab("/ask") }
+    if is_correction { tab.click("Correct the words") } else { fill_in(tab, "", "3", "May", "1") }
+    tab.type("Name to be read", "\u{3164}")
+    tab.click(if is_correction { "Save" } else { "Send the request" })
+    expect tab.attribute("Name to be read", "aria-invalid") == "true"
+    expect tab.has_text(css("form"), "Enter a name with at least one letter or digit.")
+  })
+}
+
 test "a name in any script is taken, and is read as it was typed" with scenarios {
   play(() => {
     (master, ann) = (guest_master(), joined("ann"))
@@ -336,4 +349,15 @@ test "however a name is typed, it's taken exactly when it can be read and looks 
 fn refusal_of(call: fn() fails calls.CallError) -> Text {
   call() catch refusal { return refusal.message }
   ""
+}
+
+test "a repeat that's saved already can still be corrected, but not into another repeat" {
+  anniversary = Anniversary { month: 5, day: 3 }
+  own = ["Edith Marsh", "Edith  Marsh", "\u{3164}"].map(name => {
+    wording = Wording { name, intention: :departed }
+    Asked { id: name, wording, anniversary, days: 1, status: :waiting }
+  })
+
+  expect check_may_rename(own, own[1].id, Wording { ..own[1].wording, note: "My aunt" }) succeeds
+  expect check_may_rename(own, own[2].id, own[1].wording) fails _
 }

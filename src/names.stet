@@ -1,0 +1,22 @@
+// Judges a name to be read by what a reader would see of it. The name itself is kept as it was
+// typed.
+import unicode
+
+// Case and unseen characters don't count, and any run of white space is one space.
+pub fn are_same(one: Str, other: Str) -> Bool { key(one) == key(other) }
+
+pub fn has_letter_or_digit(name: Str) -> Bool {
+  visible(name).chars.any(char => unicode.is_letter(char) or unicode.is_digit(char))
+}
+
+// Unseen characters go first, since one may be between two spaces, or a letter and its accent.
+fn key(name: Str) -> Text { unicode.name_key(unicode.words(visible(name)).join(" ")) }
+
+fn visible(name: Str) -> Text {
+  var kept = ""
+  for char in name.chars {
+    if not unicode.is_default_ignorable(char) { kept.push_char(char) }
+  }
+
+  kept
+}
