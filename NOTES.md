@@ -1,14 +1,7 @@
 # Notes
 
 ## Open questions
-The brief leaves these open. Each says what the app does today.
-
-- **Should a moved remembrance move back when room opens?** It does, until it has begun. So it's off its date only while it has to be, but a guest's dates can change more than once. If its own date has passed, it comes forward to tomorrow at the earliest, though the days that it had weren't barred or full: removing a feast on 3 March can bring a novena from the 11th to the 4th. The other choice is to leave it on the days that the guest was told.
-- **Who wins at New Year,** when last year's remembrance spills onto the date of this year's? The promise that was accepted first, as on any other day.
-- **When is 29 February kept in a common year?** On 28 February.
-- **Can today's list change?** No, since it may have been read already. Changes begin tomorrow, and a promise that's accepted on or after its date begins the next year. But a guest master's correction of the words shows at once, on past lists too.
-- **What if the book is too full?** A promise, a feast or a change of limit is refused if it would place a remembrance, or put one off, so that it wasn't over before its date came round again. So a long promise can keep a feast out: with forty days promised, the feasts have to leave forty in a row each year, or the promise has to be released. The other choice is to take the feast and let the promise wait.
-- **May a remembrance ever wait longer than that?** Yes, after a release, a removed feast or a new year, which are never refused for want of room. The first two can let an earlier promise move back onto a later one's days. A new year can be too full if a low limit starts in the book's last year. Each New Year then puts the last promises off again, so **they aren't read at all until the limit is raised.** The guest master's first screen warns of any such remembrance until it has room or has begun, but nobody is emailed a warning. The other choices are to refuse such a limit, or to place every promise's earlier year before anyone's later one.
+- **Should guests be told of promises that were released before a release sent a letter?** They aren't, so such a guest's last letter may still list dates that won't be kept. The guest master can find them in The book, under Released, and write by hand. The other choice is to send them all the letter once, at an upgrade.
 
 ## Rules that always hold
 Who may do what:
@@ -21,12 +14,16 @@ Who may do what:
 
 The book:
 - Every promise is placed exactly once for each year, even if it moves past New Year.
-- A promise starts on its next date after the day that it's accepted.
+- A promise starts on its next date after the day that it's accepted. 29 February is kept on the 28th in a common year.
 - Consecutive days are never split, and never cut short.
 - No name is read on a feast day, and no day has more names than its limit.
-- Promises are placed in the order they were accepted, and that order never changes.
+- Promises are placed in the order they were accepted, and that order never changes. So the first accepted also wins at New Year, when last year's remembrance spills onto the date of this year's.
 - A remembrance moves only when one of its days is barred or full, and then to the next days with room.
-- What has been read, or has begun, is never moved or removed.
+- A move is counted from a remembrance's own date. Until it begins, it comes back toward that date when room opens, to tomorrow at the earliest.
+- Today's list is closed, and changes begin tomorrow. But a guest master's correction of the words shows at once, on past lists too.
+- What has been read, or has begun, is never moved or removed, and stays on the monks' lists.
+- A release ends every year that hasn't begun.
+- The monks' list for any day, past or to come, has exactly the names whose guests are shown that day.
 - Once a guest's letters have gone out, the last one about a promise gives no coming day on which the name won't be read, unless their account was disabled.
 
 ## Other rules that a user would notice
@@ -37,6 +34,8 @@ The book:
 - The book is written for this year and the next two, and gains a year within a day of New Year.
 - Twelve names are read in a day until the guest master says otherwise. A limit is from 1 to 1,000, holds from its date until the next limit, and replaces one that starts on the same date.
 - A feast or a limit that would break into a remembrance that has begun is refused.
+- A promise, a feast or a change of limit is refused if it leaves the book too full: if it would place a remembrance, or put one off, so that it wasn't over before its date came round again. So a long promise can keep a feast out.
+- A release, a removed feast and a new year are never refused for want of room, so they can leave a remembrance waiting past its next anniversary, even until the limit is raised. The guest master's first screen warns of it until it has room or has begun. Nobody is emailed a warning.
 - A guest can correct a request until it's answered. After that only a guest master can correct the words, and the date can't be changed.
 - Taking back a request that's waiting or declined erases it. Releasing a promise ends it for good, but a remembrance that has begun is finished.
 - A guest is emailed when their request is answered, its dates move, or its promise is released, whoever releases it. The letter goes 15 minutes after the last such change, and replaces one that's waiting. It has the dates and a link, but not the name.

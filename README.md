@@ -1,6 +1,6 @@
 # Guest Wing Remembrance Book
 
-A monastery's book of promised prayers. **Guests** ask for a name to be read each year, on one day or several in a row, and see their dates and why any has moved. **The guest master** answers the requests, enters each year's feasts and sets how many names are read in a day. **Monks** read each day's list from a screen or a printout. NOTES.md has the rules, and the questions that the brief left open.
+A monastery's book of promised prayers. **Guests** ask for a name to be read each year, on one day or several in a row, and see their dates and why any has moved. **The guest master** answers the requests, enters each year's feasts and sets how many names are read in a day. **Monks** read each day's list from a screen or a printout. NOTES.md has the rules, and a question that's still open.
 
     ADMIN_EMAIL=you@example.com ADMIN_PASSWORD=a-long-password stet run --watch
 
