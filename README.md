@@ -19,6 +19,7 @@ The proofs are about calls that return, so none says that the search for room en
 - None is put on a feast, or takes a day over its limit. A day's limit is the last one to have started, or 12 before the first.
 - An anniversary is on its own day of its own month, except that 29 February is the 28th in a common year.
 - The check for a full book refuses exactly when a remembrance that's new or put off wouldn't be over before its next anniversary.
+- A release ends a promise with a year that had begun, or leaves it no years at all. That the years before that one had begun too is only tested.
 
 **Proved of every change,** whichever mutation or job makes it (`State.rules` and src/book_rules.stet):
 - Nobody asks in someone else's name. A guest can't change another's request, release another's promise, or change the words of a request that's been answered.
@@ -36,7 +37,7 @@ The rules about releasing and about one remembrance a year are proved of a book 
 
 **Checked before each change is saved,** by code that's separate from the placing: those rules about changes, apart from that the daily job does its work, and three that aren't proved of every change. No day is overfilled, even by remembrances that have begun. Each remembrance still to begin has the first days with room, which catches a change that forgets to rewrite the book. And no change turns the date back. A change that fails these saves nothing.
 
-**Only tested:** that a valid request, answer, feast or limit is accepted; that a release ends the years to come; that the reading lists and a guest's dates follow the saved rows; that the guest master's queries refuse everyone else, and a monk's list has no notes; that the server runs the daily job; time zones; repeated requests and the limit of 30; the preview of a request's dates; which dates are provisional; the cause that a refusal gives; the suggested feasts; the emails; and all that the page shows. The tests include generated years of changes, with runs of up to 40 days and leap days, as well as old screens, simultaneous answers, crashes, and a book of 1,500 promises on the built server.
+**Only tested:** that a valid request, answer, feast or limit is accepted; that the reading lists and a guest's dates follow the saved rows; that the guest master's queries refuse everyone else, and a monk's list has no notes; that the server runs the daily job; time zones; repeated requests and the limit of 30; the preview of a request's dates; which dates are provisional; the cause that a refusal gives; the suggested feasts; the emails; and all that the page shows. The tests include generated years of changes, with runs of up to 40 days and leap days, as well as old screens, simultaneous answers, crashes, and a book of 1,500 promises on the built server.
 
     stet prove --thorough && stet test --thorough --scripts
 

@@ -271,6 +271,12 @@ pub fn add_promise(edit db: State, take promise: Promise) -> Int {
 
 // Ends a promise. What has begun is finished, and stays in the book.
 pub fn release(edit db: State, number: Int, today: Date) -> List<Change> {
+  // The promise ends with a year that had begun, or has no years left at all.
+  claim db.promises.row(number) is some(ended)
+    and ended.last_year is some(last)
+    and (last < ended.first_year
+      or ((old db).remembrances.row((number, last)) is some(placed) and placed.first_day <= today))
+
   var promise = db.promise(number)
   promise.last_year = remove_coming_years(edit db, number, today) else (promise.first_year - 1)
   db.promises.put(number, promise)

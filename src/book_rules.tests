@@ -289,7 +289,9 @@ fn apply(edit db: State, season: Season, step: Step, today: Date) {
     :accept_longest(offset) => accept(edit db, season.anniversary(offset), longest_run, today)
     :accept_leap_day(days) => accept(edit db, Anniversary { month: 2, day: 29 }, days, today)
     :release(number) if db.promises.get(number) is some(kept) and kept.last_year is none => {
+      begun = db.remembrances.all().under(number).values().filter(it => it.first_day <= today)
       _ = book.release(edit db, number, today)
+      expect db.remembrances.all().under(number).values() == begun
     }
     :toggle_feast(offset) if db.feasts.has(dates.later(today, offset + 1)) => {
       db.feasts.remove(dates.later(today, offset + 1))

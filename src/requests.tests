@@ -1,6 +1,6 @@
 import test_tabs { BrowserTab, css }
 import server/scenarios { TestClient, anonymous, kill, start, wait }
-import ./account { joined }
+import ./account { joined, signed_in }
 import ./answers { accepts, guest_master, promised }
 import ./book { date }
 import ./main { play }
@@ -159,6 +159,20 @@ test "a promise that's released during its days is finished, and then ends"
     wait(48h)
     tab.reload()
     expect tab.is_visible("Read")
+  })
+}
+
+test "a release ends this year's remembrance too, though an earlier year's has been read"
+    with scenarios {
+  set_time_limit(2m)
+  play(() => {
+    id = promised(guest_master(), joined("ann"), "Edith", 5, 4)
+    wait(366 * 24h)
+    master = guest_master()
+    master.send(Server.requests.release(seen(master, id)))
+    expect dates_of(signed_in("ann"), id) == ["4 May 2027"]
+    list = master.send(Server.reading.list(date("2028-05-04")))
+    expect list.today == date("2028-03-01") and list.lines.is_empty()
   })
 }
 
