@@ -1,13 +1,20 @@
 import test_tabs { css }
-import server/scenarios { wait }
+import server/scenarios { TestClient, wait }
 import ../share/anniversary { Anniversary }
 import ../share/wording { Wording }
-import ./account { joined }
+import ./account { joined, signed_in }
 import ./answers { accepts, guest_master, promised }
 import ./book { date }
+import ./histories { History, act_out }
+import ./limits { sets_limit }
 import ./main { play }
 import ./people { invited }
-import ./requests { asks }
+import ./requests { asks, seen }
+
+fn listed(reader: TestClient, day: Date) -> List<Text> {
+  lines = reader.send(Server.reading.list(day)).lines
+  lines.map(line => "{line.spoken.name}, {line.day_of_run} of {line.days}")
+}
 
 test "a monk reads each day's names by intention, in the order of acceptance"
     with scenarios, test_tabs {
@@ -87,5 +94,58 @@ test "a guest can't see the reading list or the calendar" with scenarios, test_t
     ann = joined("ann")
     expect ann.open_tab("/reading").is_visible("The reading list is only for the community.")
     expect ann.send(Server.reading.month(none)) fails e and e.kind is :forbidden
+  })
+}
+
+test "a released promise stays on the lists for the days that had begun" with scenarios, test_tabs {
+  play(() => {
+    (master, (monk, _)) = (guest_master(), invited("bede", :monk))
+    id = promised(master, joined("ann"), "Edith", 3, 2, days: 3)
+    wait(48h)
+    master.send(Server.requests.release(seen(master, id)))
+    wait(each(0h, 48h))
+    expect [2, 3, 4, 5].map(day => listed(monk, date("2027-03-0{day}")).join("; "))
+      == ["Edith, 1 of 3", "Edith, 2 of 3", "Edith, 3 of 3", ""]
+    expect monk.open_tab("/reading?day=2027-03-02").texts(css(".leaf .name")) == ["Edith"]
+  })
+}
+
+test "a list has every name, when the limit is above the usual one" with scenarios, test_tabs {
+  play(() => {
+    (master, ann) = (guest_master(), joined("ann"))
+    _ = sets_limit(master, "2027-04-01", 14)
+    names = List.filled_by(15, i => "Soul {i + 1}")
+    for name in names { _ = promised(master, ann, name, 5, 4) }
+
+    tab = invited("bede", :monk).0.open_tab("/reading?day=2027-05-04")
+    expect tab.texts(css(".leaf .name")) == names[..14]
+    tab.click("Day after")
+    expect tab.texts(css(".leaf .name")) == ["Soul 15"]
+  })
+}
+
+test "whatever is done, each day's list has exactly the names whose guests are shown that day" (
+  history: History,
+) with scenarios {
+  set_time_limit(3m)
+  play(() => {
+    var shown = Map<Date, List<Text>>()
+    for made in act_out(history) {
+      followed = signed_in(made.guest.name).send(Server.requests.one(made.id)).followed
+      for year in followed.years {
+        days = year.dates.first.through(year.dates.last)
+        for i, day in days {
+          shown.get_or_insert(day, []).push("{followed.asked.wording.name}, {i + 1} of {days.size}")
+        }
+      }
+    }
+
+    // A name could be left behind on a day that no guest is shown any longer.
+    for year in [2027, 2028] {
+      for day in 1..=15 { _ = shown.get_or_insert(Date { year, month: 3, day }, []) }
+    }
+
+    master = guest_master()
+    for day, names in shown { expect listed(master, day) == names }
   })
 }
