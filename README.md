@@ -31,13 +31,15 @@ The proofs are about calls that return, so none says that the search for room en
 
 The rules about releasing and about one remembrance a year are proved of a book that this program has written from the start. Rows that another release saved are checked when the server starts.
 
+**Proved of the monks' lists and the guests' dates** (src/reading.stet and src/years.stet): a day's list, past or to come, has one line for each saved remembrance that falls on that day, in the order of acceptance, and no others. The dates that are worked out for a promise cover exactly the days of its saved remembrances. Looking up a promise's words, a line's "day 2 of 3", and that a guest is given their own promise's dates are only tested.
+
 **Proved of the guest master's reminders** (src/reminders.stet): they hold a warning exactly when a remembrance that hasn't begun won't be over before its next anniversary. Its count and its date, and that the page shows it, are only tested.
 
 **Proved of what a guest is sent** (src/privacy.stet): changing the name, the note or the reply in someone else's request makes no difference to what `account.me` or any export in src/requests.stet returns or refuses, apart from a new request's id, which isn't compared. The same goes for a monk who calls those. The reading list and the calendar refuse every guest. The compiler checks that only src/access.stet can look at a request's saved words. The proof doesn't cover timing, emails, the exports for signing in, or an export that's added later. A guest can tell from their own dates that a day is full.
 
 **Checked before each change is saved,** by code that's separate from the placing: those rules about changes, apart from that the daily job does its work, and three that aren't proved of every change. No day is overfilled, even by remembrances that have begun. Each remembrance still to begin has the first days with room, which catches a change that forgets to rewrite the book. And no change turns the date back. A change that fails these saves nothing.
 
-**Only tested:** that a valid request, answer, feast or limit is accepted; that the reading lists and a guest's dates follow the saved rows; that the guest master's queries refuse everyone else, and a monk's list has no notes; that the server runs the daily job; time zones; repeated requests and the limit of 30; the preview of a request's dates; which dates are provisional; the cause that a refusal gives; the suggested feasts; the emails; and all that the page shows. The tests include generated years of changes, with runs of up to 40 days and leap days, as well as old screens, simultaneous answers, crashes, and a book of 1,500 promises on the built server.
+**Only tested:** that a valid request, answer, feast or limit is accepted; that a monk isn't refused a list; that the guest master's queries refuse everyone else, and a monk's list has no notes; that the server runs the daily job; time zones; repeated and blank names, and the limit of 30; the preview of a request's dates; which dates are provisional; the cause that a refusal gives; the suggested feasts; the emails, including that the last one about a promise gives only days that are kept; and all that the page shows. The tests include generated years of changes, with runs of up to 40 days and leap days, and generated histories that check the letters and the lists, as well as old screens, simultaneous answers, crashes, and a book of 1,500 promises on the built server.
 
     stet prove --thorough && stet test --thorough --scripts
 

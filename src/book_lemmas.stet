@@ -7,7 +7,7 @@ spec fn is_in_key_order(rows: [Row]) -> Bool {
   }
 }
 
-proof fn same_rows(a: [Row], b: [Row]) {
+pub proof fn same_rows(a: [Row], b: [Row]) {
   require is_in_key_order(a), is_in_key_order(b)
   require every row in a { b.has(row) }
   require every row in b { a.has(row) }

@@ -5,7 +5,7 @@ import server/backend { Now, User }
 import ../share/dates
 import ./access { Community, Spoken }
 import ./book
-import ./state { State }
+import ./state { Remembrance, RemembranceKey, State }
 
 // `is_written` is false for a year that the book hasn't reached.
 pub data Day { key date: Date, feast: Text?, names: Int, limit: Int, is_written: Bool }
@@ -18,6 +18,8 @@ pub data Month { today: Date, month: YearMonth, days: List<Day> }
 
 // Gives the names in the order that they were accepted. With no date, it's today's.
 export query list(user: User, db: State, now: Now, date: Date?) -> ReadingList {
+  claim if succeeds { is_list_for(db, date else db.today(now), result.lines) }
+
   (reader, today) = (access.community(user), db.today(now))
   chosen = date else today
   check_in_reach(chosen.year, today)
@@ -56,9 +58,16 @@ fn day(db: State, _reader: Community, date: Date, today: Date) -> Day {
 }
 
 fn lines(db: State, reader: Community, date: Date) -> List<Line> {
+  claim is_list_for(db, date, result)
+
+  rows = db.remembrances.all_with_key(it => it.day, date).to_list()
+  proof book.same_rows(rows, rows_on(db, date))
+
   var found = List<Line>()
-  for row in db.remembrances.all_with_key(it => it.day, date) {
-    ((number, year), placed) = (row.key(), row.value())
+  for at, ((number, year), placed) in rows {
+    invariant found.size == at
+    invariant every i in 0..at { found[i].spoken == access.spoken(db, reader, rows[i].0.0) }
+
     promise = db.promise(number)
     due = promise.anniversary.in_year(year)
     found.push(Line {
@@ -71,4 +80,16 @@ fn lines(db: State, reader: Community, date: Date) -> List<Line> {
   }
 
   found
+}
+
+// There's a line for each remembrance that falls on the day, in the order of the book.
+spec fn is_list_for(db: State, date: Date, found: [Line]) -> Bool {
+  rows = rows_on(db, date)
+  found.size == rows.size and every i, ((number, _), _) in rows {
+    any reader: Community { found[i].spoken == access.spoken(db, reader, number) }
+  }
+}
+
+spec fn rows_on(db: State, date: Date) -> [(RemembranceKey, Remembrance)] {
+  db.remembrances.entries().filter(((_, placed)) => placed.falls_on(date))
 }

@@ -53,6 +53,10 @@ pub data Remembrance { first_day: Date, days: Days }
 pub fn Remembrance.last_day(self) -> Date { dates.later(@first_day, @days - 1) }
 pub fn Remembrance.each_day(self) -> List<Date> { @first_day.through(@last_day()) }
 
+pub spec fn Remembrance.falls_on(self, day: Date) -> Bool {
+  0 <= day.day_number() - @first_day.day_number() < @days
+}
+
 // Today's list may have been read already, so a remembrance that starts today has begun.
 pub fn Remembrance.has_begun(self, today: Date) -> Bool { @first_day <= today }
 
@@ -63,7 +67,19 @@ pub data RemembranceIndexes { day: store.Index<Date> }
 
 pub RemembranceIndexes is store.Indexes<RemembranceKey, Remembrance> {
   fn add_keys(edit self, _key: RemembranceKey, remembrance: Remembrance) {
-    for day in remembrance.each_day() { @day.add(day) }
+    claim every day: Date {
+      @day.has(day) == ((old @day).has(day) or remembrance.falls_on(day))
+    }
+
+    spec var added = 0
+    for day in remembrance.each_day() {
+      invariant every other: Date {
+        @day.has(other) == ((old @day).has(other) or remembrance.each_day()[..added].has(other))
+      }
+
+      @day.add(day)
+      spec added += 1
+    }
   }
 }
 

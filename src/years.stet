@@ -3,7 +3,7 @@ import time { Date }
 import server/store
 import ../share/dates { Span }
 import ../share/wording { Name }
-import ./state { Promise, Remembrance, State }
+import ./state { Promise, Remembrance, RemembranceKey, State }
 
 pub type Progress = read | being_read | coming
 
@@ -18,6 +18,13 @@ pub data Year {
 }
 
 pub fn of_promise(db: State, number: Int, today: Date) -> List<Year> {
+  // These are the days whose lists have the promise, by the claim in reading.stet.
+  claim every day: Date {
+    (any year in result { year.dates.first <= day <= year.dates.last }) == any key: RemembranceKey {
+      key.0 == number and db.remembrances.row(key) is some(placed) and placed.falls_on(day)
+    }
+  }
+
   promise = db.promise(number)
   db.remembrances.all()
     .under(number)
@@ -26,6 +33,10 @@ pub fn of_promise(db: State, number: Int, today: Date) -> List<Year> {
 }
 
 pub fn shown(db: State, promise: Promise, year: Int, placed: Remembrance, today: Date) -> Year {
+  claim every day: Date {
+    (result.dates.first <= day <= result.dates.last) == placed.falls_on(day)
+  }
+
   own = Remembrance { first_day: promise.anniversary.in_year(year), days: promise.days }
   Year {
     year,
