@@ -1,5 +1,5 @@
 import calls { Seen }
-import server/scenarios { Checkpoint, checkpoint, kill, start, wait }
+import server/scenarios { Checkpoint, PeerResponse, checkpoint, kill, set_peer, start, wait }
 import ./account { joined, signed_in }
 import ./answers { guest_master, promised }
 import ./feasts { bars }
@@ -115,6 +115,23 @@ test "the letter about a release replaces one that's waiting, and a disabled gue
     wait(1h)
     expect letters_to("ann", since).size == if is_disabled { 0 } else { 1 }
     expect letters_to("ann", since).all(it => it.starts_with(released))
+  })
+}
+
+test "a release has the last word, even if the letter before it is still on its way"
+    with scenarios {
+  play(() => {
+    (master, ann) = (guest_master(), joined("ann"))
+    id = promised(master, ann, "Edith", 5, 4)
+    set_peer("smtp", each(PeerResponse.slow(20s), PeerResponse.stall, PeerResponse.down))
+    wait(15m + 10s)
+    master.send(Server.requests.release(seen(master, id)))
+    wait(1m)
+
+    since = checkpoint()
+    set_peer("smtp", :ok)
+    wait(1h)
+    expect letters_to("ann", since).map(it => Text(it.lines()[0])) == [released]
   })
 }
 
