@@ -1,7 +1,8 @@
 # Notes
 
 ## Open questions
-- **Should guests be told of promises that were released before a release sent a letter?** They aren't, so such a guest's last letter may still list dates that won't be kept. The guest master can find them in The book, under Released, and write by hand. The other choice is to send them all the letter once, at an upgrade.
+- **Should a correction stop a letter from being marked as posted?** It doesn't, whether it's to a name to be read or to the correspondent's name or address, since a correction doesn't make a letter due either. So a letter that was printed before its address was corrected can still be marked. The other choice is to treat that letter as changed.
+- **Should a guest master's correction of a correspondent's promise be checked for a repeat?** It is, since he acts for them, as he did when he entered these as his own. The other choice is to leave it unchecked, like his correction of a guest's request.
 
 ## Rules that always hold
 Who may do what:
@@ -9,7 +10,8 @@ Who may do what:
 - A guest asks for names, sees their dates, and can take back or release their own. Guests see only the names they asked for.
 - A monk also sees each day's reading list and the calendar, but not who asked, a guest's note, or a request that hasn't been accepted.
 - Only a guest master accepts or declines a request, enters feasts, sets how many names are read in a day, and gives roles. They may open any request.
-- Nobody can ask in someone else's name.
+- Nobody can ask in another account's name. A guest master can write in a request for a correspondent, who has no account. It belongs to no account, not even his.
+- Only current guest masters see or change correspondents, their letters and their requests. Monks see only what's read aloud.
 - An answer is final, and after it only a guest master can change the request's words.
 
 The book:
@@ -25,9 +27,11 @@ The book:
 - A release ends every year that hasn't begun.
 - The monks' list for any day, past or to come, has exactly the names whose guests are shown that day.
 - Once a guest's letters have gone out, the last one about a promise gives no coming day on which the name won't be read, unless their account was disabled.
+- A paste is saved whole or not at all, in its order, after every earlier promise, exactly as if its lines were written in one by one.
+- A correspondent is listed as due a letter exactly when, for any of their promises, the last letter marked as posted gives a day after today on which it won't be read, or lacks the next day after today on which it will be read, or gives it as kept though it's now released. Having had no letter counts as an empty one.
 
 ## Other rules that a user would notice
-- A request is for one name, on 1 to 40 days in a row. The same name and date can't be asked for twice by one person, even by correcting their own request, and each may have 30 requests waiting. A guest master's correction of someone else's request isn't checked for a repeat.
+- A request is for one name, on 1 to 40 days in a row. The same name and date can't be asked for twice by one person, even by correcting their own request, and each may have 30 requests waiting. A guest master's correction of another account's request isn't checked for a repeat.
 - Names are compared without their case, the spaces at their ends or Unicode's default ignorable characters, and any run of white space, line breaks included, counts as one space. Each name is kept as it was typed.
 - A name to be read needs a letter or a decimal digit, in any script, that isn't one of those ignorable characters. That goes for asking and for anyone's correction, even one that leaves the name alone.
 - A saved request whose name is blank or repeated by those rules still opens, can be accepted, and is read.
@@ -38,8 +42,26 @@ The book:
 - A release, a removed feast and a new year are never refused for want of room, so they can leave a remembrance waiting past its next anniversary, even until the limit is raised. The guest master's first screen warns of it until it has room or has begun. Nobody is emailed a warning.
 - A guest can correct a request until it's answered. After that only a guest master can correct the words, and the date can't be changed.
 - Taking back a request that's waiting or declined erases it. Releasing a promise ends it for good, but a remembrance that has begun is finished.
-- A guest is emailed when their request is answered, its dates move, or its promise is released, whoever releases it. The letter goes 15 minutes after the last such change, and replaces one that's waiting. It has the dates and a link, but not the name.
+- A guest is emailed when their request is answered, its dates move, or its promise is released, whoever releases it. The letter goes 15 minutes after the last such change, and replaces one that's waiting. It has the dates and a link, but not the name. Releases from before these emails were sent get none.
 - The letter about a release says that the name will no longer be read each year. If a remembrance has begun and isn't over when the letter goes, it gives those dates and says that they'll be finished. It gives no other dates to come, and doesn't promise to write again.
 - A remembrance is shown as provisional until its year has at least one feast. If its days run or move past New Year, so must each year that they reach.
 - Disabling a guest's account stops their emails, but their promises are still kept.
 - "Today" is the monastery's, in the time zone that the guest master sets, which is UTC at first. Changing the zone never turns the date back.
+
+Correspondents:
+- A correspondent has a name of up to 100 characters, with a letter or digit, and may have a postal address of up to 300. When both match, compared as names are, it's the same correspondent, who keeps the spelling that was saved. A correction can't make one into another.
+- A request that's written in is accepted at once, at the end of the book. Repeats are judged for each correspondent, in a correction too, and the limit of 30 doesn't apply. Nobody is emailed about it.
+- Requests that a guest master entered as his own stay his.
+
+The old book:
+- A paste has 1 to 1,000 lines that aren't blank. A blank line, which may have spaces or tabs, is skipped but numbered.
+- Tabs separate its columns: asked by, address, name to be read, date, days, intention, how to say it. The last three may be empty or missing, meaning 1, departed and nothing. An eighth column is a fault, even an empty one.
+- Spaces around a column are ignored, and so is the case of months and intentions. A date is a day in digits and a month's whole name. Quotation marks are ordinary characters.
+- A preview saves nothing. It gives each faulty line's number and its first fault. A line can repeat the book, or an earlier line that has no other fault. With no faults, it gives the first line that leaves the book too full, or else each line's first dates.
+- Confirming checks again. If the book has changed since the preview and the lines still fit, they're saved, though their dates may differ.
+
+Letters to post:
+- A letter has the correspondent's name and address, today's date, and each of their promises in the book's order: the name, and every remembrance that isn't over, marked if provisional. A released promise is shown as released, with any days still to be finished. Notes are left out.
+- Letters print singly or together, each starting a page, without the menus.
+- The screen keeps the letters as they were first shown, and says when newer ones are waiting. So marking them all never marks one that came after they were printed.
+- A letter isn't marked as posted if a promise has been added or released since it was shown, or its dates have moved or gained a year. The guest master is told which, and the others are marked. It's still marked if a date has only passed, or is no longer provisional.
