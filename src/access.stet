@@ -3,6 +3,7 @@
 import calls
 import server/backend { Staff, User }
 import server/private_rows { Private }
+import ../share/correspondent { Correspondent }
 import ../share/wording { Intention, Wording }
 import ./roles { Role }
 import ./state { Petition, Request, State }
@@ -28,17 +29,17 @@ pub fn request_to_answer(db: State, _staff: Staff, id: Str) -> Request {
 // A stranger gets the same answer as if there were no such request.
 pub fn request(db: State, user: User, id: Str) -> Request {
   claim if succeeds {
-    result.guest_id == user.id or user.role >= Role.guest_master.rank()
+    result.asker == :guest(user.id) or user.role >= Role.guest_master.rank()
   }
 
   saved = db.requests.get(id) else fail not_found()
-  if saved.guest_id != user.id and not is_guest_master(user) { fail not_found() }
+  if saved.asker != :guest(user.id) and not is_guest_master(user) { fail not_found() }
   saved
 }
 
 // The words that were accepted are read aloud, so a guest can't swap them afterward.
 pub fn may_correct(user: User, saved: Request) -> Bool {
-  is_guest_master(user) or (saved.guest_id == user.id and saved.answer is :waiting)
+  is_guest_master(user) or (saved.asker == :guest(user.id) and saved.answer is :waiting)
 }
 
 pub fn request_to_correct(db: State, user: User, id: Str) -> Request {
@@ -52,7 +53,7 @@ pub fn request_to_correct(db: State, user: User, id: Str) -> Request {
 
 // A guest master declines someone else's request, so that the guest can tell what became of it.
 pub fn may_take_back(user: User, saved: Request) -> Bool {
-  saved.guest_id == user.id and saved.answer is not :accepted(_)
+  saved.asker == :guest(user.id) and saved.answer is not :accepted(_)
 }
 
 pub fn check_may_take_back(db: State, user: User, id: Str) {
@@ -71,6 +72,16 @@ pub fn open_petition(user: User, stored: Private<Petition>) -> Petition? {
 
   reads_for = if is_guest_master(user) { stored.owner } else { user.id }
   copy try stored.read(private_rows.read_as(reads_for))
+}
+
+pub fn correspondent(db: State, user: User, id: Str) -> Correspondent {
+  claim succeeds
+    == (user.role >= Role.guest_master.rank() and db.correspondents.row(id) is not none)
+
+  missing = calls.not_found("There's no such correspondent.")
+  if not is_guest_master(user) { fail missing }
+  stored = db.correspondents.get(id) else fail missing
+  copy (stored.read(private_rows.read_as(stored.owner)) else never)
 }
 
 // A monk or a guest master. Only `community` can make one.

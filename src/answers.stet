@@ -5,7 +5,6 @@ import server/backend { Now, Staff, Tx, User }
 import server/private_rows { Private }
 import ../share/wording { Note }
 import ./access
-import ./account
 import ./book
 import ./letters
 import ./requests { Asked }
@@ -27,7 +26,7 @@ export query waiting(staff: Staff, db: State, now: Now) -> List<Waiting> {
     year = promise.first_year
     Waiting {
       proposal: proposal(db, staff, id, today),
-      guest: account.name_of(db, request.guest_id),
+      guest: requests.name_of(db, User.of_staff(staff), request.asker),
       asked_on: request.asked_on,
       first: years.shown(db, promise, year, room.first_days(promise, today), today),
     }
@@ -44,7 +43,7 @@ export mutation accept(staff: Staff, edit db: State, edit tx: Tx, seen: Seen<Pro
   db.requests.put(id, Request { ..request, answer: :accepted(number) })
   changes = book.rewrite_if_room(edit db, today)
   _ = letters.write_about_moves(db, edit tx, changes)
-  letters.write_about(edit tx, id)
+  letters.write_about(db, edit tx, id)
   years.of_promise(db, number, today).first() else panic("a new promise has an open year")
 }
 
@@ -55,8 +54,8 @@ export mutation decline(staff: Staff, edit db: State, edit tx: Tx, seen: Seen<As
   seen.check_unchanged(asked)
 
   db.requests.put(id, Request { ..request, answer: :declined })
-  db.petitions.put(id, Private(request.guest_id, Petition { wording: asked.wording, reply }))
-  letters.write_about(edit tx, id)
+  db.petitions.put(id, Private(request.asker.owner(), Petition { wording: asked.wording, reply }))
+  letters.write_about(db, edit tx, id)
 }
 
 fn proposal(db: State, staff: Staff, id: Str, today: Date) -> Proposal {

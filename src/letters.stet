@@ -18,7 +18,9 @@ data Letters {}
 
 Letters is jobs.Queue { name = "letters" }
 
-pub fn write_about(edit tx: Tx, request_id: Str) {
+// Nobody is emailed about a correspondent's promise.
+pub fn write_about(db: State, edit tx: Tx, request_id: Str) {
+  if db.requests.get(request_id)?.asker is some(:correspondent(_)) { return }
   Letters {}.remove_for(edit tx, request_id)
   Letters {}.add(edit tx, request_id, request_id)
 }
@@ -27,7 +29,7 @@ pub fn write_about(edit tx: Tx, request_id: Str) {
 pub fn write_about_moves(db: State, edit tx: Tx, changes: [Change]) -> Int {
   moves = changes.filter(change => change.was is not none)
   for number in Set.of(moves.map(change => change.key.0)) {
-    write_about(edit tx, db.promise(number).request_id)
+    write_about(db, edit tx, db.promise(number).request_id)
   }
 
   moves.size
@@ -47,7 +49,8 @@ pub fn send_all() {
 fn send(mailer: Mailer, site_url: Href, id: Str) {
   db = database.state()
   request = db.requests.get(id) else return
-  guest = database.members().get(request.guest_id) else return
+  :guest(user_id) = request.asker else return
+  guest = database.members().get(user_id) else return
   if guest.disabled { return }
 
   address = smtp.Address.parse_international(guest.name) else return

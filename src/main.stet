@@ -18,8 +18,12 @@ import ./privacy
 import ./routes
 import ./state { database }
 
-// Only access.stet can look at the words of a request.
-claim never uses private_rows.read_as except [access.open_petition, access.spoken]
+// Only access.stet can look at the words of a request, or at a correspondent's name and address.
+claim never uses private_rows.read_as except [
+  access.open_petition,
+  access.spoken,
+  access.correspondent,
+]
 
 fn main() {
   system.private_file_modes()  // so that this machine's other users can't read what it saves

@@ -1,9 +1,14 @@
-// Judges a name to be read by what a reader would see of it. The name itself is kept as it was
-// typed.
+// Judges a name or an address by what a reader would see of it. Each is kept as it was typed.
 import unicode
+import ../share/correspondent { Correspondent }
 
 // Case and unseen characters don't count, and any run of white space is one space.
 pub fn are_same(one: Str, other: Str) -> Bool { key(one) == key(other) }
+
+// Two correspondents who have the same identity are one person.
+pub type Identity = (Text, Text)
+
+pub fn identity(who: Correspondent) -> Identity { (key(who.name), key(who.address)) }
 
 pub fn has_letter_or_digit(name: Str) -> Bool {
   visible(name).chars.any(char => unicode.is_letter(char) or unicode.is_digit(char))

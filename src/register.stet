@@ -4,7 +4,7 @@ import time { Date }
 import server/backend { Now, Staff, User }
 import ../share/anniversary { a_leap_year }
 import ./access
-import ./account
+import ./requests
 import ./state { Promise, State }
 import ./years
 
@@ -38,7 +38,7 @@ fn entry(db: State, user: User, number: Int, promise: Promise, today: Date) -> E
     number,
     request_id,
     name: access.petition(db, user, request_id).wording.name,
-    guest: account.name_of(db, access.request(db, user, request_id).guest_id),
+    guest: requests.name_of(db, user, access.request(db, user, request_id).asker),
     date: anniversary.in_year(a_leap_year),
     days,
     next: next.map(year => if year.progress is :being_read { today } else { year.dates.first }),

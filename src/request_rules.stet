@@ -1,22 +1,35 @@
 // The tests that `State.rules` makes of who has changed what, and the rules about how a request's
 // rows belong together.
 import server/saved_state { Checks }
-import ./state { Answer, State }
+import ./state { Answer, Request, State }
 
+// A request never changes hands, and a new one is the user's own or a correspondent's.
 pub fn asks_as(user_id: Str, before: State, after: State) -> Bool {
   after.requests.all_changes(before.requests, (_, old_row, new_row) => {
-    new_row is none or new_row?.guest_id == (old_row?.guest_id else user_id)
+    asker = new_row?.asker else return true
+    match old_row {
+      some(was) => asker == was.asker
+      none => asker == :guest(user_id) or asker is :correspondent(_)
+    }
   })
 }
 
+pub fn leaves_correspondents(before: State, after: State) -> Bool {
+  after.correspondents.all_changes(before.correspondents, (_, _, _) => false)
+    and after.requests.all_changes(before.requests, (_, old_row, new_row) => {
+      old_row?.asker is not some(:correspondent(_))
+        and new_row?.asker is not some(:correspondent(_))
+    })
+}
+
 pub fn changes_own_requests(user_id: Str, before: State, after: State) -> Bool {
-  after.requests.all_old_rows(before.requests, request => request.guest_id == user_id)
+  after.requests.all_old_rows(before.requests, request => request.asker == :guest(user_id))
     and after.petitions.all_old_rows(before.petitions, petition => petition.owner == user_id)
 }
 
 pub fn changes_own_promises(user_id: Str, before: State, after: State) -> Bool {
   after.promises.all_old_rows(before.promises, promise => {
-    before.requests.get(promise.request_id)?.guest_id == user_id
+    before.requests.get(promise.request_id)?.asker == some(:guest(user_id))
   })
 }
 
@@ -57,6 +70,20 @@ pub fn check_rows(before: State, after: State, edit checks: Checks) {
     and after.petitions.all_changes(before.petitions, (id, _, _) => is_paired(after, id))
   checks.guard_rule("a request's words belong to the guest who asked", are_paired)
 
+  have_correspondents = after.requests.all_new_values(
+    before.requests,
+    it => it,
+    it => has_correspondent(after, it),
+  )
+    and after.correspondents.all_changes(
+      before.correspondents,
+      (_, _, new_row) => new_row is not none,
+    )
+  checks.guard_rule(
+    "a request that's written in is accepted, and its correspondent is kept",
+    have_correspondents,
+  )
+
   requests_agree = after.requests.all_changes(before.requests, (id, old_row, new_row) => {
     has_promise(after, id, old_row?.answer) and has_promise(after, id, new_row?.answer)
   })
@@ -83,7 +110,13 @@ pub spec fn are_answers_linked(db: State) -> Bool {
 pub proof fn new_state_has_answers_linked() { claim are_answers_linked(State {}) }
 
 fn is_paired(db: State, id: Str) -> Bool {
-  db.requests.get(id)?.guest_id == db.petitions.get(id)?.owner
+  db.requests.get(id)?.asker.owner() == db.petitions.get(id)?.owner
+}
+
+// This is true of any guest's request.
+fn has_correspondent(db: State, request: Request) -> Bool {
+  :correspondent(id) = request.asker else return true
+  db.correspondents.has(id) and request.answer is :accepted(_)
 }
 
 // This is true of any answer but an acceptance.

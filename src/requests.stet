@@ -10,7 +10,7 @@ import ./account
 import ./book
 import ./letters
 import ./names
-import ./state { Petition, Request, State }
+import ./state { Asker, Petition, Request, State }
 import ./years { Year }
 
 // Anyone can join, so this keeps one person from burying the guest master in requests.
@@ -81,10 +81,17 @@ export query one(user: User, db: State, now: Now, id: Text) -> Record {
   request = access.request(db, user, id)
   Record {
     followed: followed(db, user, id, db.today(now)),
-    guest: account.name_of(db, request.guest_id),
+    guest: name_of(db, user, request.asker),
     asked_on: request.asked_on,
     may_correct: access.may_correct(user, request),
     may_take_back: access.may_take_back(user, request),
+  }
+}
+
+pub fn name_of(db: State, user: User, asker: Asker) -> Text {
+  match asker {
+    :guest(user_id) => account.name_of(db, user_id)
+    :correspondent(id) => access.correspondent(db, user, id).name
   }
 }
 
@@ -101,7 +108,7 @@ export mutation ask(
   check_may_ask(asked_by(db, user), wording, anniversary)
   id = tx.new_id()
   db.requests.insert(id, Request {
-    guest_id: user.id,
+    asker: :guest(user.id),
     asked_on: db.today(tx.now),
     anniversary,
     days,
@@ -150,7 +157,7 @@ export mutation correct(user: User, edit db: State, id: Text, change: Edit<Wordi
   wording = change.over(saved.wording)
   check_can_be_read(wording)
   check_may_rename(own, id, wording)
-  db.petitions.put(id, Private(request.guest_id, Petition { ..saved, wording }))
+  db.petitions.put(id, Private(request.asker.owner(), Petition { ..saved, wording }))
   wording
 }
 
@@ -183,7 +190,7 @@ export mutation release(user: User, edit db: State, edit tx: Tx, seen: Seen<Aske
   if access.request(db, user, id).answer is :accepted(number) and asked.status is :promised {
     changes = book.release(edit db, number, db.today(tx.now))
     _ = letters.write_about_moves(db, edit tx, changes)
-    letters.write_about(edit tx, id)
+    letters.write_about(db, edit tx, id)
   } else {
     fail calls.invalid("There's no promise here to release.")
   }

@@ -7,17 +7,56 @@ import server/private_rows { Private }
 import server/saved_state
 import server/store
 import ../share/anniversary { Anniversary, Days }
+import ../share/correspondent { Correspondent }
 import ../share/dates
 import ../share/wording { Name, Note, Wording }
 import ./book
 import ./book_rules
+import ./names
 import ./request_rules
 import ./roles { Role }
 
 // An accepted request has the number of its promise.
 pub type Answer = waiting | accepted(Int) | declined
 
+// Each has an id, which for a guest is their account's.
+pub type Asker = guest(Text) | correspondent(Text)
+
+// Owns the private rows that belong to no account. An account's id never has a space in it.
+pub const the_house = "the house"
+
+// Whose the words of their requests are.
+pub fn Asker.owner(self) -> Text {
+  match self {
+    :guest(user_id) => user_id
+    :correspondent(_) => the_house
+  }
+}
+
 pub data Request {
+  asker: Asker,
+  asked_on: Date,
+  anniversary: Anniversary,
+  days: Days,
+  answer: Answer = :waiting,
+}
+
+pub Request is store.Row {
+  version = 2
+
+  fn upgrade(take old: RequestV1) -> Request {
+    Request {
+      asker: :guest(old.guest_id),
+      asked_on: old.asked_on,
+      anniversary: old.anniversary,
+      days: old.days,
+      answer: old.answer,
+    }
+  }
+}
+
+// A request as it was saved before there were correspondents.
+data RequestV1 {
   guest_id: Text,
   asked_on: Date,
   anniversary: Anniversary,
@@ -25,12 +64,31 @@ pub data Request {
   answer: Answer = :waiting,
 }
 
-pub data RequestIndexes { guest: store.Index<Text>, waiting: store.Index<Date> }
+pub RequestV1 is store.Row
+
+pub data RequestIndexes {
+  guest: store.Index<Text>,
+  correspondent: store.Index<Text>,
+  waiting: store.Index<Date>,
+}
 
 pub RequestIndexes is store.Indexes<Text, Request> {
   fn add_keys(edit self, _id: Text, request: Request) {
-    @guest.add(request.guest_id)
+    match request.asker {
+      :guest(user_id) => @guest.add(user_id)
+      :correspondent(id) => @correspondent.add(id)
+    }
+
     if request.answer is :waiting { @waiting.add(request.asked_on) }
+  }
+}
+
+pub data CorrespondentIndexes { identity: store.Index<names.Identity> }
+
+pub CorrespondentIndexes is store.Indexes<Text, Private<Correspondent>> {
+  fn add_keys(edit self, _id: Text, stored: Private<Correspondent>) {
+    identity = names.identity(stored.read_for_index(@identity))
+    @identity.add_unique(identity)
   }
 }
 
@@ -94,6 +152,8 @@ pub type State {
   pub user_names: store.Table<Text, Name> = store.Table(),  // by user id
   pub requests: store.Table<Text, Request, store.InMemory, RequestIndexes> = store.Table(),
   pub petitions: store.Table<Text, Private<Petition>> = store.Table(),  // by request id
+  pub correspondents: store.Table<Text, Private<Correspondent>, store.InMemory, CorrespondentIndexes> =
+    store.Table(),
 
   // The book. Promises are numbered from 1, in the order that they were accepted.
   pub promises: store.Table<Int, Promise> = store.Table(),
@@ -163,6 +223,12 @@ pub State is saved_state.Stored {
       is_master or request_rules.changes_own_requests(user_id, before, after),
     )
     proved require kept_requests
+
+    kept_correspondents = tx.keeps_rule(
+      "only a guest master changes correspondents, or writes in their requests",
+      is_master or request_rules.leaves_correspondents(before, after),
+    )
+    proved require kept_correspondents
 
     releases_own = is_master or request_rules.changes_own_promises(user_id, before, after)
     tx.guard_rule("a guest can release only their own promises", releases_own)

@@ -24,16 +24,15 @@ fn broken_rule_after(
 }
 
 fn put_request(edit db: State, id: Str, guest_id: Str) {
+  put_request_by(edit db, id, :guest(guest_id))
+}
+
+fn put_request_by(edit db: State, id: Str, asker: Asker) {
   anniversary = Anniversary { month: 5, day: 4 }
-  db.requests.put(id, Request {
-    guest_id,
-    asked_on: time.date(Moment.epoch()),
-    anniversary,
-    days: 1,
-  })
+  db.requests.put(id, Request { asker, asked_on: time.date(Moment.epoch()), anniversary, days: 1 })
 
   wording = Wording { name: "Edith", intention: :departed }
-  db.petitions.put(id, Private(guest_id, Petition { wording }))
+  db.petitions.put(id, Private(asker.owner(), Petition { wording }))
 }
 
 fn erase_request(edit db: State, id: Str) {
@@ -160,4 +159,50 @@ test "an answer is final" {
   expect broken_rule_after(db => answer(edit db, is_accepted), "ann", role, db => {
     _ = db.requests.update("edith", request => { request.answer = :waiting })
   }).contains("is final")
+}
+
+fn put_hale(edit db: State) {
+  db.correspondents.put("hale", Private(the_house, Correspondent { name: "Mrs Hale" }))
+}
+
+fn write_in_for_hale(edit db: State, id: Str) {
+  put_request_by(edit db, id, :correspondent("hale"))
+  accept(edit db, id)
+}
+
+test "only a guest master changes correspondents, or writes in their requests" {
+  role = each(Role.guest, Role.monk, Role.guest_master)
+  rule = if each(true, false) {
+    broken_rule("ann", role, put_hale)
+  } else {
+    broken_rule_after(put_hale, "ann", role, db => write_in_for_hale(edit db, "walter"))
+  }
+
+  expect if role is :guest_master { rule == "" } else { rule.contains("changes correspondents") }
+}
+
+test "a guest's request can't be handed to a correspondent" {
+  expect broken_rule_after(put_hale, "gm", :guest_master, db => write_in_for_hale(edit db, "edith"))
+    .contains("someone else's name")
+}
+
+test "a request that's written in is accepted, and its correspondent is kept" {
+  expect broken_rule_after(put_hale, "gm", :guest_master, db => {
+    match each(0..3) {
+      0 => put_request_by(edit db, "walter", :correspondent("hale"))
+      1 => db.correspondents.remove("hale")
+      else => {
+        put_request_by(edit db, "walter", :correspondent("nobody"))
+        accept(edit db, "walter")
+      }
+    }
+  }).contains("its correspondent is kept")
+}
+
+test "a request that was saved before there were correspondents stays its account's" (
+  was: RequestV1,
+) {
+  now = Request.upgrade(was)
+  expect now.asker == :guest(was.guest_id) and now.answer == was.answer
+  expect (now.asked_on, now.anniversary, now.days) == (was.asked_on, was.anniversary, was.days)
 }
