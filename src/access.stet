@@ -81,7 +81,7 @@ pub fn correspondent(db: State, user: User, id: Str) -> Correspondent {
   missing = calls.not_found("There's no such correspondent.")
   if not is_guest_master(user) { fail missing }
   stored = db.correspondents.get(id) else fail missing
-  copy (stored.read(private_rows.read_as(stored.owner)) else never)
+  (stored.read(private_rows.read_as(stored.owner)) else never).who
 }
 
 // A monk or a guest master. Only `community` can make one.

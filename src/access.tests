@@ -3,8 +3,11 @@ import server/access_test { Customer }
 import server/scenarios { Reply, TestClient, anonymous, checkpoint, wait }
 import server/two_worlds
 import ../share/anniversary { Anniversary }
+import ../share/correspondent { Correspondent }
+import ../share/wording { Intention }
 import ./account { joined, mailed_code, signed_in }
 import ./answers { accepts, promised }
+import ./correspondents
 import ./main { play }
 import ./people { invited }
 import ./requests { seen }
@@ -100,6 +103,14 @@ fn set_up_users(name: Str) -> Customer {
     (invited("monk-{name}", :monk), invited("left-{name}", :guest_master))
   _ = promised(admin, user, "{name}kept", 5, 4)
   user.send(Server.requests.release(seen(user, promised(admin, user, "{name}released", 6, 4))))
+  for intention in Intention.all {
+    who = Correspondent { name: "Mrs {name}sender", address: "{name}street" }
+    wording = Wording { name: "{name}{intention.name}", intention }
+    _ = admin.send(
+      Server.correspondents.write_in(:typed(who), wording, Anniversary { month: 7, day: 4 }, 1)
+    )
+  }
+
   _ = monk.send(Server.reading.month(YearMonth { year: 2027, month: 5 }))
   suggested = admin.send(Server.feasts.of_year(2028)).suggested
   _ = admin.send(Server.feasts.add(suggested[..2]))
@@ -110,6 +121,7 @@ fn set_up_users(name: Str) -> Customer {
     staff_only: [
       "/_calls/people/*", "/_calls/answers/*", "/_calls/feasts/*", "/_calls/house_time/*",
       "/_calls/limits/*", "/_calls/register/*", "/_calls/reminders/*", "/_calls/reading/*",
+      "/_calls/correspondents/*",
     ],
     refused: [(signed_out, "/_calls/account/me"), (monk, refused_to_monks)],
     leavers: [(leaver, admin.new_call(Server.people.set_disabled(leaver_id, true)))],

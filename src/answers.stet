@@ -63,7 +63,7 @@ fn proposal(db: State, staff: Staff, id: Str, today: Date) -> Proposal {
   Proposal { first_year: asked.anniversary.next_after(today).year, asked }
 }
 
-fn promise_for(request_id: Str, request: Request, today: Date) -> Promise {
+pub fn promise_for(request_id: Str, request: Request, today: Date) -> Promise {
   Request { anniversary, days, .. } = request
   Promise { request_id, anniversary, days, first_year: anniversary.next_after(today).year }
 }

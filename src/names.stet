@@ -15,7 +15,7 @@ pub fn has_letter_or_digit(name: Str) -> Bool {
 }
 
 // Unseen characters go first, since one may be between two spaces, or a letter and its accent.
-fn key(name: Str) -> Text { unicode.name_key(unicode.words(visible(name)).join(" ")) }
+pub fn key(name: Str) -> Text { unicode.name_key(unicode.words(visible(name)).join(" ")) }
 
 fn visible(name: Str) -> Text {
   var kept = ""

@@ -8,6 +8,7 @@ import ../share/wording { Wording }
 import ./access
 import ./account
 import ./book
+import ./correspondents
 import ./letters
 import ./names
 import ./state { Asker, Petition, Request, State }
@@ -125,7 +126,7 @@ pub fn asked_by(db: State, user: User) -> List<Asked> {
 }
 
 // This isn't a `where` on the name's type, since a saved request that fails it still has to open.
-fn check_can_be_read(wording: Wording) {
+pub fn check_can_be_read(wording: Wording) {
   if not names.has_letter_or_digit(wording.name) {
     fail calls.invalid("Enter a name with at least one letter or digit.", field: "name")
   }
@@ -157,13 +158,18 @@ export mutation correct(user: User, edit db: State, id: Text, change: Edit<Wordi
   wording = change.over(saved.wording)
   check_can_be_read(wording)
   check_may_rename(own, id, wording)
+  if request.asker is :correspondent(asker_id)
+      and not names.are_same(saved.wording.name, wording.name) {
+    correspondents.check_not_repeated(db, user, asker_id, wording, request.anniversary)
+  }
+
   db.petitions.put(id, Private(request.asker.owner(), Petition { ..saved, wording }))
   wording
 }
 
 // Otherwise a guest could ask for a name twice, by correcting another request to it.
 fn check_may_rename(own: [Asked], id: Str, wording: Wording) {
-  // A guest master can always correct someone else's.
+  // This never stops a guest master from correcting someone else's.
   claim if fails {
     any other in own { other.id == id }
   }

@@ -23,7 +23,7 @@ pub fn dates_of(reader: TestClient, id: Str) -> List<Text> {
   reader.send(Server.requests.one(id)).followed.years.map(year => year.dates.in_words())
 }
 
-fn renames(user: TestClient, id: Str, name: Str) {
+pub fn renames(user: TestClient, id: Str, name: Str) {
   was = seen(user, id).value.wording
   _ = user.send(Server.requests.correct(id, Edit.of(was, Wording { ..was, name })))
 }

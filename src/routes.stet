@@ -5,6 +5,7 @@ import server/jobs
 import ./account
 import ./account_mail
 import ./answers
+import ./correspondents
 import ./feasts
 import ./house_time
 import ./letters
@@ -28,6 +29,7 @@ pub fn config() -> http.Config {
 pub fn add(edit router: backend.Router) {
   account.add_routes(edit router)
   answers.add_routes(edit router)
+  correspondents.add_routes(edit router)
   feasts.add_routes(edit router)
   house_time.add_routes(edit router)
   limits.add_routes(edit router)

@@ -83,11 +83,14 @@ pub RequestIndexes is store.Indexes<Text, Request> {
   }
 }
 
+// A correspondent as they're saved. A field that's added here isn't sent to the page.
+pub data AddressCard { who: Correspondent }
+
 pub data CorrespondentIndexes { identity: store.Index<names.Identity> }
 
-pub CorrespondentIndexes is store.Indexes<Text, Private<Correspondent>> {
-  fn add_keys(edit self, _id: Text, stored: Private<Correspondent>) {
-    identity = names.identity(stored.read_for_index(@identity))
+pub CorrespondentIndexes is store.Indexes<Text, Private<AddressCard>> {
+  fn add_keys(edit self, _id: Text, stored: Private<AddressCard>) {
+    identity = names.identity(stored.read_for_index(@identity).who)
     @identity.add_unique(identity)
   }
 }
@@ -152,7 +155,7 @@ pub type State {
   pub user_names: store.Table<Text, Name> = store.Table(),  // by user id
   pub requests: store.Table<Text, Request, store.InMemory, RequestIndexes> = store.Table(),
   pub petitions: store.Table<Text, Private<Petition>> = store.Table(),  // by request id
-  pub correspondents: store.Table<Text, Private<Correspondent>, store.InMemory, CorrespondentIndexes> =
+  pub correspondents: store.Table<Text, Private<AddressCard>, store.InMemory, CorrespondentIndexes> =
     store.Table(),
 
   // The book. Promises are numbered from 1, in the order that they were accepted.

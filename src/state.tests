@@ -162,7 +162,9 @@ test "an answer is final" {
 }
 
 fn put_hale(edit db: State) {
-  db.correspondents.put("hale", Private(the_house, Correspondent { name: "Mrs Hale" }))
+  db.correspondents.put("hale", Private(the_house, AddressCard {
+    who: Correspondent { name: "Mrs Hale" },
+  }))
 }
 
 fn write_in_for_hale(edit db: State, id: Str) {

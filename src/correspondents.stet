@@ -1,0 +1,137 @@
+// The people who ask by letter or at the door, and the requests that are written in for them.
+import calls
+import fields
+import time { Date }
+import server/backend { Staff, Tx, User }
+import server/private_rows { Private }
+import ../share/anniversary { Anniversary, Days }
+import ../share/correspondent { Correspondent }
+import ../share/wording { Wording }
+import ./access
+import ./answers
+import ./book
+import ./letters
+import ./names
+import ./requests
+import ./state { AddressCard, Petition, Request, State, the_house }
+import ./years { Year }
+
+// One who's picked from the list goes by their id, since their address may have been corrected
+// meanwhile. One who's typed may turn out to be known too.
+pub type Sender = picked(Text) | typed(Correspondent)
+
+// Returns where the first remembrance was placed.
+export mutation write_in(
+  staff: Staff,
+  edit db: State,
+  edit tx: Tx,
+  sender: Sender,
+  wording: Wording,
+  anniversary: Anniversary,
+  days: Days,
+) -> Year {
+  (user, today) = (User.of_staff(staff), db.today(tx.now))
+  id = match sender {
+    :picked(id) => {
+      _ = access.correspondent(db, user, id)
+      copy id
+    }
+    :typed(who) => {
+      check_name(who, field: "sender.typed.name")
+      find_or_add(edit db, edit tx, who)
+    }
+  }
+
+  requests.check_can_be_read(wording)
+  check_not_repeated(db, user, id, wording, anniversary)
+  number = add_promise(edit db, edit tx, id, wording, anniversary, days, today)
+  changes = book.rewrite_if_room(edit db, today)
+  _ = letters.write_about_moves(db, edit tx, changes)
+  years.of_promise(db, number, today).first() else panic("a new promise has an open year")
+}
+
+fn check_name(who: Correspondent, field: Str) {
+  if not names.has_letter_or_digit(who.name) {
+    fail calls.invalid("Enter who asked, with at least one letter or digit.", field: field)
+  }
+}
+
+pub fn find(db: State, who: Correspondent) -> Text? {
+  db.correspondents.find(it => it.identity, names.identity(who))?.0
+}
+
+pub fn find_or_add(edit db: State, edit tx: Tx, who: Correspondent) -> Text {
+  if find(db, who) is some(known) { return known }
+  id = tx.new_id()
+  db.correspondents.insert(id, Private(the_house, AddressCard { who }))
+  id
+}
+
+// Saves a request that's accepted already, and returns its promise's number. The caller has to
+// rewrite the book.
+pub fn add_promise(
+  edit db: State,
+  edit tx: Tx,
+  correspondent_id: Str,
+  wording: Wording,
+  anniversary: Anniversary,
+  days: Days,
+  today: Date,
+) -> Int {
+  id = tx.new_id()
+  request = Request { asker: :correspondent(correspondent_id), asked_on: today, anniversary, days }
+  number = book.add_promise(edit db, answers.promise_for(id, request, today))
+  db.requests.insert(id, Request { ..request, answer: :accepted(number) })
+  db.petitions.insert(id, Private(the_house, Petition { wording }))
+  number
+}
+
+// A correspondent's promises, as their numbers and their requests' ids, in the book's order.
+pub fn promises_of(db: State, id: Str) -> List<(Int, Text)> {
+  var found = List<(Int, Text)>()
+  for (request_id, request) in db.requests.all_with_key(it => it.correspondent, id).to_list() {
+    if request.answer is :accepted(number) { found.push((number, request_id)) }
+  }
+
+  found.sorted()
+}
+
+// A correspondent can't have two promises with the same one of these, unless one is released.
+pub type RepeatKey = (Text, Anniversary)
+
+pub fn repeat_key(wording: Wording, anniversary: Anniversary) -> RepeatKey {
+  (names.key(wording.name), anniversary)
+}
+
+pub fn kept_names(db: State, user: User, id: Str) -> Set<RepeatKey> {
+  asked = promises_of(db, id).map(((_, request_id)) => requests.shown(db, user, request_id))
+  Set.of(
+    asked.filter(it => it.status is :promised).map(it => repeat_key(it.wording, it.anniversary))
+  )
+}
+
+pub const repeats_the_book = "This correspondent already has that name on that date."
+
+pub fn check_not_repeated(
+  db: State,
+  user: User,
+  id: Str,
+  wording: Wording,
+  anniversary: Anniversary,
+) {
+  if kept_names(db, user, id).has(repeat_key(wording, anniversary)) {
+    fail calls.invalid(repeats_the_book, field: "name")
+  }
+}
+
+pub data Listed { key id: Text, name: Text, address: Text, promises: Int }
+
+pub Listed is fields.Fields
+
+// `promises` counts those that are released too.
+export query list(staff: Staff, db: State) -> List<Listed> {
+  db.correspondents.all().keys().map(id => {
+    Correspondent { name, address } = access.correspondent(db, User.of_staff(staff), id)
+    Listed { id, name, address, promises: db.requests.count_by(it => it.correspondent, id) }
+  })
+}

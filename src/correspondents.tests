@@ -1,0 +1,128 @@
+import server/scenarios { TestClient, checkpoint, wait }
+import ./account { joined }
+import ./answers { guest_master, promised }
+import ./book { date }
+import ./limits { sets_limit }
+import ./main { play }
+import ./people { invited }
+import ./reading
+import ./register
+import ./requests { dates_of, renames, seen }
+
+pub const mrs_hale = Correspondent { name: "Mrs Hale", address: "2 Mill Lane" }
+pub const mr_okoro = Correspondent { name: "Mr Okoro" }
+
+// Writes in a departed person, and returns the request's id.
+pub fn writes_in(
+  master: TestClient,
+  who: Correspondent,
+  name: Str,
+  month: Int,
+  day: Int,
+  days: Int = 1,
+) -> Text {
+  wording = Wording { name, intention: :departed }
+  _ = master.send(
+    Server.correspondents.write_in(:typed(who), wording, Anniversary { month, day }, days)
+  )
+  copy (master.send(Server.register.entries()).last() else panic("it isn't in the book")).request_id
+}
+
+// Each correspondent's name, address and number of promises.
+pub fn everyone(master: TestClient) -> List<Text> {
+  master.send(Server.correspondents.list()).map(it => "{it.name}|{it.address}|{it.promises}")
+}
+
+test "a promise that's written in takes its turn in the book, and belongs to no account"
+    with scenarios {
+  play(() => {
+    (master, ann, (monk, _)) = (guest_master(), joined("ann"), invited("bede", :monk))
+    _ = sets_limit(master, "2027-04-01", 1)
+    edith = promised(master, ann, "Edith", 5, 4)
+    since = checkpoint()
+    walter = writes_in(master, mrs_hale, "Walter", 5, 4)
+    expect master.send(Server.register.entries()).map(it => "{it.number} {it.name} {it.guest}")
+      == ["1 Edith ann", "2 Walter Mrs Hale"]
+    expect dates_of(master, walter) == ["5 May 2027", "5 May 2028", "5 May 2029"]
+
+    list = monk.post_call(Server.reading.list(date("2027-05-05")))
+    expect list.contains("Walter") and not list.contains("Hale") and not list.contains("Mill")
+
+    wait(1h)
+    ann.send(Server.requests.release(seen(ann, edith)))
+    expect dates_of(master, walter) == ["4 May 2027", "4 May 2028", "4 May 2029"]
+    wait(1h)
+    master.send(Server.requests.release(seen(master, walter)))
+    wait(1h)
+    expect since.outgoing_calls("MAIL admin@example.com").is_empty()
+    expect since.outgoing_calls("MAIL ann@example.com").map(it => it.body.contains(edith))
+      == [true, true]
+    expect master.send(Server.requests.mine()).is_empty()
+    expect ann.send(Server.requests.mine()).map(it => it.asked.id) == [edith]
+  })
+}
+
+test "repeats are judged for each correspondent, however they're typed" with scenarios {
+  play(() => {
+    master = guest_master()
+    walter = writes_in(master, mrs_hale, "Walter", 5, 4)
+    for who in [mrs_hale, Correspondent { name: "mrs  hale", address: "2 mill lane" }] {
+      expect writes_in(master, who, "walter", 5, 4) fails e and e.message == repeats_the_book
+    }
+
+    _ = writes_in(master, Correspondent { ..mrs_hale, address: "9 High Street" }, "walter", 5, 4)
+    _ = writes_in(
+      master,
+      Correspondent { name: "MRS HALE", address: "2 Mill\nLane" },
+      "Walter",
+      5,
+      5,
+    )
+    master.send(Server.requests.release(seen(master, walter)))
+    _ = writes_in(master, mrs_hale, "Walter", 5, 4)
+    expect everyone(master) == ["Mrs Hale|2 Mill Lane|3", "Mrs Hale|9 High Street|1"]
+  })
+}
+
+test "a correction can't give a correspondent the same name twice" with scenarios {
+  play(() => {
+    master = guest_master()
+    _ = writes_in(master, mrs_hale, "Walter", 5, 4)
+    (hers, his) =
+      (writes_in(master, mrs_hale, "Joan", 5, 4), writes_in(master, mr_okoro, "Ada", 5, 4))
+    expect renames(master, hers, "walter") fails e and e.message == repeats_the_book
+    renames(master, hers, "JOAN")
+    renames(master, his, "Walter")
+  })
+}
+
+test "a correspondent may have more than 30 promises" with scenarios {
+  play(() => {
+    master = guest_master()
+    for day in 1..=31 { _ = writes_in(master, mrs_hale, "Walter", 5, day) }
+    expect everyone(master) == ["Mrs Hale|2 Mill Lane|31"]
+  })
+}
+
+test "a request that's refused leaves no new correspondent" with scenarios {
+  play(() => {
+    master = guest_master()
+    _ = sets_limit(master, "2027-03-02", 1)
+    for number in 1..=9 {
+      _ = writes_in(master, mrs_hale, "Soul {number}", 3, 2, days: 40)
+    }
+
+    expect writes_in(master, mr_okoro, "Ada", 3, 2, days: 40) fails e
+      and e.message.contains("too full")
+    expect writes_in(master, mr_okoro, "...", 3, 1) fails e and e.field == "name"
+    expect writes_in(master, Correspondent { name: "..." }, "Ada", 3, 1) fails e
+      and e.message.contains("who asked")
+
+    (wording, anniversary) =
+      (Wording { name: "Ada", intention: :departed }, Anniversary { month: 3, day: 1 })
+    expect master.send(
+      Server.correspondents.write_in(:picked("nobody"), wording, anniversary, 1)
+    ) fails e and e.kind is :not_found
+    expect everyone(master) == ["Mrs Hale|2 Mill Lane|9"]
+  })
+}
