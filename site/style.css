@@ -67,7 +67,8 @@ blockquote { margin: 0; padding: 0; font-style: italic; white-space: pre-line; o
 .pager a:hover { background: var(--muted) }
 .pager a[aria-current] { background: var(--primary); color: var(--primary-foreground) }
 .figure { font: 1.25rem var(--font-heading) }
-.zone { display: grid; gap: 0.35rem }
+.picker { display: grid; gap: 0.35rem }
+.address { white-space: pre-line; overflow-wrap: anywhere }
 .ticks { display: grid; gap: 0.4rem }
 .ticks label { display: flex; align-items: center; gap: 0.6rem }
 .ticks small { margin-inline-start: auto; white-space: nowrap }

@@ -1,3 +1,4 @@
+import test_tabs { css }
 import server/scenarios { TestClient, checkpoint, wait }
 import ./account { joined }
 import ./answers { guest_master, promised }
@@ -7,7 +8,7 @@ import ./main { play }
 import ./people { invited }
 import ./reading
 import ./register
-import ./requests { dates_of, renames, seen }
+import ./requests { dates_of, fill_in, renames, seen }
 
 pub const mrs_hale = Correspondent { name: "Mrs Hale", address: "2 Mill Lane" }
 pub const mr_okoro = Correspondent { name: "Mr Okoro" }
@@ -124,5 +125,39 @@ test "a request that's refused leaves no new correspondent" with scenarios {
       Server.correspondents.write_in(:picked("nobody"), wording, anniversary, 1)
     ) fails e and e.kind is :not_found
     expect everyone(master) == ["Mrs Hale|2 Mill Lane|9"]
+  })
+}
+
+test "the guest master writes in for a new correspondent, and then picks her"
+    with scenarios, test_tabs {
+  play(() => {
+    master = guest_master()
+    _ = writes_in(master, mr_okoro, "Ada", 6, 1)
+    office = master.open_tab("/book")
+    office.click("Write in a request")
+    office.type("Asked by", "...")
+    office.type("Postal address (optional)", "2 Mill Lane")
+    fill_in(office, "Walter", "4", "May", "3")
+    office.type("A note for the guest master (optional)", "Her husband")
+    office.click("Write it in")
+    expect office.attribute("Asked by", "aria-invalid") == "true"
+    office.type("Asked by", "Mrs Hale")
+    office.click("Write it in")
+    expect office.is_visible("Walter will first be read on 4–6 May 2027.")
+
+    office.click("Write in a request")
+    office.type("Asked by", "mill")
+    office.click(css("[role=option]", text: "Mrs Hale 2 Mill Lane"))
+    fill_in(office, "walter", "4", "May", "1")
+    office.click("Write it in")
+    expect office.has_text(css("form"), repeats_the_book)
+    office.type("Name to be read", "Joan")
+    office.click("Write it in")
+    expect office.texts(css("tbody td")).chunks(7).map(cells => cells[..3].join("|"))
+      == ["Ada|1|Mr Okoro", "Walter|2|Mrs Hale", "Joan|3|Mrs Hale"]
+    expect everyone(master) == ["Mr Okoro||1", "Mrs Hale|2 Mill Lane|2"]
+
+    office.click("Walter")
+    expect office.is_visible("Mrs Hale, on 1 March 2027") and office.is_visible("Her husband")
   })
 }

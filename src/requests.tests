@@ -28,7 +28,7 @@ pub fn renames(user: TestClient, id: Str, name: Str) {
   _ = user.send(Server.requests.correct(id, Edit.of(was, Wording { ..was, name })))
 }
 
-fn fill_in(tab: BrowserTab, name: Str, day: Str, month: Str, days: Str) {
+pub fn fill_in(tab: BrowserTab, name: Str, day: Str, month: Str, days: Str) {
   tab.type("Name to be read", name)
   tab.type("Day", day)
   tab.type("Month", month)

@@ -16,6 +16,7 @@ import ./record_screen
 import ./requests_screen
 import ./reset_screens
 import ./settings_screen
+import ./write_in_screen
 import ./welcome { Welcome }
 
 const config = site.Config {}

@@ -26,14 +26,18 @@ view AskScreen() at "/ask" in Shell {
       if @me.role is :guest_master { router.push("/requests") } else { router.push("/names") }
     }
   >
-    <WhoFields/>
-    <WhenFields/>
-    <label>
-      "A note for the guest master (optional)"
-      <textarea name="note" rows="3"></textarea>
-    </label>
+    <RequestFields/>
     <footer><button class="primary">"Send the request"</button></footer>
   </form>
+}
+
+pub view RequestFields() {
+  <WhoFields/>
+  <WhenFields/>
+  <label>
+    "A note for the guest master (optional)"
+    <textarea name="note" rows="3"></textarea>
+  </label>
 }
 
 view WhoFields() {

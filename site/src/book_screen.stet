@@ -25,7 +25,7 @@ view BookScreen() at "/book" in Shell {
       <h1>"The book"</h1>
       <p>"{@kept.with_noun("promise is", "promises are")} kept each year."</p>
     </hgroup>
-    <a class="button" href="/ask">"Write in a request"</a>
+    <a class="button" href="/write-in">"Write in a request"</a>
   </header>
   <DataTable table={@table} label="Promises" empty="No request has been accepted yet.">
     view cell(entry, field) {

@@ -23,7 +23,7 @@ pub view ZoneCard(zones: Zones) {
       <h2>"Time zone"</h2>
       <p>"Each day begins at midnight in this zone: {as_option(zones.chosen).label}."</p>
     </hgroup>
-    <div class="zone">
+    <div class="picker">
       <label for="zone">"The monastery's zone"</label>
       <combobox.SearchableSelect
         id="zone"
