@@ -1,8 +1,8 @@
 // The people who ask by letter or at the door, and the requests that are written in for them.
-import calls
+import calls { Edit }
 import fields
 import time { Date }
-import server/backend { Staff, Tx, User }
+import server/backend { Now, Staff, Tx, User }
 import server/private_rows { Private }
 import ../share/anniversary { Anniversary, Days }
 import ../share/correspondent { Correspondent }
@@ -12,7 +12,7 @@ import ./answers
 import ./book
 import ./letters
 import ./names
-import ./requests
+import ./requests { Followed }
 import ./state { AddressCard, Petition, Request, State, the_house }
 import ./years { Year }
 
@@ -134,4 +134,31 @@ export query list(staff: Staff, db: State) -> List<Listed> {
     Correspondent { name, address } = access.correspondent(db, User.of_staff(staff), id)
     Listed { id, name, address, promises: db.requests.count_by(it => it.correspondent, id) }
   })
+}
+
+pub data Dossier { who: Correspondent, promises: List<Followed> }
+
+export query one(staff: Staff, db: State, now: Now, id: Text) -> Dossier {
+  (user, today) = (User.of_staff(staff), db.today(now))
+  Dossier {
+    who: access.correspondent(db, user, id),
+    promises: promises_of(db, id)
+      .map(((_, request_id)) => requests.followed(db, user, request_id, today)),
+  }
+}
+
+export mutation correct(
+  staff: Staff,
+  edit db: State,
+  id: Text,
+  change: Edit<Correspondent>,
+) -> Correspondent {
+  who = change.over(access.correspondent(db, User.of_staff(staff), id))
+  check_name(who, field: "name")
+  if find(db, who) is some(other) and other != id {
+    fail calls.invalid("Another correspondent has that name and address.")
+  }
+
+  db.correspondents.put(id, Private(the_house, AddressCard { who }))
+  who
 }

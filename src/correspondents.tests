@@ -1,3 +1,4 @@
+import calls { Edit }
 import test_tabs { css }
 import server/scenarios { TestClient, checkpoint, wait }
 import ./account { joined }
@@ -159,5 +160,62 @@ test "the guest master writes in for a new correspondent, and then picks her"
 
     office.click("Walter")
     expect office.is_visible("Mrs Hale, on 1 March 2027") and office.is_visible("Her husband")
+  })
+}
+
+pub fn id_of(master: TestClient, who: Correspondent) -> Text {
+  listed = master.send(Server.correspondents.list())
+  copy (listed.first_where(it => it.name == who.name and it.address == who.address)
+    else panic("not listed")).id
+}
+
+test "a correspondent is found and corrected, but not into another" with scenarios, test_tabs {
+  play(() => {
+    master = guest_master()
+    office = master.open_tab("/book")
+    office.click("Correspondents")
+    expect office.is_visible("No request has been written in yet.")
+
+    other = Correspondent { ..mrs_hale, address: "9 High Street" }
+    _ = writes_in(master, other, "Walter", 12, 4)
+    _ = writes_in(master, mrs_hale, "Ada", 5, 4)
+    master.send(Server.requests.release(seen(master, writes_in(master, other, "Joan", 5, 4))))
+    office.reload()
+    office.type("Search", "high")
+    expect office.texts(css("tbody td")) == ["Mrs Hale", "9 High Street", "2"]
+    office.click("Mrs Hale")
+    expect office.texts(css(".cards h2")) == ["Walter", "Joan"] and office.is_visible("Released")
+    expect office.texts(css(".dates")) == ["4 December 2027", "4 December 2028", "4 December 2029"]
+
+    office.click("Correct the name or address")
+    office.type("Postal address (optional)", "2  mill lane")
+    office.click("Save")
+    expect office.has_text(css("form"), "Another correspondent has that name and address.")
+    office.type("Postal address (optional)", "9 HIGH STREET")
+    office.type("Name", "...")
+    office.click("Save")
+    expect office.attribute("Name", "aria-invalid") == "true"
+    office.type("Name", "Mrs HALE")
+    office.click("Save")
+    expect everyone(master) == ["Mrs HALE|9 HIGH STREET|2", "Mrs Hale|2 Mill Lane|1"]
+
+    office.click("Walter")
+    office.click("Mrs HALE")
+    expect office.is_visible("9 HIGH STREET")
+  })
+}
+
+test "a correspondent who moves keeps her promises, and frees her old address" with scenarios {
+  play(() => {
+    master = guest_master()
+    _ = writes_in(master, mrs_hale, "Walter", 5, 4)
+    (id, moved) = (id_of(master, mrs_hale), Correspondent { ..mrs_hale, address: "9 High Street" })
+    _ = master.send(Server.correspondents.correct(id, Edit.of(mrs_hale, moved)))
+    expect writes_in(master, moved, "Walter", 5, 4) fails e and e.message == repeats_the_book
+    _ = writes_in(master, mrs_hale, "Walter", 5, 4)
+    expect everyone(master) == ["Mrs Hale|9 High Street|1", "Mrs Hale|2 Mill Lane|1"]
+
+    late = Server.correspondents.correct(id, Edit.of(mrs_hale, mr_okoro))
+    expect master.send(late) fails e and e.code == "changed_elsewhere"
   })
 }

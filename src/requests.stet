@@ -52,7 +52,7 @@ fn status(db: State, request: Request) -> Status {
   }
 }
 
-fn followed(db: State, user: User, id: Str, today: Date) -> Followed {
+pub fn followed(db: State, user: User, id: Str, today: Date) -> Followed {
   Followed {
     asked: shown(db, user, id),
     reply: access.petition(db, user, id).reply,
@@ -73,6 +73,7 @@ export query mine(user: User, db: State, now: Now) -> List<Followed> {
 pub data Record {
   followed: Followed,
   guest: Text,
+  correspondent_id: Text?,
   asked_on: Date,
   may_correct: Bool,
   may_take_back: Bool,
@@ -83,6 +84,7 @@ export query one(user: User, db: State, now: Now, id: Text) -> Record {
   Record {
     followed: followed(db, user, id, db.today(now)),
     guest: name_of(db, user, request.asker),
+    correspondent_id: if request.asker is :correspondent(asker_id) { asker_id } else { none },
     asked_on: request.asked_on,
     may_correct: access.may_correct(user, request),
     may_take_back: access.may_take_back(user, request),

@@ -7,6 +7,7 @@ import ./account_screen
 import ./ask_screen
 import ./book_screen
 import ./calendar_screen
+import ./correspondent_screens
 import ./feasts_screen
 import ./home_screen
 import ./my_names_screen

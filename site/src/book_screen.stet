@@ -25,7 +25,10 @@ view BookScreen() at "/book" in Shell {
       <h1>"The book"</h1>
       <p>"{@kept.with_noun("promise is", "promises are")} kept each year."</p>
     </hgroup>
-    <a class="button" href="/write-in">"Write in a request"</a>
+    <div class="row">
+      <a class="button ghost" href="/correspondents">"Correspondents"</a>
+      <a class="button" href="/write-in">"Write in a request"</a>
+    </div>
   </header>
   <DataTable table={@table} label="Promises" empty="No request has been accepted yet.">
     view cell(entry, field) {

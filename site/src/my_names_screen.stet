@@ -1,8 +1,7 @@
 // The names that the user has asked for.
-import ../../share/anniversary { each_year }
 import ../../src/requests { Followed }
 import ./layout { Shell }
-import ./request_parts { StatusNote, YearList }
+import ./request_parts { NameCard }
 
 view MyNamesScreen() at "/names" in Shell {
   live mine = await Server.requests.mine()
@@ -37,18 +36,4 @@ fn position(followed: Followed) -> (Int, Int) {
   }
 
   (if followed.asked.status is :waiting { 1 } else { 2 }, 0)
-}
-
-view NameCard(followed: Followed) {
-  live asked = followed.asked
-
-  <li class="card stack">
-    <hgroup>
-      <p class="rubric">{@asked.wording.intention.heading}</p>
-      <h2><a href="/names/{@asked.id}">{@asked.wording.name}</a></h2>
-      <p>{each_year(@asked.anniversary, @asked.days)}</p>
-    </hgroup>
-    <StatusNote followed={followed}/>
-    <YearList years={followed.years.filter(it => it.progress is not :read)}/>
-  </li>
 }

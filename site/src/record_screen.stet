@@ -45,7 +45,17 @@ view Facts(record: Record) {
   live wording = record.followed.asked.wording
 
   <dl class="facts">
-    <div><dt>"Asked by"</dt><dd>"{record.guest}, on {dates.long(record.asked_on)}"</dd></div>
+    <div>
+      <dt>"Asked by"</dt>
+      <dd>
+        if record.correspondent_id is some(id) {
+          <a href="/correspondents/{id}">{record.guest}</a>
+        } else {
+          {record.guest}
+        }
+        ", on {dates.long(record.asked_on)}"
+      </dd>
+    </div>
     if not @wording.said_as.is_blank() {
       <div><dt>"How to say it"</dt><dd>{@wording.said_as}</dd></div>
     }

@@ -1,4 +1,5 @@
 // The pieces with which several screens show a request.
+import ../../share/anniversary { each_year }
 import ../../src/requests { Followed }
 import ../../src/years { Year }
 
@@ -31,4 +32,18 @@ pub view StatusNote(followed: Followed) {
       if not followed.reply.is_blank() { <blockquote>{followed.reply}</blockquote> }
     }
   }
+}
+
+pub view NameCard(followed: Followed) {
+  live asked = followed.asked
+
+  <li class="card stack">
+    <hgroup>
+      <p class="rubric">{@asked.wording.intention.heading}</p>
+      <h2><a href="/names/{@asked.id}">{@asked.wording.name}</a></h2>
+      <p>{each_year(@asked.anniversary, @asked.days)}</p>
+    </hgroup>
+    <StatusNote followed={followed}/>
+    <YearList years={followed.years.filter(it => it.progress is not :read)}/>
+  </li>
 }

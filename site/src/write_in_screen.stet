@@ -23,6 +23,8 @@ view WriteInScreen() at "/write-in" in Shell {
       </p>
     </hgroup>
   </header>
+
+  // allow(unchecked-edit): The form only adds, and the saved correspondents are only offered.
   <form
     class="card measure"
     on.submit={
