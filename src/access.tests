@@ -9,6 +9,7 @@ import ./account { joined, mailed_code, signed_in }
 import ./answers { accepts, promised }
 import ./correspondents
 import ./main { play }
+import ./old_book
 import ./people { invited }
 import ./requests { seen }
 import ./reading
@@ -111,6 +112,8 @@ fn set_up_users(name: Str) -> Customer {
     )
   }
 
+  line = "Mr {name}paster\t\t{name}pasted\t4 August"
+  _ = (admin.send(Server.old_book.preview(line)), admin.send(Server.old_book.confirm(line)))
   _ = monk.send(Server.reading.month(YearMonth { year: 2027, month: 5 }))
   suggested = admin.send(Server.feasts.of_year(2028)).suggested
   _ = admin.send(Server.feasts.add(suggested[..2]))
@@ -121,7 +124,7 @@ fn set_up_users(name: Str) -> Customer {
     staff_only: [
       "/_calls/people/*", "/_calls/answers/*", "/_calls/feasts/*", "/_calls/house_time/*",
       "/_calls/limits/*", "/_calls/register/*", "/_calls/reminders/*", "/_calls/reading/*",
-      "/_calls/correspondents/*",
+      "/_calls/correspondents/*", "/_calls/old_book/*",
     ],
     refused: [(signed_out, "/_calls/account/me"), (monk, refused_to_monks)],
     leavers: [(leaver, admin.new_call(Server.people.set_disabled(leaver_id, true)))],

@@ -172,6 +172,22 @@ pub fn Room.first_days(self, promise: Promise, today: Date) -> Remembrance {
   as_remembrance(placing.first_with_room(@calendar, @tally, wanted))
 }
 
+// Takes the room for each year of a new promise, and returns its first remembrance. It refuses one
+// that `rewrite_if_room` would.
+pub fn Room.reserve(edit self, db: State, promise: Promise, today: Date) -> Remembrance {
+  first = @first_days(promise, today)
+  for year in promise.first_year..=db.written_through {
+    run = placing.first_with_room(@calendar, @tally, wanted_run(promise, year, today))
+    if is_overdue(promise, year, as_remembrance(run)) {
+      fail calls.invalid(why_no_room(db, promise, year, today))
+    }
+
+    @tally.add(run)
+  }
+
+  first
+}
+
 // `wanted[i]` is where the remembrance `keys[i]` would be if it had room.
 data Unplaced { keys: List<RemembranceKey> = [], wanted: List<Run> = [] }
 

@@ -52,7 +52,7 @@ pub fn Tally.new(runs: [Run]) -> Tally {
 
 pub fn Tally.on(self, day: Int) -> Int { @by_day.get(day) else 0 }
 
-fn Tally.add(edit self, run: Run) {
+pub fn Tally.add(edit self, run: Run) {
   claim every day: Int {
     @on(day) == (old self).on(day) + (if covers(run, day) { 1 } else { 0 })
   }

@@ -10,6 +10,7 @@ import ./feasts
 import ./house_time
 import ./letters
 import ./limits
+import ./old_book
 import ./people
 import ./reading
 import ./register
@@ -25,6 +26,9 @@ pub fn config() -> http.Config {
   }
 }
 
+// The usual 2 MB wouldn't hold a paste of the longest lines in every script.
+const long_bodies = http.Options { max_body: 16_000_000 }
+
 // A file's add_routes serves its queries and mutations.
 pub fn add(edit router: backend.Router) {
   account.add_routes(edit router)
@@ -33,6 +37,7 @@ pub fn add(edit router: backend.Router) {
   feasts.add_routes(edit router)
   house_time.add_routes(edit router)
   limits.add_routes(edit router)
+  router.with(long_bodies, group => old_book.add_routes(edit group))
   people.add_routes(edit router)
   reading.add_routes(edit router)
   register.add_routes(edit router)
