@@ -1,7 +1,11 @@
 import tasks
 import server/scenarios { TestClient }
+import ../share/anniversary { Anniversary }
+import ../share/correspondent { Correspondent }
+import ../share/wording { Wording }
 import ./account { joined }
 import ./answers { guest_master, promised }
+import ./book { date, narrow_book, promise }
 import ./correspondents { everyone, mrs_hale, writes_in }
 import ./limits { sets_limit }
 import ./main { play }
@@ -9,6 +13,7 @@ import ./pasted_lines { pasted }
 import ./people { invited }
 import ./register
 import ./requests { dates_of }
+import ./years
 
 pub const four_lines: List<Text> = [
   "Mrs Hale|2 Mill Lane|Walter|4 May|3",
@@ -137,4 +142,142 @@ test "a paste is saved whole or not at all, even if the server crashes or its di
     expect confirms(same_call, four_lines) == 3
     expect in_book(master) == ["Walter for Mrs Hale", "Ada for Mr Okoro", "Joan for Mrs Hale"]
   })
+}
+
+// With so few choices, lines often repeat each other, or want the same days.
+
+table Sender | name: Str   | address: Str {
+  hale       | "Mrs Hale"  | "2 Mill Lane"
+  hale_again | "mrs  HALE" | "2 mill lane"
+  other_hale | "Mrs Hale"  | ""
+}
+
+table Soul     | spelling: Str {
+  walter       | "Walter"
+  walter_again | "WALTER"
+  ada          | "Ada"
+  joan         | "Joan"
+}
+
+table When | month: Int | day: Int {
+  today    | 3          | 1
+  tomorrow | 3          | 2
+  year_end | 12         | 31
+  leap_day | 2          | 29
+}
+
+table Length | days: Int {
+  one        | 1
+  nine       | 9
+  forty      | 40
+}
+
+data Wish { sender: Sender, soul: Soul, when: When, length: Length }
+
+type Wishes = List<Wish> where 1 <= it.size <= 8
+
+// How many runs of forty days are in the book already. Nine nearly fill it.
+type Crowd = Int where 6 <= it <= 9
+
+fn as_line(number: Int, wish: Wish) -> Line {
+  Line {
+    number,
+    who: Correspondent { name: wish.sender.name, address: wish.sender.address },
+    wording: Wording { name: wish.soul.spelling, intention: :departed },
+    anniversary: Anniversary { month: wish.when.month, day: wish.when.day },
+    days: wish.length.days,
+  }
+}
+
+fn as_text(line: Line) -> Text {
+  "{line.who.name}|{line.who.address}|{line.wording.name}|{line.anniversary.in_words()}|{line.days}"
+}
+
+// Plays a scene in a crowded book, and returns all that the guest master is then shown of it.
+fn book_after(crowd: Crowd, scene: fn(TestClient) fails calls.CallError) -> List<Text> {
+  var shown = List<Text>()
+  play(() => {
+    master = guest_master()
+    _ = sets_limit(master, "2027-03-02", 1)
+    _ = confirms(master, List.filled_by(crowd, i => "Mr Okoro||Soul {i}|2 March|40"))
+    scene(master)
+    shown = everyone(master) + master.send(Server.register.entries()).map(it => {
+      "{it.number} {it.name} {it.guest} {dates_of(master, it.request_id).join(", ")}"
+    })
+  })
+
+  shown
+}
+
+test "a paste does exactly what writing in its lines one by one does, or nothing" (
+  crowd: Crowd,
+  wishes: Wishes,
+) with scenarios {
+  set_time_limit(3m)
+  var taken = List<Text>(), first_dates = List<Text>(), refused = List<(Int, Text)>()
+  lines = List.filled_by(wishes.size, i => as_line(i + 1, wishes[i]))
+  singly = book_after(crowd, master => {
+    for line in lines {
+      writing_in =
+        Server.correspondents.write_in(:typed(line.who), line.wording, line.anniversary, line.days)
+      first = master.send(writing_in) catch refusal {
+        refused.push((taken.size + 1, (taken + [as_text(line)]).join("\n")))
+        continue
+      }
+
+      taken.push(as_text(line))
+      first_dates.push("{taken.size}: {first.dates.in_words()}")
+    }
+  })
+
+  at_once = book_after(crowd, master => {
+    for (number, text) in refused {
+      expect previews(master, [text]).map(it => it.starts_with("{number}: ")) == [true]
+      expect confirms(master, [text]) fails e and e.message.contains("Line {number}:")
+    }
+
+    if taken.is_empty() { return }
+    expect previews(master, taken) == first_dates
+    expect confirms(master, taken) == taken.size
+  })
+
+  expect at_once == singly
+}
+
+test "the preview agrees with rewriting the book after each line, even before a new year is opened" (
+  crowd: Crowd,
+  wishes: Wishes,
+  today: Today,
+  is_crowded_later: Bool,
+) {
+  var db = narrow_book()
+  for _ in 0..crowd { _ = promise(edit db, "2027-03-01", 3, 2, days: 40) }
+  if is_crowded_later {
+    for day in ["2030-06-01", "2030-09-01", "2030-12-01"] { db.feasts.put(date(day), "A feast") }
+  }
+
+  lines = List.filled_by(wishes.size, i => as_line(i + 1, wishes[i]))
+  expect place(db, lines, date(today.text)) == one_by_one(db, lines, date(today.text))
+}
+
+table Today | text: Str {
+  same_day  | "2027-03-01"
+  year_end  | "2027-12-31"
+  new_year  | "2028-01-01"
+}
+
+fn one_by_one(take db: State, lines: [Line], today: Date) -> Preview {
+  var placed = List<Placed>()
+  for Line { number, who, wording, anniversary, days } in lines {
+    first_year = anniversary.next_after(today).year
+    added = book.add_promise(edit db, Promise { request_id: "", anniversary, days, first_year })
+    _ = book.rewrite_if_room(edit db, today) catch refusal {
+      return :too_full(Fault { line: number, reason: refusal.message })
+    }
+
+    first = years.of_promise(db, added, today)[0].dates
+    placed.push(Placed { line: number, asked_by: who.name, name: wording.name, first })
+  }
+
+  :fits(placed)
 }
