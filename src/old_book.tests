@@ -1,4 +1,5 @@
 import tasks
+import test_tabs { css }
 import server/scenarios { TestClient }
 import ../share/anniversary { Anniversary }
 import ../share/correspondent { Correspondent }
@@ -141,6 +142,52 @@ test "a paste is saved whole or not at all, even if the server crashes or its di
     expect (in_book(master).size, everyone(master).size) is (0, 0) | (3, 2)
     expect confirms(same_call, four_lines) == 3
     expect in_book(master) == ["Walter for Mrs Hale", "Ada for Mr Okoro", "Joan for Mrs Hale"]
+  })
+}
+
+test "the guest master pastes, mends a line, looks at the dates and confirms"
+    with scenarios, test_tabs {
+  play(() => {
+    master = guest_master()
+    _ = sets_limit(master, "2027-04-01", 1)
+    office = master.open_tab("/book")
+    office.click("Paste the old book")
+    office.type(
+      "Lines from a spreadsheet",
+      pasted(four_lines + ["mr okoro||ADA|5 May", "A||Rex|31 June"]),
+    )
+    office.click("Preview")
+    expect office.texts(css(".faults li"))
+      == ["Line 5: This repeats line 2.", "Line 6: That month doesn't have that day."]
+    expect office.count(css("button.primary")) == 0
+
+    office.type("Lines from a spreadsheet", pasted(four_lines))
+    expect office.count(css(".faults li")) == 0
+    office.click("Preview")
+    expect office.texts(css("tbody td")).chunks(4).map(cells => cells.join("|")) == [
+      "1|Walter|Mrs Hale|4–6 May 2027",
+      "2|Ada|Mr Okoro|7 May 2027",
+      "4|Joan|Mrs Hale|29 February 2028",
+    ]
+
+    office.click("Confirm 3 promises")
+    expect office.is_visible("3 promises have been written in.")
+    expect office.texts(css(".row-link")) == ["Walter", "Ada", "Joan"]
+  })
+}
+
+test "a paste that's refused when it's confirmed shows what's now in the way"
+    with scenarios, test_tabs {
+  play(() => {
+    master = guest_master()
+    office = master.open_tab("/old-book")
+    office.type("Lines from a spreadsheet", pasted(four_lines))
+    office.click("Preview")
+    _ = confirms(master, four_lines[1..])
+    office.click("Confirm 3 promises")
+    expect office.texts(css(".faults b")) == ["Line 2:", "Line 4:"]
+    expect office.screen().contains("Nothing was saved.")
+    expect office.value("Lines from a spreadsheet") == pasted(four_lines)
   })
 }
 

@@ -11,6 +11,7 @@ import ./correspondent_screens
 import ./feasts_screen
 import ./home_screen
 import ./my_names_screen
+import ./old_book_screen
 import ./people_screen
 import ./reading_screen
 import ./record_screen

@@ -27,6 +27,7 @@ view BookScreen() at "/book" in Shell {
     </hgroup>
     <div class="row">
       <a class="button ghost" href="/correspondents">"Correspondents"</a>
+      <a class="button ghost" href="/old-book">"Paste the old book"</a>
       <a class="button" href="/write-in">"Write in a request"</a>
     </div>
   </header>
