@@ -12,6 +12,7 @@ import ./main { play }
 import ./old_book
 import ./people { invited }
 import ./requests { seen }
+import ./post
 import ./reading
 import ./reset
 import ./feasts
@@ -114,6 +115,8 @@ fn set_up_users(name: Str) -> Customer {
 
   line = "Mr {name}paster\t\t{name}pasted\t4 August"
   _ = (admin.send(Server.old_book.preview(line)), admin.send(Server.old_book.confirm(line)))
+  letters = admin.send(Server.post.due()).filter(letter => letter.to.name == "Mr {name}paster")
+  _ = admin.send(Server.post.mark_posted(letters))
   _ = monk.send(Server.reading.month(YearMonth { year: 2027, month: 5 }))
   suggested = admin.send(Server.feasts.of_year(2028)).suggested
   _ = admin.send(Server.feasts.add(suggested[..2]))
@@ -124,7 +127,7 @@ fn set_up_users(name: Str) -> Customer {
     staff_only: [
       "/_calls/people/*", "/_calls/answers/*", "/_calls/feasts/*", "/_calls/house_time/*",
       "/_calls/limits/*", "/_calls/register/*", "/_calls/reminders/*", "/_calls/reading/*",
-      "/_calls/correspondents/*", "/_calls/old_book/*",
+      "/_calls/correspondents/*", "/_calls/old_book/*", "/_calls/post/*",
     ],
     refused: [(signed_out, "/_calls/account/me"), (monk, refused_to_monks)],
     leavers: [(leaver, admin.new_call(Server.people.set_disabled(leaver_id, true)))],

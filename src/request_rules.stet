@@ -16,6 +16,7 @@ pub fn asks_as(user_id: Str, before: State, after: State) -> Bool {
 
 pub fn leaves_correspondents(before: State, after: State) -> Bool {
   after.correspondents.all_changes(before.correspondents, (_, _, _) => false)
+    and after.posted.all_changes(before.posted, (_, _, _) => false)
     and after.requests.all_changes(before.requests, (_, old_row, new_row) => {
       old_row?.asker is not some(:correspondent(_))
         and new_row?.asker is not some(:correspondent(_))

@@ -12,6 +12,7 @@ import ./letters
 import ./limits
 import ./old_book
 import ./people
+import ./post
 import ./reading
 import ./register
 import ./reminders
@@ -26,7 +27,8 @@ pub fn config() -> http.Config {
   }
 }
 
-// The usual 2 MB wouldn't hold a paste of the longest lines in every script.
+// The usual 2 MB wouldn't hold a paste of the longest lines in every script, or a large book's
+// letters.
 const long_bodies = http.Options { max_body: 16_000_000 }
 
 // A file's add_routes serves its queries and mutations.
@@ -39,6 +41,7 @@ pub fn add(edit router: backend.Router) {
   limits.add_routes(edit router)
   router.with(long_bodies, group => old_book.add_routes(edit group))
   people.add_routes(edit router)
+  router.with(long_bodies, group => post.add_routes(edit group))
   reading.add_routes(edit router)
   register.add_routes(edit router)
   reminders.add_routes(edit router)

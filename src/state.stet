@@ -8,7 +8,7 @@ import server/saved_state
 import server/store
 import ../share/anniversary { Anniversary, Days }
 import ../share/correspondent { Correspondent }
-import ../share/dates
+import ../share/dates { Span }
 import ../share/wording { Name, Note, Wording }
 import ./book
 import ./book_rules
@@ -144,6 +144,10 @@ pub RemembranceIndexes is store.Indexes<RemembranceKey, Remembrance> {
   }
 }
 
+// What a correspondent's last letter said of one promise. Each letter has all of their promises, so
+// a promise that has no such row wasn't in it.
+pub data Told { is_released: Bool, dates: List<Span> }
+
 pub type NamesPerDay = Int where 1 <= it <= 1_000, "Choose from 1 to 1,000 names."
 
 pub const usual_limit: NamesPerDay = 12
@@ -166,6 +170,8 @@ pub type State {
   pub limits: store.Table<Date, NamesPerDay> = store.Table(),  // by the day that each starts
   pub written_through: Int = 0,                                // the last year that has been placed
   pub clock: HouseClock = HouseClock {},
+
+  pub posted: store.Table<Int, Told> = store.Table(),  // by the promise's number
 }
 
 pub State is store.Tables
@@ -228,7 +234,7 @@ pub State is saved_state.Stored {
     proved require kept_requests
 
     kept_correspondents = tx.keeps_rule(
-      "only a guest master changes correspondents, or writes in their requests",
+      "only a guest master changes correspondents, their requests or their letters",
       is_master or request_rules.leaves_correspondents(before, after),
     )
     proved require kept_correspondents

@@ -172,12 +172,12 @@ fn write_in_for_hale(edit db: State, id: Str) {
   accept(edit db, id)
 }
 
-test "only a guest master changes correspondents, or writes in their requests" {
+test "only a guest master changes correspondents, their requests or their letters" {
   role = each(Role.guest, Role.monk, Role.guest_master)
-  rule = if each(true, false) {
-    broken_rule("ann", role, put_hale)
-  } else {
-    broken_rule_after(put_hale, "ann", role, db => write_in_for_hale(edit db, "walter"))
+  rule = match each(0..3) {
+    0 => broken_rule("ann", role, put_hale)
+    1 => broken_rule_after(put_hale, "ann", role, db => write_in_for_hale(edit db, "walter"))
+    else => broken_rule("ann", role, db => db.posted.put(1, Told { is_released: true, dates: [] }))
   }
 
   expect if role is :guest_master { rule == "" } else { rule.contains("changes correspondents") }

@@ -1,0 +1,140 @@
+import calls { Edit, Seen }
+import server/scenarios { TestClient, kill, start, wait }
+import ./answers { guest_master }
+import ./book { date }
+import ./correspondents { id_of, mr_okoro, mrs_hale, writes_in }
+import ./feasts { bars }
+import ./main { play }
+import ./old_book { confirms, four_lines }
+import ./requests { renames, seen }
+
+fn letters_due(master: TestClient) -> List<Letter> { master.send(Server.post.due()) }
+fn names_due(master: TestClient) -> List<Text> { letters_due(master).map(it => Text(it.to.name)) }
+
+fn marks(master: TestClient, letters: List<Letter>) -> List<Text> {
+  master.send(Server.post.mark_posted(letters))
+}
+
+fn posts_all(master: TestClient) { expect marks(master, letters_due(master)).is_empty() }
+
+// A line for each promise, in which a provisional date has a question mark.
+fn in_words(shown: Letter) -> List<Text> {
+  shown.items.map(item => {
+    days =
+      item.remembrances.map(it => "{it.span.in_words()}{if it.is_provisional { "?" } else { "" }}")
+    "{item.name}{if item.is_released { " (released)" } else { "" }}: {days.join(", ")}"
+  })
+}
+
+// Stops the server until that day, and signs in again.
+fn skip_to(day: Str) -> TestClient {
+  kill()
+  wait(date(day).start_of_day() + 9h - Clock.now())
+  start([])
+  wait(1m)
+  guest_master()
+}
+
+test "a letter is due until it's posted, and again only while it gives a wrong day" with scenarios {
+  play(() => {
+    master = guest_master()
+    walter = writes_in(master, mrs_hale, "Walter", 5, 4)
+    [first] = letters_due(master) else panic("there should be one letter")
+    expect first.to == mrs_hale and first.dated == date("2027-03-01")
+    expect in_words(first) == ["Walter: 4 May 2027?, 4 May 2028?, 4 May 2029?"]
+
+    posts_all(master)
+    renames(master, walter, "Walther")
+    moved = Correspondent { ..mrs_hale, address: "9 High Street" }
+    _ = master.send(
+      Server.correspondents.correct(id_of(master, mrs_hale), Edit.of(mrs_hale, moved))
+    )
+    _ = bars(master, "2027-12-25")
+    expect names_due(master).is_empty()
+
+    _ = bars(master, "2028-05-04")
+    expect letters_due(master).map(in_words) == [["Walther: 4 May 2027, 5 May 2028, 4 May 2029?"]]
+    _ = master.send(
+      Server.feasts.remove(Seen.of(master.send(Server.feasts.of_year(2028)).entered[0]))
+    )
+    expect names_due(master).is_empty()
+  })
+}
+
+test "a paste makes each of its correspondents due one letter, in the book's order" with scenarios {
+  play(() => {
+    master = guest_master()
+    _ = confirms(master, four_lines)
+    expect names_due(master) == ["Mrs Hale", "Mr Okoro"]
+    expect letters_due(master)[0].items.map(it => it.name) == ["Walter", "Joan"]
+  })
+}
+
+test "a letter is due again once its last year has been read" with scenarios {
+  play(() => {
+    _ = writes_in(guest_master(), mrs_hale, "Walter", 5, 4)
+    posts_all(guest_master())
+    for day in ["2028-01-02", "2029-05-03"] { expect names_due(skip_to(day)).is_empty() }
+    expect letters_due(skip_to("2029-05-04")).map(in_words)
+      == [["Walter: 4 May 2029, 4 May 2030?, 4 May 2031?"]]
+  })
+}
+
+test "a release makes a last letter due" with scenarios {
+  play(() => {
+    (days, day, unfinished) = each((1, "2027-06-01", ""), (3, "2027-05-05", "4–6 May 2027"))
+    walter = writes_in(guest_master(), mrs_hale, "Walter", 5, 4, days: days)
+    posts_all(guest_master())
+    master = skip_to(day)
+    master.send(Server.requests.release(seen(master, walter)))
+    expect letters_due(master).map(in_words) == [["Walter (released): {unfinished}"]]
+    posts_all(master)
+    expect names_due(master).is_empty()
+    for later in ["2028-01-02", "2029-05-04", "2031-01-01"] {
+      expect names_due(skip_to(later)).is_empty()
+    }
+  })
+}
+
+test "a release is due a letter though no wrong day was given, unless the promise was never mentioned"
+    with scenarios {
+  play(() => {
+    walter = writes_in(guest_master(), mrs_hale, "Walter", 5, 4)
+    was_posted = each(true, false)
+    if was_posted { posts_all(guest_master()) }
+    master = skip_to("2029-06-01")
+    master.send(Server.requests.release(seen(master, walter)))
+    expect names_due(master).size == if was_posted { 1 } else { 0 }
+  })
+}
+
+test "a letter isn't marked if a promise has been added, released or moved since it was shown"
+    with scenarios {
+  play(() => {
+    master = guest_master()
+    walter = writes_in(master, mrs_hale, "Walter", 5, 4)
+    _ = writes_in(master, mrs_hale, "Joan", 7, 4)
+    _ = writes_in(master, mr_okoro, "Ada", 6, 1)
+    shown = letters_due(master)
+    match each(0..4) {
+      0 => _ = bars(master, "2027-05-04")
+      1 => _ = bars(master, "2029-07-04")
+      2 => _ = writes_in(master, mrs_hale, "Rex", 5, 4)
+      else => master.send(Server.requests.release(seen(master, walter)))
+    }
+
+    expect marks(master, shown) == [id_of(master, mrs_hale)]
+    expect names_due(master) == ["Mrs Hale"]
+  })
+}
+
+test "a letter is still marked after a correction, or once one of its days has passed"
+    with scenarios {
+  play(() => {
+    walter = writes_in(guest_master(), mrs_hale, "Walter", 3, 2)
+    shown = letters_due(guest_master())
+    master = skip_to("2027-03-03")
+    renames(master, walter, "Walther")
+    expect marks(master, shown).is_empty() and names_due(master).is_empty()
+  })
+}
