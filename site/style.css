@@ -148,6 +148,23 @@ fieldset[name=code] { display: contents }
 .leaf li small { display: block; color: var(--muted-foreground); font-style: italic }
 .feast-name { color: var(--primary-text); font: italic 1.75rem/1.2 var(--font-heading) }
 
+/* The letters to correspondents. */
+.letters { max-width: 46rem }
+.letters > div + div { margin-top: 2.5rem }
+.letters h2 a { color: inherit; text-decoration-color: var(--border) }
+.letter {
+  padding: clamp(1.5rem, 5vw, 3rem);
+  border: 1px solid var(--border);
+  border-radius: var(--radius);
+  background: var(--card);
+  font: 1.1rem/1.5 var(--font-heading);
+  overflow-wrap: anywhere;
+}
+.letter > * + * { margin-top: 1.25rem }
+.letter h3 { font: 600 1.2rem/1.5 var(--font-heading) }
+.letter .promise { break-inside: avoid }
+.letter .years { gap: 0; margin-top: 0.25rem }
+
 @media (width < 40rem) {
   .day, .month .day { min-height: 3.75rem; padding: 0.25rem }
   .day.feast small { display: none }
@@ -158,5 +175,8 @@ fieldset[name=code] { display: contents }
 @media print {
   :root { --background: white }
   .screen-only, .shell > header { display: none !important }
-  .leaf { border: 0; outline: 0; background: none }
+  .leaf, .letter { border: 0; outline: 0; background: none }
+  .letters > div { display: none }
+  .letters > .to-print { display: block; margin: 0 }
+  .letters > .to-print ~ .to-print { break-before: page }
 }

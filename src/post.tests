@@ -1,11 +1,15 @@
 import calls { Edit, Seen }
+import test_tabs { css }
 import server/scenarios { TestClient, kill, start, wait }
+import ../share/anniversary { Anniversary }
+import ../share/wording { Wording }
 import ./answers { guest_master }
 import ./book { date }
 import ./correspondents { id_of, mr_okoro, mrs_hale, writes_in }
 import ./feasts { bars }
 import ./main { play }
 import ./old_book { confirms, four_lines }
+import ./people { invited }
 import ./requests { renames, seen }
 
 fn letters_due(master: TestClient) -> List<Letter> { master.send(Server.post.due()) }
@@ -136,5 +140,82 @@ test "a letter is still marked after a correction, or once one of its days has p
     master = skip_to("2027-03-03")
     renames(master, walter, "Walther")
     expect marks(master, shown).is_empty() and names_due(master).is_empty()
+  })
+}
+
+test "the guest master is told of the letters, reads them and marks one" with scenarios, test_tabs {
+  play(() => {
+    master = guest_master()
+    expect master.open_tab("/letters").is_visible("No letters are due.")
+    wording = Wording { name: "Walter", intention: :departed, note: "Her husband" }
+    _ = master.send(
+      Server.correspondents.write_in(:typed(mrs_hale), wording, Anniversary { month: 5, day: 4 }, 3)
+    )
+    master.send(Server.requests.release(seen(master, writes_in(master, mrs_hale, "Joan", 4, 1))))
+    _ = writes_in(master, mr_okoro, "Ada", 6, 1)
+    _ = bars(master, "2027-12-25")
+
+    office = master.open_tab("/")
+    expect office.screen().contains("2 correspondents are due a letter.")
+    office.click("Print the letters")
+    expect office.texts(css(".letters h2")) == ["Mrs Hale", "Mr Okoro"]
+    expect office.texts(css(".letter > p"))[..2] == ["Mrs Hale 2 Mill Lane", "1 March 2027"]
+    expect office.texts(css(".promise h3")) == ["Walter", "Joan", "Ada"]
+    expect office.texts(css(".promise li"))[..4]
+      == ["4–6 May 2027", "4–6 May 2028 provisional", "4–6 May 2029 provisional", "1 June 2027"]
+    expect office.texts(css(".promise p"))
+      == ["Released. This name will no longer be read each year."]
+    expect not office.received_text().contains("Her husband")
+
+    office.click("Mark the letter to Mrs Hale as posted")
+    office.click(css("dialog button", text: "Mark as posted"))
+    expect office.texts(css(".letters h2")) == ["Mr Okoro"] and office.count(css(".alert")) == 0
+    office.visit("/requests")
+    expect office.screen().contains("1 correspondent is due a letter.")
+  })
+}
+
+test "the screen marks the letters as they were shown, and says which has changed"
+    with scenarios, test_tabs {
+  play(() => {
+    (master, (other, _)) = (guest_master(), invited("bo", :guest_master))
+    _ = writes_in(master, mrs_hale, "Walter", 5, 4)
+    _ = writes_in(master, mr_okoro, "Ada", 6, 1)
+    office = master.open_tab("/letters")
+    _ = bars(other, "2027-05-04")
+    _ = writes_in(other, Correspondent { name: "Miss Late" }, "Rex", 7, 1)
+    wait(1m)
+    expect office.texts(css(".letter li"))[0] == "4 May 2027 provisional"
+
+    office.click("Mark all as posted")
+    office.click(css("dialog button", text: "Mark as posted"))
+    expect names_due(master) == ["Mrs Hale", "Miss Late"]
+    expect office.texts(css(".alert.danger")) == [
+      "The letter to Mrs Hale (2 Mill Lane) has changed since it was shown, so it isn't marked. Don't post the old one.",
+    ]
+    expect office.texts(css(".letters h2")) == ["Mrs Hale"]
+    expect office.texts(css(".letter li"))[0] == "5 May 2027"
+
+    office.click("Show the latest")
+    expect office.texts(css(".letters h2")) == ["Mrs Hale", "Miss Late"]
+    office.click("Mark all as posted")
+    office.click(css("dialog button", text: "Mark as posted"))
+    expect office.is_visible("No letters are due.") and names_due(master).is_empty()
+  })
+}
+
+test "letters are printed singly or all together" with scenarios, test_tabs {
+  play(() => {
+    master = guest_master()
+    _ = confirms(master, four_lines)
+    office = master.open_tab("/letters")
+    office.click("Print the letter to Mr Okoro")
+    office.set_printing(true)
+    expect office.texts(css(".address")) == ["Mr Okoro"]
+    expect not office.is_visible("Sign out") and not office.is_visible("Print all")
+    office.set_printing(false)
+    office.click("Print all")
+    office.set_printing(true)
+    expect office.texts(css(".address")) == ["Mrs Hale 2 Mill Lane", "Mr Okoro"]
   })
 }

@@ -10,6 +10,7 @@ import ./calendar_screen
 import ./correspondent_screens
 import ./feasts_screen
 import ./home_screen
+import ./letters_screen
 import ./my_names_screen
 import ./old_book_screen
 import ./people_screen

@@ -56,6 +56,7 @@ view Navigation(role: Role) {
     if role is :guest_master {
       <NavLink section="requests"><Icon name={icons.inbox}/>"Requests" <WaitingCount/></NavLink>
       <NavLink section="book"><Icon name={icons.book_heart}/>"Book"</NavLink>
+      <NavLink section="letters"><Icon name={icons.mail}/>"Letters"</NavLink>
       <NavLink section="feasts"><Icon name={icons.church}/>"Feasts"</NavLink>
       <NavLink section="settings"><Icon name={icons.settings}/>"Settings"</NavLink>
     } else {

@@ -22,6 +22,14 @@ pub view Alerts(reminders: Reminders) {
       </span>
     </p>
   }
+  if reminders.letters_due > 0 {
+    <p class="alert">
+      <span>
+        "{reminders.letters_due.with_noun("correspondent is", "correspondents are")} due a letter. "
+        <a href="/letters">"Print the letters"</a>
+      </span>
+    </p>
+  }
   if reminders.needs_zone {
     <p class="alert warning">
       <span>
