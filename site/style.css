@@ -69,7 +69,7 @@ blockquote { margin: 0; padding: 0; font-style: italic; white-space: pre-line; o
 .figure { font: 1.25rem var(--font-heading) }
 .picker { display: grid; gap: 0.35rem }
 .address { white-space: pre-line; overflow-wrap: anywhere }
-textarea.lines { min-height: 10rem; max-height: 24rem; width: 100%; field-sizing: fixed; white-space: pre; tab-size: 12 }
+.paste { max-width: none; --code-min-height: 8rem; --code-max-height: 20rem }
 .ticks { display: grid; gap: 0.4rem }
 .ticks label { display: flex; align-items: center; gap: 0.6rem }
 .ticks small { margin-inline-start: auto; white-space: nowrap }

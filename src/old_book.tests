@@ -162,14 +162,18 @@ test "the guest master pastes, mends a line, looks at the dates and confirms"
     expect office.count(css("button.primary")) == 0
 
     office.type("Lines from a spreadsheet", pasted(four_lines))
-    expect office.count(css(".faults li")) == 0
+    expect office.count(css(".faults li")) == 2
     office.click("Preview")
+    expect office.count(css(".faults li")) == 0
     expect office.texts(css("tbody td")).chunks(4).map(cells => cells.join("|")) == [
       "1|Walter|Mrs Hale|4–6 May 2027",
       "2|Ada|Mr Okoro|7 May 2027",
       "4|Joan|Mrs Hale|29 February 2028",
     ]
 
+    office.type("Lines from a spreadsheet", pasted(four_lines[1..]))
+    expect office.count(css("button.primary")) == 0
+    office.type("Lines from a spreadsheet", pasted(four_lines))
     office.click("Confirm 3 promises")
     expect office.is_visible("3 promises have been written in.")
     expect office.texts(css(".row-link")) == ["Walter", "Ada", "Joan"]

@@ -1,5 +1,6 @@
 // Where the guest master pastes the promises of the paper book.
 import router
+import extra/code_view
 import extra/data_table { DataTable }
 import widgets/toasts
 import ../../src/old_book { Placed, Preview }
@@ -42,25 +43,21 @@ view OldBookScreen() at "/old-book" in Shell {
       </p>
     </hgroup>
   </header>
-  <form class="card" data-never-store="" on.submit={await preview(@typed)}>
+  <form class="card paste" data-never-store="" on.submit={await preview(@typed)}>
     <label for="lines">"Lines from a spreadsheet"</label>
-    <textarea
-      id="lines"
-      class="lines"
-      wrap="off"
-      spellcheck="false"
-      required
-      value={edit @typed}
-    ></textarea>
+    <code_view.CodeField id="lines" indent="\t" value={edit @typed}/>
     <p class="muted">
       "Up to 1,000 lines, with one promise on each. The columns are: asked by, address, name to be read, date (such as 4 May), days, intention (departed, living, sick or thanksgiving) and how to say it. The last three may be empty, meaning 1, departed and nothing."
     </p>
     <footer><button>"Preview"</button></footer>
   </form>
-  if @previewed is some(previewed) and previewed.text == @typed {
+
+  // The faults stay while they're being mended, but only what was previewed can be confirmed.
+  if @previewed is some(previewed) {
     match previewed.preview {
       :faulty(faults) => <Faults faults={faults}/>
       :too_full(fault) => <Faults faults={[fault]}/>
+      :fits(_) if previewed.text != @typed => {}
       :fits(placed) => {
         <header>
           <hgroup>
