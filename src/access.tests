@@ -40,6 +40,9 @@ test "only a guest master can tell what someone's email address is" with scenari
       () => admin.post_call(Server.people.invite("Ann", "ann@example.com", :guest)),
       () => admin.post_call(Server.people.invite("Ann", "amy@example.com", :guest)),
     )
+
+    // The test can't make up a paste that works.
+    expect bo.send(Server.old_book.confirm("Ann\t\tWalter\t2 March")) fails _
   })
 }
 
@@ -82,6 +85,40 @@ test "a monk can't tell what's in a note, or a name that's only been asked for" 
 
     wait(24h)
   })
+}
+
+test "neither a guest nor a monk can tell who a correspondent is, or what's in her note"
+    with scenarios {
+  set_time_limit(5m)
+  two_worlds.run(play, worlds => {
+    (master, ann, (monk, _)) = (signed_in("admin"), joined("ann"), invited("bede", :monk))
+    _ = worlds.secretly_either(
+      owner: master,
+      outsiders: [ann, monk],
+      () => write_in_with_note(
+        master,
+        Correspondent { name: "Mrs Hale", address: "Mill" },
+        "Uncle",
+      ),
+      () => write_in_with_note(
+        master,
+        Correspondent { name: "Mrs Gale", address: "Hill" },
+        "Niece",
+      ),
+    )
+    for outsider in [ann, monk] {
+      expect outsider.send(Server.old_book.confirm("Mrs Hale\tMill\tWalter\t2 March")) fails _
+    }
+
+    wait(24h)
+  })
+}
+
+fn write_in_with_note(master: TestClient, who: Correspondent, note: Str) -> Reply {
+  wording = Wording { name: "Walter", intention: :departed, note }
+  master.post_call(
+    Server.correspondents.write_in(:typed(who), wording, Anniversary { month: 3, day: 2 }, 1)
+  )
 }
 
 // Asks for the day after a scene begins.

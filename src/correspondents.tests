@@ -4,9 +4,12 @@ import server/scenarios { TestClient, checkpoint, wait }
 import ./account { joined }
 import ./answers { guest_master, promised }
 import ./book { date }
+import ./roles { Role }
 import ./limits { sets_limit }
 import ./main { play }
+import ./old_book
 import ./people { invited }
+import ./post
 import ./reading
 import ./register
 import ./requests { dates_of, fill_in, renames, seen }
@@ -217,5 +220,57 @@ test "a correspondent who moves keeps her promises, and frees her old address" w
 
     late = Server.correspondents.correct(id, Edit.of(mrs_hale, mr_okoro))
     expect master.send(late) fails e and e.code == "changed_elsewhere"
+  })
+}
+
+test "a guest master who's demoted loses the correspondents, even one he wrote in"
+    with scenarios, test_tabs {
+  play(() => {
+    ((first, first_id), second) = (invited("bo", :guest_master), guest_master())
+    walter = writes_in(first, mrs_hale, "Walter", 5, 4)
+    (id, asked, due) = (id_of(first, mrs_hale), seen(first, walter), first.send(Server.post.due()))
+    second.send(Server.people.set_role(first_id, each(Role.guest, Role.monk)))
+
+    wording = asked.value.wording
+    change = Edit.of(wording, Wording { ..wording, name: "Rex" })
+    for outsider in [first, joined("ann")] {
+      expect outsider.send(Server.requests.mine()).is_empty()
+      for reply in [
+        outsider.post_call(Server.requests.one(walter)),
+        outsider.post_call(Server.requests.correct(walter, change)),
+        outsider.post_call(Server.requests.take_back(asked)),
+        outsider.post_call(Server.requests.release(asked)),
+      ] {
+        expect reply.status() == 404 and reply.contains("no such request")
+      }
+
+      for reply in [
+        outsider.post_call(Server.correspondents.list()),
+        outsider.post_call(Server.correspondents.one(id)),
+        outsider.post_call(Server.correspondents.correct(id, Edit.of(mrs_hale, mr_okoro))),
+        outsider.post_call(
+          Server.correspondents.write_in(:picked(id), wording, Anniversary { month: 6, day: 1 }, 1)
+        ),
+        outsider.post_call(Server.old_book.preview("A\t\tAda\t1 June")),
+        outsider.post_call(Server.old_book.confirm("A\t\tAda\t1 June")),
+        outsider.post_call(Server.post.due()),
+        outsider.post_call(Server.post.mark_posted(due)),
+      ] {
+        expect reply.status() == 403
+      }
+    }
+
+    tab = first.open_tab("/correspondents/{id}")
+    expect tab.is_visible("Go to the first page")
+    tab.visit("/letters")
+    expect tab.is_visible("Go to the first page")
+    tab.visit("/write-in")
+    expect tab.is_visible("Go to the first page")
+    tab.visit("/old-book")
+    expect tab.is_visible("Go to the first page")
+
+    renames(second, walter, "Walther")
+    second.send(Server.requests.release(seen(second, walter)))
+    expect seen(second, walter).value.status is :released
   })
 }
