@@ -66,11 +66,11 @@ pub fn act_out(history: History) -> List<Made> {
   promises
 }
 
-fn from_today(master: TestClient, days: Int) -> Date {
+pub fn from_today(master: TestClient, days: Int) -> Date {
   dates.later(master.send(Server.limits.list()).today, days)
 }
 
-fn toggle_feast(master: TestClient, day: Date) {
+pub fn toggle_feast(master: TestClient, day: Date) {
   entered = master.send(Server.feasts.of_year(none)).entered
   if entered.first_where(it => it.date == day) is some(feast) {
     _ = master.send(Server.feasts.remove(Seen.of(feast)))

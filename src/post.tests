@@ -1,16 +1,22 @@
 import calls { Edit, Seen }
+import tasks
 import test_tabs { css }
 import server/scenarios { TestClient, kill, start, wait }
 import ../share/anniversary { Anniversary }
 import ../share/wording { Wording }
-import ./answers { guest_master }
+import ./account { joined }
+import ./answers { guest_master, promised }
 import ./book { date }
 import ./correspondents { id_of, mr_okoro, mrs_hale, writes_in }
 import ./feasts { bars }
+import ./histories { Few, from_today, toggle_feast }
+import ./limits { sets_limit }
 import ./main { play }
 import ./old_book { confirms, four_lines }
 import ./people { invited }
 import ./requests { renames, seen }
+import ./register
+import ./reminders
 
 fn letters_due(master: TestClient) -> List<Letter> { master.send(Server.post.due()) }
 fn names_due(master: TestClient) -> List<Text> { letters_due(master).map(it => Text(it.to.name)) }
@@ -217,5 +223,127 @@ test "letters are printed singly or all together" with scenarios, test_tabs {
     office.click("Print all")
     office.set_printing(true)
     expect office.texts(css(".address")) == ["Mrs Hale 2 Mill Lane", "Mr Okoro"]
+  })
+}
+
+test "a feast that races with the marking leaves the letter due, whichever is first"
+    with scenarios {
+  play(() => {
+    (master, (other, _)) = (guest_master(), invited("bo", :guest_master))
+    _ = writes_in(master, mrs_hale, "Walter", 5, 4)
+    shown = letters_due(master)
+    simulate(only: [], () => {
+      _ = tasks.map_index(2, i => if i == 0 {
+        marks(master, shown).size
+      } else {
+        bars(other, "2027-05-04")
+      })
+    })
+
+    expect letters_due(master).map(in_words) == [["Walter: 5 May 2027, 4 May 2028?, 4 May 2029?"]]
+  })
+}
+
+type Step =
+  | write_in(is_for_hale: Bool, days_ahead: Few, days: Few)
+  | promise_to_guest(days_ahead: Few)
+  | release(which: Few)
+  | toggle_feast(days_ahead: Few)
+  | set_limit(days_ahead: Few, names: Few)
+  | wait_days(Few)
+  | wait_a_year
+  | look
+  | mark_what_was_seen
+  | post_everything
+
+type Steps = List<Step> where it.size <= 14
+
+// A promise as its own page gives it, with every day on which it's read.
+data Standing { id: Text, asked_by: Text, is_released: Bool, days: List<Date> }
+
+fn standings(master: TestClient) -> List<Standing> {
+  master.send(Server.register.entries()).map(entry => {
+    followed = master.send(Server.requests.one(entry.request_id)).followed
+    Standing {
+      id: entry.request_id,
+      asked_by: entry.guest,
+      is_released: followed.asked.status is :released,
+      days: followed.years.flat_map(year => year.dates.first.through(year.dates.last)),
+    }
+  })
+}
+
+// The rule in NOTES.md, for a correspondent who holds a letter that was written from `told`.
+fn model_is_due(told: [Standing], now: [Standing], today: Date) -> Bool {
+  now.any(promise => {
+    said = told.first_where(it => it.id == promise.id)
+    given = said?.days else []
+    given.any(day => day > today and not promise.days.has(day))
+      or (promise.days.sorted().first_where(day => day > today) is some(next)
+        and not given.has(next))
+      or (said?.is_released == false and promise.is_released)
+  })
+}
+
+test "whatever is done, those who are listed as due are those whom the rule names" (steps: Steps)
+    with scenarios {
+  set_time_limit(3m)
+  play(() => {
+    var master = guest_master(), year = 2027
+    _ = sets_limit(master, "2027-03-02", 1)
+    _ = promised(master, joined("ann"), "Edith", 3, 3)
+    _ = writes_in(master, mrs_hale, "Walter", 3, 3, days: 2)
+
+    var held = Map<Text, List<Standing>>(), letters = List<Letter>(), when_seen = List<Standing>()
+    for number, step in [Step.post_everything] + steps {
+      match step {
+        :write_in(is_for_hale, days_ahead, days) => {
+          (who, day) =
+            (if is_for_hale { mrs_hale } else { mr_okoro }, from_today(master, days_ahead))
+          _ = writes_in(master, who, "Soul {number}", day.month, day.day, days: days)
+        }
+        :promise_to_guest(days_ahead) => {
+          day = from_today(master, days_ahead)
+          _ = promised(master, master, "Soul {number}", day.month, day.day)
+        }
+        :release(which) => {
+          book = standings(master)
+          promise = book[which % book.size]
+          if not promise.is_released {
+            master.send(Server.requests.release(seen(master, promise.id)))
+          }
+        }
+        :toggle_feast(days_ahead) => toggle_feast(master, from_today(master, days_ahead))
+        :set_limit(days_ahead, names) => {
+          since = from_today(master, days_ahead)
+          _ = sets_limit(master, "{since}", names) catch e { expect e.message.contains("be split") }
+        }
+        :wait_days(days) => master = skip_to("{from_today(master, days)}")
+        :wait_a_year => {
+          year += 1
+          master = skip_to("{year}-03-04")
+        }
+        :look | :mark_what_was_seen | :post_everything => {}
+      }
+
+      (now, today) = (standings(master), from_today(master, 0))
+      if step is :look | :post_everything { (letters, when_seen) = (letters_due(master), now) }
+      if step is :mark_what_was_seen | :post_everything {
+        changed = marks(master, letters)
+        for shown in letters {
+          told = when_seen.filter(it => it.asked_by == shown.to.name)
+          is_same = told == now.filter(it => it.asked_by == shown.to.name)
+          expect changed.has(shown.correspondent_id) == not is_same
+          if is_same { held[shown.to.name] = told }
+        }
+      }
+
+      due = [mrs_hale, mr_okoro].map(who => Text(who.name)).filter(name => {
+        model_is_due(held.get(name) else [], now.filter(it => it.asked_by == name), today)
+      })
+
+      expect names_due(master) == due
+      expect master.send(Server.reminders.current()).letters_due == due.size
+    }
   })
 }
