@@ -1,9 +1,11 @@
 #!/usr/bin/env python3
-"""Fills the built server's book nearly to its limit, and reads a whole year back day by day."""
-import collections, datetime, http.cookiejar, json, os, random, subprocess, time, urllib.request, uuid
+"""Fills the built server's book nearly to its limit, and reads a whole year back day by day. Then
+it pastes the longest lines that are allowed, and posts their letters."""
+import calendar, collections, datetime, http.cookiejar, json, os, random, subprocess, time, urllib.request, uuid
 
 PROMISES = 1500
 LIMIT = 12
+LINES = 1000
 URL = os.environ["URL"]
 opener = urllib.request.build_opener(
     urllib.request.ProxyHandler({}), urllib.request.HTTPCookieProcessor(http.cookiejar.CookieJar())
@@ -67,6 +69,49 @@ def check_year(year, feasts, promised):
         day, read_yesterday = day + datetime.timedelta(days=1), read
 
 
+def longest(number, characters):
+    return str(number).ljust(characters, "\U00020000")  # a letter of four bytes
+
+
+def longest_paste(sender_of):
+    return "\r\n".join(
+        "\t".join([
+            longest(sender_of(number), 100), longest(sender_of(number), 300), longest(number, 100),
+            f"{number % 28 + 1} {calendar.month_name[number % 12 + 1]}", "40", "thanksgiving", longest(number, 100),
+        ])
+        for number in range(LINES)
+    )
+
+
+def paste_and_post(sender_of, senders):
+    text = longest_paste(sender_of)
+    previewed = call("old_book/preview", text=text)["fits"]
+    assert call("old_book/confirm", text=text) == LINES
+    assert len(call("old_book/preview", text=text)["faulty"]) == LINES
+
+    letters = call("post/due")
+    assert len(letters) == call("reminders/current")["letters_due"] == senders
+    told = [(item["name"], item["remembrances"][0]["span"]) for letter in letters for item in letter["items"]]
+    assert told == [(line["name"], line["first"]) for line in previewed]
+    assert call("post/mark_posted", letters=letters) == []
+    assert call("post/due") == [] and call("reminders/current")["letters_due"] == 0
+    return letters[0]["correspondent_id"]
+
+
+def check_old_book():
+    assert "too_full" in call("old_book/preview", text=longest_paste(lambda number: number))
+    soon = datetime.date.fromisoformat(call("limits/list")["today"]) + datetime.timedelta(days=2)
+    call("limits/set", limit={"since": str(soon), "names": 1000})
+    paste_and_post(lambda number: number, senders=LINES)
+    busiest = paste_and_post(lambda number: LINES, senders=1)
+
+    wording, anniversary = {"name": "Walter", "intention": "departed"}, {"month": 5, "day": 4}
+    call("correspondents/write_in", sender={"picked": busiest}, wording=wording, anniversary=anniversary, days=40)
+    assert len(call("correspondents/one", id=busiest)["promises"]) == LINES + 1
+    assert len(call("correspondents/list")) == LINES + 1
+    assert len(call("register/entries")) == PROMISES + 2 * LINES + 1
+
+
 settings = {"ADMIN_EMAIL": "master@example.com", "ADMIN_PASSWORD": "a-long-password", "SMTP": "log"}
 with open("server.log", "w") as log:
     server = subprocess.Popen([os.environ["PROGRAM"]], env=os.environ | settings, stdout=log, stderr=log)
@@ -80,6 +125,7 @@ try:
     check_year(year, {feast["date"] for feast in feasts}, promised)
     assert len(call("register/entries")) == PROMISES
     assert call("reminders/current").get("overdue") is None
+    check_old_book()
     for export, seconds in slowest.items():
         print(f"{export}: {seconds * 1000:.0f} ms at most")
 finally:
