@@ -88,12 +88,21 @@ pub fn add_promise(
 
 // A correspondent's promises, as their numbers and their requests' ids, in the book's order.
 pub fn promises_of(db: State, id: Str) -> List<(Int, Text)> {
-  var found = List<(Int, Text)>()
-  for (request_id, request) in db.requests.all_with_key(it => it.correspondent, id).to_list() {
-    if request.answer is :accepted(number) { found.push((number, request_id)) }
+  claim every number: Int {
+    every request_id: Text {
+      result.has((number, request_id))
+        == (db.requests.row(request_id) is some(request)
+          and request.asker == :correspondent(id)
+          and request.answer == :accepted(number))
+    }
   }
 
-  found.sorted()
+  rows = db.requests.all_with_key(it => it.correspondent, id).to_list()
+  found = rows.filter_map(((request_id, request)) => {
+    if request.answer is :accepted(number) { (number, request_id) } else { none }
+  })
+
+  found.sorted_by(it => it.0)
 }
 
 // A correspondent can't have two promises with the same one of these, unless one is released.

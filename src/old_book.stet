@@ -3,13 +3,14 @@ import calls
 import fields
 import time { Date }
 import server/backend { Now, Staff, Tx, User }
+import server/private_rows { Private }
 import ../share/dates { Span }
 import ./book
 import ./correspondents { RepeatKey }
 import ./letters
 import ./names { Identity }
 import ./pasted_lines { Fault, Line, Paste }
-import ./state { Promise, State }
+import ./state { Petition, Promise, State, the_house }
 
 // A line, and where its first remembrance would go.
 pub data Placed { line: Int, asked_by: Text, name: Text, first: Span }
@@ -27,6 +28,11 @@ export query preview(staff: Staff, db: State, now: Now, text: Text) -> Preview {
 
 // Saves every line or none, and returns how many there are.
 export mutation confirm(staff: Staff, edit db: State, edit tx: Tx, text: Text) -> Int {
+  claim if succeeds {
+    whole = pasted_lines.read(text)
+    whole.faults.is_empty() and are_added(old db, db, whole.lines, (old db).today(old tx.now))
+  }
+
   (paste, today) = (pasted_lines.read(text), db.today(tx.now))
   match try_out(db, User.of_staff(staff), paste, today) {
     :faulty(faults) => fail refusal(faults[0])
@@ -35,7 +41,20 @@ export mutation confirm(staff: Staff, edit db: State, edit tx: Tx, text: Text) -
   }
 
   // No promise can take an earlier one's room, so rewriting once is as good as after each line.
-  for line in paste.lines {
+  add_lines(edit db, edit tx, paste.lines, today)
+  changes = book.rewrite_if_room(edit db, today)
+  _ = letters.write_about_moves(db, edit tx, changes)
+  paste.lines.size
+}
+
+fn add_lines(edit db: State, edit tx: Tx, lines: [Line], today: Date) {
+  claim are_added(old db, db, lines, today)
+  claim only_adds(old db, db)
+
+  for at, line in lines {
+    invariant are_added(old db, db, lines[..at], today)
+    invariant only_adds(old db, db)
+
     id = correspondents.find_or_add(edit db, edit tx, line.who)
     _ = correspondents.add_promise(
       edit db,
@@ -47,10 +66,48 @@ export mutation confirm(staff: Staff, edit db: State, edit tx: Tx, text: Text) -
       today,
     )
   }
+}
 
-  changes = book.rewrite_if_room(edit db, today)
-  _ = letters.write_about_moves(db, edit tx, changes)
-  paste.lines.size
+// Each line has a promise, in its order, after every earlier promise.
+spec fn are_added(before: State, after: State, lines: [Line], today: Date) -> Bool {
+  after.promises.size() == before.promises.size() + lines.size and every number: Int {
+    at = number - before.promises.size() - 1
+    if 0 <= at < lines.size {
+      before.promises.row(number) is none and is_promised(after, number, lines[at], today)
+    } else {
+      after.promises.row(number) == before.promises.row(number)
+    }
+  }
+}
+
+spec fn is_promised(db: State, number: Int, line: Line, today: Date) -> Bool {
+  db.promises.row(number) is some(promise)
+    and promise.anniversary == line.anniversary
+    and promise.days == line.days
+    and promise.first_year
+      == today.year + (if line.anniversary.in_year(today.year) <= today { 1 } else { 0 })
+    and promise.last_year is none
+    and db.petitions.row(promise.request_id)
+      == Private(the_house, Petition { wording: line.wording })
+}
+
+// No earlier request is touched, and each new one is a correspondent's, with its own promise.
+spec fn only_adds(before: State, after: State) -> Bool {
+  identical(after, State {
+    ..before,
+    requests: after.requests,
+    petitions: after.petitions,
+    correspondents: after.correspondents,
+    promises: after.promises,
+  })
+    and every id: Text {
+      after.requests.row(id) == before.requests.row(id)
+        or (before.requests.row(id) is none
+          and after.requests.row(id) is some(request)
+          and request.asker is :correspondent(_)
+          and request.answer is :accepted(number)
+          and after.promises.row(number)?.request_id == id)
+    }
 }
 
 fn refusal(fault: Fault) -> calls.CallError {

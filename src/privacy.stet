@@ -11,14 +11,20 @@ import ./account
 import ./reading
 import ./requests { Asked }
 import ./roles { Role }
-import ./state { Petition, State }
+import ./state { AddressCard, Petition, State }
 
-// Other words for one request: its name, its note and the guest master's reply.
-pub data Swap { id: Text, words: Petition }
+// Other words for one request: its name, its note and the guest master's reply. And another name
+// and address for one correspondent.
+pub data Swap { id: Text, words: Petition, correspondent_id: Text, card: AddressCard }
 
 // This doesn't ask access.stet, or a mistake there would change the rule along with the code.
 fn swapped(db: State, user: User, swap: Swap) -> State {
   var other = copy db
+  if db.correspondents.get(swap.correspondent_id) is some(saved)
+      and user.role < Role.guest_master.rank() {
+    other.correspondents.put(swap.correspondent_id, Private(saved.owner, swap.card))
+  }
+
   stored = db.petitions.get(swap.id) else return other
   if stored.owner != user.id and user.role < Role.guest_master.rank() {
     other.petitions.put(swap.id, Private(stored.owner, swap.words))
