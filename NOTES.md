@@ -1,8 +1,7 @@
 # Notes
 
 ## Open questions
-- **Should a correction stop a letter from being marked as posted?** It doesn't, whether it's to a name to be read or to the correspondent's name or address, since a correction doesn't make a letter due either. So a letter that was printed before its address was corrected can still be marked. The other choice is to treat that letter as changed.
-- **Should a guest master's correction of a correspondent's promise be checked for a repeat?** It is, since he acts for them, as he did when he entered these as his own. The other choice is to leave it unchecked, like his correction of a guest's request.
+- **When is a year read, if its corrected date has already passed?** On the first days with room from tomorrow, shown as moved, since no year may be skipped and nothing can be added to a closed list. So a letter about it may arrive too late. The other choice is to leave that one year on the old date.
 
 ## Rules that always hold
 Who may do what:
@@ -10,6 +9,7 @@ Who may do what:
 - A guest asks for names, sees their dates, and can take back or release their own. Guests see only the names they asked for.
 - A monk also sees each day's reading list and the calendar, but not who asked, a guest's note, or a request that hasn't been accepted.
 - Only a guest master accepts or declines a request, enters feasts, sets how many names are read in a day, and gives roles. They may open any request.
+- Only a current guest master corrects a promise's date.
 - Nobody can ask in another account's name. A guest master can write in a request for a correspondent, who has no account. It belongs to no account, not even his.
 - Only current guest masters see or change correspondents, their letters and their requests. Monks see only what's read aloud.
 - An answer is final, and after it only a guest master can change the request's words.
@@ -20,6 +20,7 @@ The book:
 - Consecutive days are never split, and never cut short.
 - No name is read on a feast day, and no day has more names than its limit.
 - Promises are placed in the order they were accepted, and that order never changes. So the first accepted also wins at New Year, when last year's remembrance spills onto the date of this year's.
+- A promise whose date is corrected keeps its place in the book, and the correction moves no promise that was accepted before it.
 - A remembrance moves only when one of its days is barred or full, and then to the next days with room.
 - A move is counted from a remembrance's own date. Until it begins, it comes back toward that date when room opens, to tomorrow at the earliest.
 - Today's list is closed, and changes begin tomorrow. But a guest master's correction of the words shows at once, on past lists too.
@@ -38,9 +39,9 @@ The book:
 - The book is written for this year and the next two, and gains a year within a day of New Year.
 - Twelve names are read in a day until the guest master says otherwise. A limit is from 1 to 1,000, holds from its date until the next limit, and replaces one that starts on the same date.
 - A feast or a limit that would break into a remembrance that has begun is refused.
-- A promise, a feast or a change of limit is refused if it leaves the book too full: if it would place a remembrance, or put one off, so that it wasn't over before its date came round again. So a long promise can keep a feast out.
+- A promise, a corrected date, a feast or a change of limit is refused if it leaves the book too full: if it would place a remembrance, or put one off, so that it wasn't over before its date came round again. So a long promise can keep a feast out.
 - A release, a removed feast and a new year are never refused for want of room, so they can leave a remembrance waiting past its next anniversary, even until the limit is raised. The guest master's first screen warns of it until it has room or has begun. Nobody is emailed a warning.
-- A guest can correct a request until it's answered. After that only a guest master can correct the words, and the date can't be changed.
+- A guest can correct a request until it's answered. After that only a guest master can correct the words. Its date can be corrected only while it's promised.
 - Taking back a request that's waiting or declined erases it. Releasing a promise ends it for good, but a remembrance that has begun is finished.
 - A guest is emailed when their request is answered, its dates move, or its promise is released, whoever releases it. The letter goes 15 minutes after the last such change, and replaces one that's waiting. It has the dates and a link, but not the name. Releases from before these emails were sent get none.
 - The letter about a release says that the name will no longer be read each year. If a remembrance has begun and isn't over when the letter goes, it gives those dates and says that they'll be finished. It gives no other dates to come, and doesn't promise to write again.
@@ -48,9 +49,18 @@ The book:
 - Disabling a guest's account stops their emails, but their promises are still kept.
 - "Today" is the monastery's, in the time zone that the guest master sets, which is UTC at first. Changing the zone never turns the date back.
 
+Correcting a date:
+- The promise keeps its number, its words, its number of days and whose it is, and takes its turn on the new date by that number.
+- A year that has been read or has begun keeps its days, and is still shown against the date that it had then. It isn't read again on the new date. If the next year's new date falls within those days, both are read.
+- A year that hasn't begun takes the new date. If that has passed, it's read from tomorrow, and its page says why.
+- A promise that has never begun starts a year sooner if the new date is still to come this year, and a year later if that date had come by the day it was accepted. For a promise from before dates could be corrected, that day is taken to be the day it was asked for.
+- It's refused if the same guest or correspondent has that name on the new date, waiting or promised, or if the date has been corrected since the form was opened, even if it was then put back. It's also refused if it leaves the book too full, where each of its own years to come counts as newly placed.
+- Choosing the date that it has changes nothing. A guest is emailed only if their days change, and correspondents are due a letter by the usual rule.
+- Like any change to the book, it adds the new year if the daily job hasn't yet. That can move any promise, just as the job would have.
+
 Correspondents:
 - A correspondent has a name of up to 100 characters, with a letter or digit, and may have a postal address of up to 300. When both match, compared as names are, it's the same correspondent, who keeps the spelling that was saved. A correction can't make one into another.
-- A request that's written in is accepted at once, at the end of the book. Repeats are judged for each correspondent, in a correction too, and the limit of 30 doesn't apply. Nobody is emailed about it.
+- A request that's written in is accepted at once, at the end of the book. Repeats are judged for each correspondent, in a guest master's correction too, and the limit of 30 doesn't apply. Nobody is emailed about it.
 - Requests that a guest master entered as his own stay his.
 
 The old book:
@@ -61,7 +71,7 @@ The old book:
 - Confirming checks again. If the book has changed since the preview and the lines still fit, they're saved, though their dates may differ.
 
 Letters to post:
-- A letter has the correspondent's name and address, today's date, and each of their promises in the book's order: the name, and every remembrance that isn't over, marked if provisional. A released promise is shown as released, with any days still to be finished. Notes are left out.
+- A letter has the correspondent's name and address, today's date, and each of their promises in the book's order: the name, its own date as its page gives it, and every remembrance that isn't over, marked if provisional. A released promise is shown as released, without its own date, and with any days still to be finished. Notes are left out.
 - Letters print singly or together, each starting a page, without the menus.
 - The screen keeps the letters as they were first shown, and says when newer ones are waiting. So marking them all never marks one that came after they were printed.
-- A letter isn't marked as posted if a promise has been added or released since it was shown, or its dates have moved or gained a year. The guest master is told which, and the others are marked. It's still marked if a date has only passed, or is no longer provisional.
+- A letter isn't marked as posted if a promise has been added or released since it was shown, or its dates have moved or gained a year. The guest master is told which, and the others are marked. It's still marked if a date has only passed, or is no longer provisional, or after a correction of the words, of the correspondent's name or address, or of a promise's own date that left its days alone.
