@@ -2,6 +2,7 @@
 // to guests.
 import time { Date }
 import server/backend { Now, Staff, User }
+import ../share/anniversary { Anniversary, Days }
 import ../share/correspondent { Correspondent }
 import ../share/dates { Span }
 import ./access
@@ -13,7 +14,14 @@ import ./years
 pub data Dates { span: Span, is_provisional: Bool }
 
 // One promise, with each of its remembrances that isn't over.
-pub data Item { key number: Int, name: Text, is_released: Bool, remembrances: List<Dates> }
+pub data Item {
+  key number: Int,
+  name: Text,
+  anniversary: Anniversary,
+  days: Days,
+  is_released: Bool,
+  remembrances: List<Dates>,
+}
 
 pub data Letter { key correspondent_id: Text, to: Correspondent, dated: Date, items: List<Item> }
 
@@ -38,13 +46,18 @@ fn letter(db: State, user: User, id: Str, dated: Date) -> Letter {
   }
 
   to = access.correspondent(db, user, id)
-  items = correspondents.promises_of(db, id).map(((number, request_id)) => Item {
-    number,
-    name: access.petition(db, user, request_id).wording.name,
-    is_released: db.promise(number).last_year is not none,
-    remembrances: years.of_promise(db, number, dated)
-      .filter(year => year.progress is not :read)
-      .map(year => Dates { span: year.dates, is_provisional: year.is_provisional }),
+  items = correspondents.promises_of(db, id).map(((number, request_id)) => {
+    promise = db.promise(number)
+    Item {
+      number,
+      name: access.petition(db, user, request_id).wording.name,
+      anniversary: promise.anniversary,
+      days: promise.days,
+      is_released: promise.last_year is not none,
+      remembrances: years.of_promise(db, number, dated)
+        .filter(year => year.progress is not :read)
+        .map(year => Dates { span: year.dates, is_provisional: year.is_provisional }),
+    }
   })
 
   Letter { correspondent_id: id, to, dated, items }
@@ -76,7 +89,8 @@ export mutation mark_posted(staff: Staff, edit db: State, letters: List<Letter>)
   changed
 }
 
-// Leaves out the words, and which dates are provisional, since those never make a letter due.
+// Leaves out the words, a promise's own date and which dates are provisional, since those never
+// make a letter due.
 fn substance(shown: Letter) -> List<(Int, Told)> {
   shown.items.map(item => {
     (

@@ -2,7 +2,6 @@ import calls { Edit, Seen }
 import tasks
 import test_tabs { css }
 import server/scenarios { TestClient, kill, start, wait }
-import ../share/anniversary { Anniversary }
 import ../share/wording { Wording }
 import ./account { joined }
 import ./answers { guest_master, promised }
@@ -169,8 +168,11 @@ test "the guest master is told of the letters, reads them and marks one" with sc
     expect office.texts(css(".promise h3")) == ["Walter", "Joan", "Ada"]
     expect office.texts(css(".promise li"))[..4]
       == ["4–6 May 2027", "4–6 May 2028 provisional", "4–6 May 2029 provisional", "1 June 2027"]
-    expect office.texts(css(".promise p"))
-      == ["Released. This name will no longer be read each year."]
+    expect office.texts(css(".promise p")) == [
+      "Each year for 3 days from 4 May",
+      "Released. This name will no longer be read each year.",
+      "Each year on 1 June",
+    ]
     expect not office.received_text().contains("Her husband")
 
     office.click("Mark the letter to Mrs Hale as posted")

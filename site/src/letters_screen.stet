@@ -2,6 +2,7 @@
 import icons { Icon }
 import widgets/dialog
 import widgets/toasts
+import ../../share/anniversary { each_year }
 import ../../share/correspondent { Correspondent }
 import ../../share/dates
 import ../../src/post { Item, Letter }
@@ -156,6 +157,8 @@ view ItemLines(item: Item) {
         "Released. This name will no longer be read each year."
         if not item.remembrances.is_empty() { " The days that have begun will be finished:" }
       </p>
+    } else {
+      <p>{each_year(item.anniversary, item.days)}</p>
     }
     <ol class="years">
       for at, remembrance in item.remembrances key at {
