@@ -65,5 +65,6 @@ fn proposal(db: State, staff: Staff, id: Str, today: Date) -> Proposal {
 
 pub fn promise_for(request_id: Str, request: Request, today: Date) -> Promise {
   Request { anniversary, days, .. } = request
-  Promise { request_id, anniversary, days, first_year: anniversary.next_after(today).year }
+  first_year = anniversary.next_after(today).year
+  Promise { request_id, anniversary, days, first_year, accepted_on: today }
 }

@@ -8,7 +8,7 @@ import time { Date }
 import ../share/anniversary { Anniversary }
 import ../share/dates
 import ./placing { Calendar, Limit, Run, Tally }
-import ./state { Promise, Remembrance, RemembranceKey, State }
+import ./state { Correction, Promise, Remembrance, RemembranceKey, State }
 
 // With two whole years ahead, each promise has met a New Year's overflow by the time it's accepted.
 const years_ahead = 2
@@ -126,12 +126,12 @@ pub fn overdue(db: State, today: Date) -> List<RemembranceKey> {
 
 // It won't be over before its date comes round again.
 fn is_overdue(promise: Promise, year: Int, placed: Remembrance) -> Bool {
-  placed.last_day() >= promise.anniversary.in_year(year + 1)
+  placed.last_day() >= promise.due_in(year + 1)
 }
 
 // If it wouldn't fit even with the book to itself, the feasts are the cause.
 fn why_no_room(db: State, promise: Promise, year: Int, today: Date) -> Text {
-  due = dates.long(promise.anniversary.in_year(year))
+  due = dates.long(promise.due_in(year))
   alone = placing.first_with_room(calendar(db), Tally([]), wanted_run(promise, year, today))
   if not is_overdue(promise, year, as_remembrance(alone)) {
     return "The book is too full for that. A remembrance due on {due} wouldn't be over within a year. Allow more names in a day first."
@@ -254,7 +254,7 @@ fn under_way(db: State, today: Date) -> List<Run> {
 fn wanted_run(promise: Promise, year: Int, today: Date) -> Run {
   claim is_wanted(promise, year, today, result)
 
-  due = promise.anniversary.in_year(year)
+  due = promise.due_in(year)
   Run { start: max(due.day_number(), dates.later(today, 1).day_number()), days: promise.days }
 }
 
@@ -297,6 +297,40 @@ pub fn release(edit db: State, number: Int, today: Date) -> List<Change> {
   promise.last_year = remove_coming_years(edit db, number, today) else (promise.first_year - 1)
   db.promises.put(number, promise)
   rewrite(edit db, today)
+}
+
+// Gives a promise another date, for each of its years that hasn't begun. Those count as newly
+// placed.
+pub fn correct_date(
+  edit db: State,
+  number: Int,
+  anniversary: Anniversary,
+  today: Date,
+) -> List<Change> {
+  var promise = db.promise(number)
+  last_begun = remove_coming_years(edit db, number, today)
+  if last_begun is none {
+    // It can start sooner only on a date that's still to come. It starts later only if it would
+    // have done so when it was accepted.
+    soonest = min(promise.first_year, anniversary.next_after(today).year)
+    promise.first_year = max(soonest, anniversary.next_after(db.accepted_on(promise)).year)
+  }
+
+  from_year = last_begun.map(year => year + 1) else promise.first_year
+  promise.corrections.push(Correction { made_on: today, was: promise.anniversary, from_year })
+  promise.anniversary = anniversary
+  check_in_time(promise, from_year, today)
+  db.promises.put(number, promise)
+  rewrite_if_room(edit db, today)
+}
+
+// `rewrite_if_room` would refuse this too, but would blame the feasts.
+fn check_in_time(promise: Promise, year: Int, today: Date) {
+  if is_overdue(promise, year, as_remembrance(wanted_run(promise, year, today))) {
+    fail calls.invalid(
+      "The remembrance for {year} hasn't begun, and couldn't be over before {dates.long(promise.due_in(year + 1))}. Correct the date once it has begun."
+    )
+  }
 }
 
 // Returns the last of the promise's years that has begun.

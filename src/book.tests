@@ -6,7 +6,14 @@ pub fn date(text: Str) -> Date { Date.parse(text) else panic("that's not a date"
 pub fn promise(edit db: State, today: Str, month: Int, day: Int, days: Int = 1) -> Int {
   anniversary = Anniversary { month, day }
   first_year = anniversary.next_after(date(today)).year
-  number = add_promise(edit db, Promise { request_id: "", anniversary, days, first_year })
+  number = add_promise(edit db, Promise {
+    request_id: "",
+    anniversary,
+    days,
+    first_year,
+    accepted_on: date(today),
+  })
+
   _ = rewrite(edit db, date(today))
   number
 }
@@ -97,6 +104,57 @@ test "a remembrance has to be over, and not just begun, before its date comes ro
   (last_feast, is_refused) = each(("2028-04-30", false), ("2028-05-01", true))
   for day in date("2027-05-04").through(date(last_feast)) { db.feasts.put(day, "A feast") }
   expect (rewrite_if_room(edit db, date("2027-03-01")) fails _) == is_refused
+}
+
+pub fn corrects(edit db: State, today: Str, number: Int, month: Int, day: Int) {
+  _ = correct_date(edit db, number, Anniversary { month, day }, date(today))
+}
+
+// The first days of a promise that was accepted on 1 March 2027, once its date is corrected.
+fn once_corrected(was: (Int, Int), today: Str, now: (Int, Int)) -> Text {
+  var db = State {}
+  number = promise(edit db, "2027-03-01", was.0, was.1)
+  corrects(edit db, today, number, now.0, now.1)
+  first_days(db, number)
+}
+
+test "a corrected promise starts on its next date after it was accepted, if that can still be" {
+  expect once_corrected((2, 10), "2027-03-01", (3, 2)) == "2027-03-02 2028-03-02 2029-03-02"
+  expect once_corrected((2, 10), "2027-03-02", (3, 2)) == "2028-03-02 2029-03-02"
+  expect once_corrected((5, 4), each("2027-03-01", "2027-05-03"), (3, 1)) == "2028-03-01 2029-03-01"
+}
+
+test "a year that has begun isn't read again on its corrected date" {
+  expect once_corrected((5, 4), each("2027-05-04", "2027-05-10"), (5, 14))
+    == "2027-05-04 2028-05-14 2029-05-14"
+  expect once_corrected((5, 4), "2027-05-04", (2, 10)) == "2027-05-04 2028-02-10 2029-02-10"
+}
+
+test "a year whose corrected date has passed is read tomorrow, and isn't skipped" {
+  expect once_corrected((5, 4), "2027-04-01", (3, 2)) == "2027-04-02 2028-03-02 2029-03-02"
+  expect once_corrected((5, 4), "2027-04-01", (4, 1)) == "2027-04-02 2028-04-01 2029-04-01"
+  expect once_corrected((2, 20), "2028-02-15", (2, 10)) == "2028-02-16 2029-02-10 2030-02-10"
+  expect once_corrected((5, 4), "2028-03-01", (2, 10))
+    == "2027-05-04 2028-03-02 2029-02-10 2030-02-10"
+}
+
+test "a correction that's too late for a year to be over in time says so" {
+  var db = State {}
+  number = promise(edit db, "2027-01-01", 12, 25, days: 9)
+  var refused = copy db
+  expect corrects(edit refused, "2027-12-24", number, 1, 2) fails e
+    and e.message
+      == "The remembrance for 2027 hasn't begun, and couldn't be over before 2 January 2028. Correct the date once it has begun."
+  corrects(edit db, each("2027-12-23", "2027-12-25"), number, 1, 2)
+}
+
+test "a correction is refused if the same days would now run into the promise's next date" {
+  var db = State {}
+  for day in date("2027-04-01").through(date("2028-04-09")) { db.feasts.put(day, "A feast") }
+  number = promise(edit db, "2027-03-01", 5, 4)
+  (day, is_refused) = each((10, true), (11, false))
+  expect (corrects(edit db, "2027-03-01", number, 4, day) fails _) == is_refused
+  expect first_days(db, number).starts_with("2028-04-10")
 }
 
 type Spacing = Int where 2 <= it <= 60

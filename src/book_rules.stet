@@ -30,6 +30,15 @@ pub fn check_change(before: State, after: State, edit tx: Tx) {
     tx.keeps_rule("a promise starts on its next date", starts_on_time(before, after, today))
   proved require kept_start
 
+  kept_corrections = tx.keeps_rule(
+    "a corrected date holds for each year that hasn't begun, and for no other",
+    all_corrections(before, after, (number, was, now) => {
+      has_right_dates(after, number, was, now, today)
+        and has_right_start(was, now, before.accepted_on(was), today)
+    }),
+  )
+  proved require kept_corrections
+
   kept_years = tx.keeps_rule(
     "the book is written for this year and the next two",
     after.written_through == max(before.written_through, today.year + 2),
@@ -37,10 +46,25 @@ pub fn check_change(before: State, after: State, edit tx: Tx) {
   proved require kept_years
 
   kept_room = tx.keeps_rule(
-    "a promise, a feast or a limit can't leave the book too full",
+    "a promise, a corrected date, a feast or a limit can't leave the book too full",
     not asks_for_room(before, after) or is_none_put_off_too_long(before, after),
   )
   proved require kept_room
+
+  kept_own_room = tx.keeps_rule(
+    "a corrected date can't leave its own promise waiting a year",
+    all_corrections(before, after, (number, _, now) => is_over_in_time(after, number, now, today)),
+  )
+  proved require kept_own_room
+
+  // A new year can move any promise, and a correction adds that if the daily job is late.
+  tx.guard_rule(
+    "a correction moves no promise that was accepted before it",
+    after.written_through != before.written_through
+      or all_corrections(before, after, (number, _, _) => {
+        after.remembrances.all_changes(before.remembrances, (key, _, _) => key.0 >= number)
+      }),
+  )
 
   tx.guard_rule("each remembrance has the first days with room", is_in_order(after, today))
 }
@@ -60,7 +84,7 @@ fn is_each_year_placed(db: State) -> Bool {
     for year in promise.first_year..=(promise.last_year else db.written_through) {
       placed = db.remembrances.get((row.key(), year)) else return false
       if placed.days != promise.days { return false }
-      if placed.first_day < promise.anniversary.in_year(year) { return false }
+      if placed.first_day < promise.due_in(year) { return false }
       expected += 1
     }
   }
@@ -82,14 +106,51 @@ fn room_on(db: State, day: Date) -> Int {
   if db.feasts.has(day) { 0 } else { db.limit_on(day) }
 }
 
-// A new promise goes at the end, and all that can happen to it later is to be released.
+// A new promise goes at the end. All that can happen to it later is that its date is corrected,
+// until it's released.
 fn is_order_kept(before: State, after: State) -> Bool {
   after.promises.all_changes(before.promises, (number, old_promise, new_promise) => {
     promise = new_promise else return false
     match old_promise {
       none => before.promises.size() < number <= after.promises.size()
-      some(was) => was == Promise { ..promise, last_year: none }
+      some(was) => was == Promise { ..promise, last_year: none } or is_only_corrected(was, promise)
     }
+  })
+}
+
+fn is_only_corrected(was: Promise, now: Promise) -> Bool {
+  Promise { anniversary, first_year, corrections, .. } = now
+  was.last_year is none
+    and corrections.size == was.corrections.size + 1
+    and now == Promise { ..was, anniversary, first_year, corrections }
+}
+
+// Tests each promise whose date was corrected, given its number, what it was and what it is now.
+fn all_corrections(before: State, after: State, holds: fn(Int, Promise, Promise) -> Bool) -> Bool {
+  after.promises.all_changes(before.promises, (number, old_promise, new_promise) => {
+    (some(was), some(now)) = (old_promise, new_promise) else return true
+    now.corrections.size == was.corrections.size or holds(number, was, now)
+  })
+}
+
+fn has_right_dates(db: State, number: Int, was: Promise, now: Promise, today: Date) -> Bool {
+  db.remembrances.all().under(number).to_list().all((((_, year), placed)) => {
+    now.anniversary_for(year)
+      == if placed.first_day <= today { was.anniversary_for(year) } else { now.anniversary }
+  })
+}
+
+// It gains no year whose date has passed, and loses none whose date came after it was accepted.
+fn has_right_start(was: Promise, now: Promise, accepted_on: Date, today: Date) -> Bool {
+  (now.first_year >= was.first_year or now.anniversary.in_year(now.first_year) > today)
+    and (now.first_year <= was.first_year
+      or now.anniversary.in_year(now.first_year - 1) <= accepted_on)
+}
+
+// This goes even for a remembrance whose days are the same, since its next date may be sooner.
+fn is_over_in_time(db: State, number: Int, promise: Promise, today: Date) -> Bool {
+  db.remembrances.all().under(number).to_list().all((((_, year), placed)) => {
+    placed.first_day <= today or placed.last_day() < promise.due_in(year + 1)
   })
 }
 
@@ -113,6 +174,7 @@ fn is_past_kept(before: State, after: State, today: Date) -> Bool {
 // A release, a removed feast and a new year don't count, since they're never refused (NOTES.md).
 fn asks_for_room(before: State, after: State) -> Bool {
   not after.promises.all_changes(before.promises, (_, old_promise, _) => old_promise is not none)
+    or not all_corrections(before, after, (_, _, _) => false)
     or not after.feasts.all_changes(before.feasts, (_, old_feast, _) => old_feast is not none)
     or not after.limits.all_changes(before.limits, (_, _, _) => false)
 }
@@ -123,7 +185,7 @@ fn is_none_put_off_too_long(before: State, after: State) -> Bool {
     placed = new_row else return true
     if old_row is some(was) and placed.first_day <= was.first_day { return true }
     promise = after.promises.get(number) else return false
-    placed.last_day() < promise.anniversary.in_year(year + 1)
+    placed.last_day() < promise.due_in(year + 1)
   })
 }
 
@@ -139,7 +201,7 @@ fn is_in_order(db: State, today: Date) -> Bool {
   for ((number, year), placed) in rows {
     if placed.first_day <= today { continue }
     promise = db.promises.get(number) else return false
-    for start in promise.anniversary.in_year(year).through(dates.later(placed.first_day, -1)) {
+    for start in promise.due_in(year).through(dates.later(placed.first_day, -1)) {
       if start > today and has_room(db, taken, start, placed.days) { return false }
     }
 

@@ -1,6 +1,7 @@
 // These break each rule on purpose, and then check that book.stet never does.
 import ../share/anniversary { Anniversary, Days, longest_run }
-import ./book { date, narrow_book, promise }
+import ./book { corrects, date, narrow_book, promise }
+import ./state { Correction }
 import ./house_time
 
 fn broken_rule(before: State, after: State, today: Date) -> Text {
@@ -112,6 +113,60 @@ test "a change to the book can't leave it a year short, or a year too long" {
   expect broken_by("2028-01-01", db => db.user_names.put("ann", "Ann")) == ""
 }
 
+// Corrects a promise's date without any of the book's checks, and with `slip` made in its row.
+fn corrects_badly(
+  edit db: State,
+  today: Str,
+  number: Int,
+  month: Int,
+  day: Int,
+  slip: fn(edit Promise),
+) {
+  var kept = db.promise(number)
+  kept.corrections.push(Correction { made_on: date(today), was: kept.anniversary, from_year: 2027 })
+  kept.anniversary = Anniversary { month, day }
+  slip(edit kept)
+  db.promises.put(number, kept)
+  _ = book.rewrite(edit db, date(today))
+}
+
+fn broken_by_correction(today: Str, month: Int, day: Int, slip: fn(edit Promise)) -> Text {
+  broken_by(today, db => corrects_badly(edit db, today, 2, month, day, slip))
+}
+
+test "a correction changes only a promise's date, and leaves a record of that" {
+  expect broken_by_correction("2027-03-01", 6, 1, _ => {}) == ""
+  expect broken_by_correction("2027-03-01", 6, 1, it => match each(0..5) {
+    0 => it.days = 2
+    1 => it.request_id = "another"
+    2 => it.last_year = 2028
+    3 => it.accepted_on = none
+    else => it.corrections.clear()
+  }).contains("order of the promises")
+
+  var released = sample()
+  _ = book.release(edit released, 2, date("2027-03-01"))
+  var after = copy released
+  corrects_badly(edit after, "2027-03-01", 2, 6, 1, _ => {})
+  expect broken_rule(released, after, date("2027-03-01")).contains("order of the promises")
+}
+
+test "a correction can't redate what has begun, leave out a year, or add one that has passed" {
+  rule = "for each year that hasn't begun"
+  expect broken_by_correction("2027-05-07", 6, 1, _ => {}).contains(rule)
+  expect broken_by_correction("2027-05-06", 6, 1, it => { it.corrections[0].from_year = 2028 })
+    .contains(rule)
+  expect broken_by_correction("2027-04-01", 3, 2, it => { it.first_year = 2028 }).contains(rule)
+  expect broken_by_correction("2027-03-01", 6, 1, it => { it.first_year = 2026 }).contains(rule)
+}
+
+test "a correction can't move an earlier promise" {
+  expect broken_by("2027-03-01", db => {
+    corrects(edit db, "2027-03-01", 2, 6, 1)
+    put(edit db, 1, "2027-05-05", days: 3)
+  }).contains("accepted before it")
+}
+
 fn bar(edit db: State, first: Str, last: Str) {
   for day in date(first).through(date(last)) { db.feasts.put(day, "A feast") }
 }
@@ -147,6 +202,22 @@ test "the book is too full once a remembrance's last day reaches its next date" 
   _ = book.rewrite(edit after, date("2027-03-01"))
   rule = broken_rule(before, after, date("2027-03-01"))
   expect if is_too_full { rule.contains("too full") } else { rule == "" }
+}
+
+test "a correction that skipped the refusal of a full book isn't saved" {
+  (today, is_own) = ("2027-03-01", each(true, false))
+  var before = narrow_book()
+  if is_own { bar(edit before, "2027-04-01", "2028-04-09") }
+  _ = promise(edit before, today, 5, 4)
+  if not is_own {
+    bar(edit before, "2027-04-03", "2028-03-31")
+    _ = promise(edit before, today, 4, 1, days: 2)
+  }
+
+  var after = copy before
+  corrects_badly(edit after, today, 1, 4, 2, _ => {})
+  expect broken_rule(before, after, date(today))
+    .contains(if is_own { "waiting a year" } else { "too full" })
 }
 
 test "a release or a removed feast is saved, even if another remembrance then waits a year" {
@@ -214,6 +285,7 @@ type Step =
   | accept_longest(Offset)
   | accept_leap_day(Days)
   | release(Offset)
+  | correct_date(which: Offset, to: Offset)
   | toggle_feast(Offset)
   | set_limit(Offset, FewNames)
   | cancel_next_limit
@@ -227,6 +299,25 @@ test "whatever is done, in any season, the book keeps every rule" (
 ) {
   set_time_limit(3m)
   _ = play_steps(season, steps[..min(steps.size, 30)])
+}
+
+type Correcting = List<(Offset, Offset, Offset)> where it.size <= 12
+
+test "however dates are corrected as the days and years go by, the book keeps every rule" (
+  season: Season,
+  days: Days,
+  rounds: Correcting,
+) {
+  set_time_limit(3m)
+  var steps: List<Step> = [:accept(10, 3), :accept(16, days), :accept(10, 1), :accept(17, 2)]
+  for (which, to, wait) in rounds {
+    steps.extend([
+      :correct_date(which, to),
+      if wait > 25 { :wait_most_of_a_year } else { :wait(wait) },
+    ])
+  }
+
+  _ = play_steps(season, steps)
 }
 
 test "forty days from 29 February are kept whole, in leap years and common ones" {
@@ -293,6 +384,12 @@ fn apply(edit db: State, season: Season, step: Step, today: Date) {
       _ = book.release(edit db, number, today)
       expect db.remembrances.all().under(number).values() == begun
     }
+    :correct_date(which, to) if db.promises.size() > 0 => {
+      number = which % db.promises.size() + 1
+      if db.promise(number).last_year is none {
+        correct(edit db, number, season.anniversary(to), today)
+      }
+    }
     :toggle_feast(offset) if db.feasts.has(dates.later(today, offset + 1)) => {
       db.feasts.remove(dates.later(today, offset + 1))
       _ = book.rewrite(edit db, today)
@@ -324,6 +421,38 @@ fn Season.anniversary(self, offset: Offset) -> Anniversary {
 
 fn accept(edit db: State, anniversary: Anniversary, days: Days, today: Date) {
   first_year = anniversary.next_after(today).year
-  _ = book.add_promise(edit db, Promise { request_id: "", anniversary, days, first_year })
+  _ = book.add_promise(edit db, Promise {
+    request_id: "",
+    anniversary,
+    days,
+    first_year,
+    accepted_on: today,
+  })
+
   _ = book.rewrite_if_room(edit db, today)
+}
+
+// A refused correction is undone here, once it's clear that some year couldn't be over in time.
+fn correct(edit db: State, number: Int, anniversary: Anniversary, today: Date) {
+  before = copy db
+  _ = book.correct_date(edit db, number, anniversary, today) catch refusal {
+    if refusal.message.contains("once it has begun") {
+      was = before.promise(number)
+      expect before.remembrances.all().under(number).to_list().any((((_, year), placed)) => {
+        placed.first_day > today and dates.later(today, was.days) >= anniversary.in_year(year + 1)
+      })
+    } else {
+      expect not is_none_put_off_too_long(before, db)
+        or not is_over_in_time(db, number, db.promise(number), today)
+    }
+
+    db = copy before
+    return
+  }
+
+  // Those before it have the days that they'd have had anyway, even if a new year was waiting.
+  var uncorrected = copy before
+  _ = book.rewrite(edit uncorrected, today)
+  expect db.remembrances.all().to_list().filter(row => row.0.0 < number)
+    == uncorrected.remembrances.all().to_list().filter(row => row.0.0 < number)
 }

@@ -69,7 +69,7 @@ spec fn is_placed_whole(db: State, key: RemembranceKey) -> Bool {
 // This is none only for a year that the calendar doesn't have.
 spec fn own_date(promise: Promise, year: Int) -> Date? {
   if not (0 <= year <= 9999) { return none }
-  Anniversary { month, day } = promise.anniversary
+  Anniversary { month, day } = promise.anniversary_for(year)
   Date.of(year, month, min(day, time.days_in_month(year, month)))
 }
 

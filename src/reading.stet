@@ -69,7 +69,7 @@ fn lines(db: State, reader: Community, date: Date) -> List<Line> {
     invariant every i in 0..at { found[i].spoken == access.spoken(db, reader, rows[i].0.0) }
 
     promise = db.promise(number)
-    due = promise.anniversary.in_year(year)
+    due = promise.due_in(year)
     found.push(Line {
       place: found.size,
       spoken: access.spoken(db, reader, number),

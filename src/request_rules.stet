@@ -1,7 +1,7 @@
 // The tests that `State.rules` makes of who has changed what, and the rules about how a request's
 // rows belong together.
 import server/saved_state { Checks }
-import ./state { Answer, Request, State }
+import ./state { Answer, Promise, Request, State }
 
 // A request never changes hands, and a new one is the user's own or a correspondent's.
 pub fn asks_as(user_id: Str, before: State, after: State) -> Bool {
@@ -40,9 +40,14 @@ pub fn keeps_answered_words(before: State, after: State) -> Bool {
   })
 }
 
-// Otherwise a guest could set their request waiting again, and then change its words.
+// Otherwise a guest could set their request waiting again, and then change its words. An accepted
+// request's date follows its promise's.
 pub fn keeps_answers(before: State, after: State) -> Bool {
   after.requests.all_changes(before.requests, (_, old_row, new_row) => {
+    if (old_row, new_row) is (some(was), some(now)) and was.answer is :accepted(_) {
+      return now == Request { ..was, anniversary: now.anniversary }
+    }
+
     may_change(old_row?.answer, is_erased: new_row is none)
   })
 }
@@ -58,6 +63,15 @@ fn may_change(answer: Answer?, is_erased: Bool) -> Bool {
 pub fn answers_nothing(before: State, after: State) -> Bool {
   after.requests.all_new_values(before.requests, it => it.answer, answer => answer is :waiting)
     and after.promises.all_changes(before.promises, (_, old_row, _) => old_row is not none)
+}
+
+// All that's left to do to a promise is to release it.
+pub fn corrects_no_date(before: State, after: State) -> Bool {
+  after.requests.all_old_rows(before.requests, request => request.answer is not :accepted(_))
+    and after.promises.all_changes(before.promises, (_, old_row, new_row) => {
+      (some(was), some(now)) = (old_row, new_row) else return true
+      now == Promise { ..was, last_year: now.last_year }
+    })
 }
 
 pub fn has_same_calendar(before: State, after: State) -> Bool {

@@ -99,14 +99,28 @@ pub CorrespondentIndexes is store.Indexes<Text, Private<AddressCard>> {
 // the code which works out dates never handles a name. `reply` is why the request was declined.
 pub data Petition { wording: Wording, reply: Note = "" }
 
-// An accepted request. `last_year` is set when the promise is released.
+// A guest master's change to a promise's date. The years before `from_year` had begun by then.
+pub data Correction { made_on: Date, was: Anniversary, from_year: Int }
+
+// An accepted request. `last_year` is set when the promise is released. `accepted_on` wasn't saved
+// before dates could be corrected.
 pub data Promise {
   request_id: Text,
   anniversary: Anniversary,
   days: Days,
   first_year: Int,
   last_year: Int? = none,
+  accepted_on: Date? = none,
+  corrections: List<Correction> = [],  // oldest first
 }
+
+// A year that had begun when the date was corrected keeps the date that it had.
+pub fn Promise.anniversary_for(self, year: Int) -> Anniversary {
+  applied = (@corrections.find_last_where(it => it.from_year <= year) else -1) + 1
+  @corrections.get(applied)?.was else @anniversary
+}
+
+pub fn Promise.due_in(self, year: Int) -> Date { @anniversary_for(year).in_year(year) }
 
 // The days on which one promise is kept for one year. They may fall in the next year.
 pub data Remembrance { first_day: Date, days: Days }
@@ -186,6 +200,12 @@ pub fn State.promise(self, number: Int) -> Promise {
   @promises.get(number) else panic("a promise is never removed")
 }
 
+// Where that wasn't saved, this is the day that it was asked for.
+pub fn State.accepted_on(self, promise: Promise) -> Date {
+  if promise.accepted_on is some(day) { return day }
+  @requests.get(promise.request_id)?.asked_on else panic("an accepted request is never erased")
+}
+
 pub fn State.limit_on(self, day: Date) -> NamesPerDay {
   @limits.all().through(day).reversed().limit(1).values().first() else usual_limit
 }
@@ -262,6 +282,12 @@ pub State is saved_state.Stored {
       is_master or request_rules.answers_nothing(before, after),
     )
     proved require kept_answers
+
+    kept_dates = tx.keeps_rule(
+      "only a guest master corrects a promise's date",
+      is_master or request_rules.corrects_no_date(before, after),
+    )
+    proved require kept_dates
 
     kept_calendar = tx.keeps_rule(
       "only a guest master sets the feasts, the limits and the time zone",

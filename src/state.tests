@@ -136,6 +136,30 @@ fn reword(edit db: State) {
   db.petitions.put("edith", Private("ann", Petition { wording }))
 }
 
+fn correct_date(edit db: State) {
+  anniversary = Anniversary { month: 5, day: 14 }
+  _ = db.requests.update("edith", request => { request.anniversary = anniversary })
+  _ = book.correct_date(edit db, 1, anniversary, time.date(Moment.epoch())) catch _ {
+    panic("there's room")
+  }
+}
+
+test "only a guest master corrects a promise's date" {
+  role = each(Role.guest, Role.monk, Role.guest_master)
+  rule = broken_rule_after(db => accept(edit db, "edith"), "ann", role, correct_date)
+  expect if role is :guest_master { rule == "" } else { rule.contains("corrects a promise's date") }
+}
+
+test "an answered request changes only in its date, along with its promise" {
+  (is_accepted, day, days, rule) =
+    each((true, 14, 1, "has one promise"), (true, 4, 2, "is final"), (false, 14, 1, "is final"))
+  expect broken_rule_after(db => answer(edit db, is_accepted), "gm", :guest_master, db => {
+    _ = db.requests.update("edith", request => {
+      (request.anniversary, request.days) = (Anniversary { month: 5, day }, days)
+    })
+  }).contains(rule)
+}
+
 test "only a guest master changes the words of a request that's been answered" {
   (is_accepted, role) = (each(true, false), each(Role.guest, Role.monk, Role.guest_master))
   expect broken_rule("ann", role, reword) == ""

@@ -37,12 +37,12 @@ pub fn shown(db: State, promise: Promise, year: Int, placed: Remembrance, today:
     (result.dates.first <= day <= result.dates.last) == placed.falls_on(day)
   }
 
-  own = Remembrance { first_day: promise.anniversary.in_year(year), days: promise.days }
+  own = Remembrance { first_day: promise.due_in(year), days: promise.days }
   Year {
     year,
     dates: Span { first: placed.first_day, last: placed.last_day() },
     progress: progress(placed, today),
-    moved_because: if placed == own { none } else { obstacle(db.feasts, own) },
+    moved_because: if placed == own { none } else { obstacle(db.feasts, promise, year, own) },
     is_provisional: not placed.has_begun(today) and awaits_feasts(db, year, placed.last_day().year),
   }
 }
@@ -60,7 +60,17 @@ fn progress(placed: Remembrance, today: Date) -> Progress {
   if placed.has_begun(today) { :being_read } else { :coming }
 }
 
-fn obstacle(feasts: store.Table<Date, Name>, own: Remembrance) -> Text {
+fn obstacle(
+  feasts: store.Table<Date, Name>,
+  promise: Promise,
+  year: Int,
+  own: Remembrance,
+) -> Text {
+  if promise.corrections.last_where(it => it.from_year <= year) is some(correction)
+      and own.has_begun(correction.made_on) {
+    return "The date was corrected too late for {dates.long(own.first_day)}"
+  }
+
   for day in own.each_day() {
     if feasts.get(day) is some(feast) { return "{dates.day_and_month(day)} is a feast: {feast}" }
   }
