@@ -6,11 +6,18 @@ import server/private_rows { Private }
 import ../share/correspondent { Correspondent }
 import ../share/wording { Intention, Wording }
 import ./roles { Role }
-import ./state { Petition, Request, State }
+import ./state { Asker, Petition, Request, State }
 
 // The ids of the user's own requests, oldest first.
 pub fn own_request_ids(db: State, user: User) -> List<Text> {
   db.requests.all_with_key(it => it.guest, user.id).keys()
+}
+
+pub fn request_ids_of(db: State, _staff: Staff, asker: Asker) -> List<Text> {
+  match asker {
+    :guest(user_id) => db.requests.all_with_key(it => it.guest, user_id).keys()
+    :correspondent(id) => db.requests.all_with_key(it => it.correspondent, id).keys()
+  }
 }
 
 pub fn waiting_requests(db: State, _staff: Staff) -> List<(Text, Request)> {

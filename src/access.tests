@@ -11,6 +11,7 @@ import ./correspondents
 import ./main { play }
 import ./old_book
 import ./people { invited }
+import ./redating { redates }
 import ./requests { seen }
 import ./post
 import ./reading
@@ -140,7 +141,7 @@ fn set_up_users(name: Str) -> Customer {
   expect signed_out.post("/_calls/sign_out", "").status() == 204
   ((monk, _), (leaver, leaver_id)) =
     (invited("monk-{name}", :monk), invited("left-{name}", :guest_master))
-  _ = promised(admin, user, "{name}kept", 5, 4)
+  redates(admin, promised(admin, user, "{name}kept", 5, 3), 5, 4)
   user.send(Server.requests.release(seen(user, promised(admin, user, "{name}released", 6, 4))))
   for intention in Intention.all {
     who = Correspondent { name: "Mrs {name}sender", address: "{name}street" }
@@ -164,7 +165,7 @@ fn set_up_users(name: Str) -> Customer {
     staff_only: [
       "/_calls/people/*", "/_calls/answers/*", "/_calls/feasts/*", "/_calls/house_time/*",
       "/_calls/limits/*", "/_calls/register/*", "/_calls/reminders/*", "/_calls/reading/*",
-      "/_calls/correspondents/*", "/_calls/old_book/*", "/_calls/post/*",
+      "/_calls/correspondents/*", "/_calls/old_book/*", "/_calls/post/*", "/_calls/redating/*",
     ],
     refused: [(signed_out, "/_calls/account/me"), (monk, refused_to_monks)],
     leavers: [(leaver, admin.new_call(Server.people.set_disabled(leaver_id, true)))],

@@ -12,7 +12,7 @@ import ./requests { asks, dates_of, seen }
 const released =
   "Our promise is released, and the name that you gave us will no longer be read each year."
 
-fn letters_to(name: Str, since: Checkpoint) -> List<Text> {
+pub fn letters_to(name: Str, since: Checkpoint) -> List<Text> {
   since.outgoing_calls("MAIL {name}@example.com").map(call => call.body)
 }
 

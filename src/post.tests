@@ -17,14 +17,14 @@ import ./requests { renames, seen }
 import ./register
 import ./reminders
 
-fn letters_due(master: TestClient) -> List<Letter> { master.send(Server.post.due()) }
-fn names_due(master: TestClient) -> List<Text> { letters_due(master).map(it => Text(it.to.name)) }
+pub fn letters_due(master: TestClient) -> List<Letter> { master.send(Server.post.due()) }
+pub fn names_due(master: TestClient) -> List<Text> { letters_due(master).map(it => Text(it.to.name)) }
 
-fn marks(master: TestClient, letters: List<Letter>) -> List<Text> {
+pub fn marks(master: TestClient, letters: List<Letter>) -> List<Text> {
   master.send(Server.post.mark_posted(letters))
 }
 
-fn posts_all(master: TestClient) { expect marks(master, letters_due(master)).is_empty() }
+pub fn posts_all(master: TestClient) { expect marks(master, letters_due(master)).is_empty() }
 
 // A line for each promise, in which a provisional date has a question mark.
 fn in_words(shown: Letter) -> List<Text> {
@@ -36,7 +36,7 @@ fn in_words(shown: Letter) -> List<Text> {
 }
 
 // Stops the server until that day, and signs in again.
-fn skip_to(day: Str) -> TestClient {
+pub fn skip_to(day: Str) -> TestClient {
   kill()
   wait(date(day).start_of_day() + 9h - Clock.now())
   start([])

@@ -11,7 +11,7 @@ import ./main { play }
 import ./people { invited }
 import ./requests { asks, seen }
 
-fn listed(reader: TestClient, day: Date) -> List<Text> {
+pub fn listed(reader: TestClient, day: Date) -> List<Text> {
   lines = reader.send(Server.reading.list(day)).lines
   lines.map(line => "{line.spoken.name}, {line.day_of_run} of {line.days}")
 }

@@ -70,11 +70,13 @@ export query mine(user: User, db: State, now: Now) -> List<Followed> {
   })
 }
 
+// `corrections` is how often its date has been corrected.
 pub data Record {
   followed: Followed,
   guest: Text,
   correspondent_id: Text?,
   asked_on: Date,
+  corrections: Int,
   may_correct: Bool,
   may_take_back: Bool,
 }
@@ -86,6 +88,11 @@ export query one(user: User, db: State, now: Now, id: Text) -> Record {
     guest: name_of(db, user, request.asker),
     correspondent_id: if request.asker is :correspondent(asker_id) { asker_id } else { none },
     asked_on: request.asked_on,
+    corrections: if request.answer is :accepted(number) {
+      db.promise(number).corrections.size
+    } else {
+      0
+    },
     may_correct: access.may_correct(user, request),
     may_take_back: access.may_take_back(user, request),
   }
@@ -145,12 +152,16 @@ fn check_may_ask(earlier: [Asked], wording: Wording, anniversary: Anniversary) {
 }
 
 fn check_not_repeated(others: [Asked], wording: Wording, anniversary: Anniversary) {
-  for other in others {
-    is_same = other.anniversary == anniversary and names.are_same(other.wording.name, wording.name)
-    if is_same and other.status is :waiting | :promised {
-      fail calls.invalid("You've already asked for that name on that date.", field: "name")
-    }
+  if is_repeat(others, wording, anniversary) {
+    fail calls.invalid("You've already asked for that name on that date.", field: "name")
   }
+}
+
+pub fn is_repeat(others: [Asked], wording: Wording, anniversary: Anniversary) -> Bool {
+  others.any(other => {
+    is_same = other.anniversary == anniversary and names.are_same(other.wording.name, wording.name)
+    is_same and other.status is :waiting | :promised
+  })
 }
 
 export mutation correct(user: User, edit db: State, id: Text, change: Edit<Wording>) -> Wording {

@@ -14,6 +14,7 @@ import ./old_book
 import ./people
 import ./post
 import ./reading
+import ./redating
 import ./register
 import ./reminders
 import ./requests
@@ -43,6 +44,7 @@ pub fn add(edit router: backend.Router) {
   people.add_routes(edit router)
   router.with(long_bodies, group => post.add_routes(edit group))
   reading.add_routes(edit router)
+  redating.add_routes(edit router)
   register.add_routes(edit router)
   reminders.add_routes(edit router)
   requests.add_routes(edit router)

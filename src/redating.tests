@@ -1,0 +1,279 @@
+import tasks
+import server/scenarios { TestClient, checkpoint, kill, start, wait }
+import ./account { joined }
+import ./answers { guest_master, promised }
+import ./book { date }
+import ./correspondents { mr_okoro, mrs_hale, writes_in }
+import ./letters { letters_to }
+import ./limits { sets_limit }
+import ./main { play }
+import ./people { invited }
+import ./post { letters_due, marks, names_due, posts_all, skip_to }
+import ./reading { listed }
+import ./requests { asks, dates_of, seen }
+import ./register
+
+// Opens the form, and saves it at once.
+pub fn redates(master: TestClient, id: Str, month: Int, day: Int) {
+  corrections = master.send(Server.requests.one(id)).corrections
+  master.send(Server.redating.correct(id, corrections, Anniversary { month, day }))
+}
+
+fn in_each_year(days: Str) -> List<Text> { [2027, 2028, 2029].map(year => "{days} {year}") }
+
+fn moves_of(reader: TestClient, id: Str) -> List<Text> {
+  reader.send(Server.requests.one(id)).followed.years.filter_map(year => year.moved_because)
+}
+
+fn whole_book(master: TestClient) -> List<requests.Record> {
+  master.send(Server.register.entries()).map(it => master.send(Server.requests.one(it.request_id)))
+}
+
+test "a corrected promise keeps its number and its words, and is read on its new date"
+    with scenarios {
+  play(() => {
+    (master, (monk, _)) = (guest_master(), invited("bede", :monk))
+    walter = writes_in(master, mrs_hale, "Walter", 5, 4, days: 3)
+    redates(master, walter, 5, 14)
+    kill()
+    start([])
+
+    expect master.send(Server.register.entries()).map(it => {
+      "{it.number} {it.name} {it.guest} {it.date.day}/{it.date.month} {it.days} {it.standing.name}"
+    }) == ["1 Walter Mrs Hale 14/5 3 on_its_date"]
+
+    expect dates_of(master, walter) == in_each_year("14–16 May")
+      and moves_of(master, walter).is_empty()
+    expect listed(monk, date("2027-05-04")).is_empty()
+    expect listed(monk, date("2027-05-15")) == ["Walter, 2 of 3"]
+  })
+}
+
+// Edith and Tom share 4 May, and Joan has 1 June. Everyone has been told.
+fn three_promises(master: TestClient) -> (Text, Text, Text) {
+  _ = sets_limit(master, "2027-04-01", 1)
+  edith = promised(master, joined("ann"), "Edith", 5, 4)
+  tom = promised(master, joined("bo"), "Tom", 5, 4)
+  joan = writes_in(master, mrs_hale, "Joan", 6, 1)
+  wait(1h)
+  posts_all(master)
+  (edith, tom, joan)
+}
+
+test "later promises give way to a corrected one or take its room, and all of them hear"
+    with scenarios {
+  play(() => {
+    master = guest_master()
+    (edith, tom, joan) = three_promises(master)
+    since = checkpoint()
+    redates(master, edith, 6, 1)
+    expect [edith, tom, joan].map(id => dates_of(master, id))
+      == ["1 June", "4 May", "2 June"].map(in_each_year)
+    expect names_due(master) == ["Mrs Hale"]
+
+    wait(14m)
+    expect letters_to("ann", since).is_empty() and letters_to("bo", since).is_empty()
+    wait(1h)
+    for (guest, day) in [("ann", "1 June"), ("bo", "4 May")] {
+      [email] = letters_to(guest, since) else panic("there should be one email")
+      expect email.lines()[1..4].map(it => Text(it)) == in_each_year("- {day}")
+      expect not email.contains("Edith") and not email.contains("Tom")
+    }
+  })
+}
+
+test "a corrected promise gives way to earlier ones, and its own date changes nothing"
+    with scenarios {
+  play(() => {
+    master = guest_master()
+    (edith, tom, joan) = three_promises(master)
+    since = checkpoint()
+    redates(master, joan, 5, 4)
+    expect [edith, tom, joan].map(id => dates_of(master, id))
+      == ["4 May", "5 May", "6 May"].map(in_each_year)
+    expect moves_of(master, joan) == List.filled(3, Text("No room on its own day"))
+    expect names_due(master) == ["Mrs Hale"]
+
+    before = whole_book(master)
+    redates(master, edith, 5, 4)
+    expect whole_book(master) == before
+    wait(1h)
+    expect letters_to("ann", since).is_empty() and letters_to("bo", since).is_empty()
+  })
+}
+
+test "nobody hears of a correction that leaves their days alone, and it stops no marking"
+    with scenarios {
+  play(() => {
+    master = guest_master()
+    (_, tom, joan) = three_promises(master)
+    redates(master, joan, 5, 4)
+    (since, shown) = (checkpoint(), letters_due(master))
+    redates(master, tom, 5, 5)
+    redates(master, joan, 5, 6)
+    expect moves_of(master, tom).is_empty() and moves_of(master, joan).is_empty()
+    expect marks(master, shown).is_empty()
+    redates(master, joan, 5, 5)
+    wait(1h)
+    expect names_due(master).is_empty() and letters_to("bo", since).is_empty()
+  })
+}
+
+test "a correction can't repeat a name of the same guest or correspondent" with scenarios {
+  play(() => {
+    (master, ann) = (guest_master(), joined("ann"))
+    first = writes_in(master, mrs_hale, "Walter", 5, 4)
+    second = writes_in(master, mrs_hale, "walter", 5, 14)
+    okoros = writes_in(master, mr_okoro, "Walter", 5, 14)
+    edith = promised(master, ann, "Edith", 5, 4)
+    waiting = asks(ann, "Edith", 6, 1)
+    before = whole_book(master)
+    expect redates(master, second, 5, 4) fails e
+      and e.message.starts_with("Mrs Hale already has that name")
+    expect redates(master, edith, 6, 1) fails e
+      and e.message.starts_with("ann already has that name")
+    expect whole_book(master) == before
+    redates(master, okoros, 5, 4)
+
+    // What's released or declined doesn't count, and nor do the guest master's own requests.
+    master.send(Server.requests.release(seen(master, first)))
+    master.send(Server.answers.decline(seen(master, waiting), ""))
+    _ = asks(master, "Edith", 6, 1)
+    redates(master, second, 5, 4)
+    redates(master, edith, 6, 1)
+    expect [okoros, second, edith].map(id => dates_of(master, id))
+      == ["4 May", "4 May", "1 June"].map(in_each_year)
+
+    // The guest's own asking goes by the new date.
+    expect asks(ann, "Edith", 6, 1) fails _
+    _ = asks(ann, "Edith", 5, 4)
+  })
+}
+
+test "a date can be corrected to 29 February" with scenarios {
+  play(() => {
+    master = guest_master()
+    ada = writes_in(master, mrs_hale, "Ada", 2, 10)
+    redates(master, ada, 2, 29)
+    expect dates_of(master, ada) == ["29 February 2028", "28 February 2029"]
+  })
+}
+
+test "a correction is refused if it leaves the book too full" with scenarios {
+  play(() => {
+    master = guest_master()
+    _ = sets_limit(master, "2027-03-02", 1)
+    ada = writes_in(master, mrs_hale, "Ada", 3, 2)
+    nine = List.filled_by(9, i => writes_in(master, mrs_hale, "Soul {i}", 3, 2, days: 40))
+    before = whole_book(master)
+    expect redates(master, ada, 4, 1) fails e and e.message.starts_with("The book is too full")
+    expect whole_book(master) == before
+
+    redates(master, ada, 4, 11)
+    expect dates_of(master, nine[0])[0] == "2 March – 10 April 2027"
+    expect dates_of(master, ada)[0] == "11 April 2027"
+    expect whole_book(master)[2..].map(it => it.followed.years[0])
+      == before[2..].map(it => it.followed.years[0])
+  })
+}
+
+test "only a current guest master corrects a date" with scenarios {
+  play(() => {
+    (master, ann, (former, formers_id)) =
+      (guest_master(), joined("ann"), invited("cy", :guest_master))
+    edith = promised(master, ann, "Edith", 5, 4)
+    master.send(Server.people.set_role(formers_id, :guest))
+    for other in [ann, joined("bo"), invited("bede", :monk).0, former] {
+      expect other.send(Server.redating.correct(edith, 0, Anniversary {
+        month: 5,
+        day: 14,
+      })) fails e and e.kind is :forbidden
+    }
+
+    expect dates_of(ann, edith) == in_each_year("4 May")
+  })
+}
+
+test "only a promise that's being kept has its date corrected" with scenarios {
+  play(() => {
+    (master, ann) = (guest_master(), joined("ann"))
+    (waiting, declined) = (asks(ann, "Edith", 5, 4), asks(ann, "Rex", 5, 4))
+    released = promised(master, ann, "Tom", 5, 4)
+    master.send(Server.answers.decline(seen(master, declined), ""))
+    ann.send(Server.requests.release(seen(ann, released)))
+    (before, day) = (ann.send(Server.requests.mine()), each(4, 14))
+    for id in [waiting, declined] {
+      expect redates(master, id, 5, day) fails e and e.message.contains("hasn't been accepted")
+    }
+
+    expect redates(master, released, 5, day) fails e and e.message.contains("has been released")
+    expect ann.send(Server.requests.mine()) == before
+  })
+}
+
+test "an old form is refused once the date has been corrected, even if it was put back"
+    with scenarios {
+  play(() => {
+    master = guest_master()
+    edith = promised(master, joined("ann"), "Edith", 5, 4)
+    redates(master, edith, 5, 14)
+    day = each(4, 14)
+    redates(master, edith, 5, day)
+    expect master.send(Server.redating.correct(edith, 0, Anniversary { month: 5, day: 24 })) fails e
+      and e.message.contains("has changed since you opened this form, and is now {day} May")
+    expect dates_of(master, edith) == in_each_year("{day} May")
+  })
+}
+
+test "of two corrections at once, one is saved and the other is refused" with scenarios {
+  play(() => {
+    masters = [guest_master(), invited("bo", :guest_master).0]
+    walter = writes_in(masters[0], mrs_hale, "Walter", 5, 4)
+    simulate(only: [], () => {
+      saved = tasks.map_index(2, i => {
+        masters[i].send(Server.redating.correct(walter, 0, Anniversary {
+          month: 6,
+          day: i + 1,
+        })) catch e {
+          expect e.message.contains("has changed")
+          return 0
+        }
+
+        i + 1
+      })
+
+      expect saved.count(day => day > 0) == 1
+      expect dates_of(masters[0], walter) == in_each_year("{saved.sum()} June")
+    })
+  })
+}
+
+test "a correction leaves the days that have begun, and the lists don't call them moved"
+    with scenarios {
+  play(() => {
+    walter = writes_in(guest_master(), mrs_hale, "Walter", 5, 4, days: 3)
+    master = skip_to(each("2027-05-04", "2027-05-10"))
+    lines = master.send(Server.reading.list(date("2027-05-05"))).lines
+    (month, name) = each((2, "February"), (5, "May"))
+    redates(master, walter, month, 14)
+    expect dates_of(master, walter) == ["4–6 May 2027", "14–16 {name} 2028", "14–16 {name} 2029"]
+    expect moves_of(master, walter).is_empty()
+    expect lines.size == 1 and master.send(Server.reading.list(date("2027-05-05"))).lines == lines
+    expect dates_of(skip_to("2028-01-02"), walter)[3] == "14–16 {name} 2030"
+  })
+}
+
+test "a guest's promise starts from the day it was accepted, and not the day it was asked for"
+    with scenarios {
+  play(() => {
+    since = checkpoint()
+    edith = asks(joined("ann"), "Edith", 5, 4)
+    master = skip_to("2027-04-01")
+    _ = answers.accepts(master, edith)
+    redates(master, edith, 3, 15)
+    wait(1h)
+    expect dates_of(master, edith) == ["15 March 2028", "15 March 2029"]
+    emails = letters_to("ann", since)
+    expect emails[emails.size - 1].lines()[1..4] == ["- 15 March 2028", "- 15 March 2029", ""]
+  })
+}
