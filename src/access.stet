@@ -58,6 +58,9 @@ pub fn request_to_correct(db: State, user: User, id: Str) -> Request {
   saved
 }
 
+// The mutation that does this takes a Staff.
+pub fn may_correct_dates(user: User) -> Bool { is_guest_master(user) }
+
 // A guest master declines someone else's request, so that the guest can tell what became of it.
 pub fn may_take_back(user: User, saved: Request) -> Bool {
   saved.asker == :guest(user.id) and saved.answer is not :accepted(_)

@@ -18,7 +18,10 @@ import ./register
 import ./reminders
 
 pub fn letters_due(master: TestClient) -> List<Letter> { master.send(Server.post.due()) }
-pub fn names_due(master: TestClient) -> List<Text> { letters_due(master).map(it => Text(it.to.name)) }
+
+pub fn names_due(master: TestClient) -> List<Text> {
+  letters_due(master).map(it => Text(it.to.name))
+}
 
 pub fn marks(master: TestClient, letters: List<Letter>) -> List<Text> {
   master.send(Server.post.mark_posted(letters))

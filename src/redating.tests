@@ -1,9 +1,11 @@
 import tasks
+import test_tabs { BrowserTab, css }
 import server/scenarios { TestClient, checkpoint, kill, start, wait }
 import ./account { joined }
 import ./answers { guest_master, promised }
 import ./book { date }
 import ./correspondents { mr_okoro, mrs_hale, writes_in }
+import ./feasts { bars }
 import ./letters { letters_to }
 import ./limits { sets_limit }
 import ./main { play }
@@ -275,5 +277,105 @@ test "a guest's promise starts from the day it was accepted, and not the day it 
     expect dates_of(master, edith) == ["15 March 2028", "15 March 2029"]
     emails = letters_to("ann", since)
     expect emails[emails.size - 1].lines()[1..4] == ["- 15 March 2028", "- 15 March 2029", ""]
+  })
+}
+
+fn saves_date(tab: BrowserTab, day: Str, month: Str) {
+  tab.type("Day", day)
+  tab.type("Month", month)
+  tab.click("Save")
+}
+
+test "the guest master corrects a date on its page, and the book shows it"
+    with scenarios, test_tabs {
+  play(() => {
+    master = guest_master()
+    walter = writes_in(master, mrs_hale, "Walter", 5, 4, days: 3)
+    _ = writes_in(master, mrs_hale, "walter", 6, 1)
+    office = master.open_tab("/names/{walter}")
+    office.click("Correct the date")
+    expect office.value("Day") == "4" and office.value("Month") == "5"
+    saves_date(office, "31", "June")
+    expect office.screen().contains("That month doesn't have so many days.")
+    saves_date(office, "1", "June")
+    expect office.screen().contains("Mrs Hale already has that name on that date")
+    saves_date(office, "14", "May")
+    expect office.count(css("dialog form")) == 0
+      and office.is_visible("Each year for 3 days from 14 May")
+    expect office.texts(css(".years .dates")) == in_each_year("14–16 May")
+    expect office.count(css(".years .moved")) == 0
+
+    office.click("Correct the date")
+    expect office.value("Day") == "14"
+    office.click("Save")
+    expect office.count(css("dialog form")) == 0
+    office.visit("/book")
+    expect office.texts(css("tbody tr:first-child td"))[..4]
+      == ["Walter", "1", "Mrs Hale", "14 May"]
+  })
+}
+
+test "correcting a date is offered only to a guest master, for a promise that's being kept"
+    with scenarios, test_tabs {
+  play(() => {
+    (master, ann) = (guest_master(), joined("ann"))
+    (edith, rex) = (promised(master, ann, "Edith", 5, 4), asks(ann, "Rex", 5, 4))
+    expect master.open_tab("/names/{edith}").is_visible("Correct the date")
+    expect not ann.open_tab("/names/{edith}").is_visible("Correct the date")
+    expect not master.open_tab("/names/{rex}").is_visible("Correct the date")
+    master.send(Server.requests.release(seen(master, edith)))
+    master.send(Server.answers.decline(seen(master, rex), ""))
+    for id in [edith, rex] {
+      expect not master.open_tab("/names/{id}").is_visible("Correct the date")
+    }
+  })
+}
+
+test "the second of two open forms is refused, until it's opened again" with scenarios, test_tabs {
+  play(() => {
+    (master, (other, _)) = (guest_master(), invited("cy", :guest_master))
+    edith = promised(master, joined("ann"), "Edith", 5, 4)
+    (first, second) = (master.open_tab("/names/{edith}"), other.open_tab("/names/{edith}"))
+    first.click("Correct the date")
+    second.click("Correct the date")
+    saves_date(first, "14", "May")
+    wait(each(0s, 1m))
+    for _ in 0..2 {
+      saves_date(second, "24", "May")
+      expect second.screen()
+        .contains("The date has changed since you opened this form, and is now 14 May.")
+    }
+
+    expect dates_of(master, edith) == in_each_year("14 May")
+    second.click("Cancel")
+    second.click("Correct the date")
+    expect second.value("Day") == "14"
+    saves_date(second, "24", "May")
+    expect dates_of(master, edith) == in_each_year("24 May")
+  })
+}
+
+test "a letter gives the promise's own date, and is due only while its days are wrong"
+    with scenarios, test_tabs {
+  play(() => {
+    master = guest_master()
+    _ = bars(master, "2027-05-06")
+    walter = writes_in(master, mrs_hale, "Walter", 5, 4, days: 3)
+    expect master.open_tab("/letters").texts(css(".promise p, .promise li")) == [
+      "Each year for 3 days from 4 May",
+      "7–9 May 2027",
+      "4–6 May 2028 provisional",
+      "4–6 May 2029 provisional",
+    ]
+    posts_all(master)
+    expect names_due(master).is_empty()
+
+    redates(master, walter, 5, 14)
+    office = master.open_tab("/letters")
+    office.set_printing(true)
+    expect office.texts(css(".promise h3, .promise p"))
+      == ["Walter", "Each year for 3 days from 14 May"]
+    redates(master, walter, 5, 4)
+    expect names_due(master).is_empty()
   })
 }

@@ -78,6 +78,7 @@ pub data Record {
   asked_on: Date,
   corrections: Int,
   may_correct: Bool,
+  may_correct_date: Bool,
   may_take_back: Bool,
 }
 
@@ -94,6 +95,7 @@ export query one(user: User, db: State, now: Now, id: Text) -> Record {
       0
     },
     may_correct: access.may_correct(user, request),
+    may_correct_date: access.may_correct_dates(user) and status(db, request) is :promised,
     may_take_back: access.may_take_back(user, request),
   }
 }

@@ -1,6 +1,7 @@
 // The form with which anyone asks for a name to be remembered.
 import router
 import widgets/toasts
+import ../../share/anniversary { Anniversary }
 import ../../share/dates
 import ../../share/wording { Intention }
 import ./layout { Field, Shell }
@@ -59,19 +60,23 @@ view WhoFields() {
 view WhenFields() {
   <h2 class="rubric">"When, each year"</h2>
   <div class="fields">
-    <Field label="Day" name="day" type="number" min="1" max="31" required/>
-    <div>
-      <label>
-        "Month"
-        <select name="month" required>
-          <option value="">"Choose…"</option>
-          for month in 1..=12 { <option value={month}>{dates.month_name(month)}</option> }
-        </select>
-      </label>
-    </div>
+    <DateFields/>
     <Field label="Days in a row" name="days" type="number" value="1" min="1" max="40" required/>
   </div>
   <p class="muted">
     "A triduum is 3 days, and a novena is 9. The days are never split. If this year's date has come by the time your request is accepted, it begins next year."
   </p>
+}
+
+pub view DateFields(initial: Anniversary? = none) {
+  <Field label="Day" name="day" type="number" value={initial?.day} min="1" max="31" required/>
+  <div>
+    <label>
+      "Month"
+      <select name="month" value={initial?.month} required>
+        <option value="">"Choose…"</option>
+        for month in 1..=12 { <option value={month}>{dates.month_name(month)}</option> }
+      </select>
+    </label>
+  </div>
 }

@@ -6,7 +6,9 @@ import widgets/dialog
 import ../../share/anniversary { each_year }
 import ../../share/dates
 import ../../share/wording { Intention }
+import ../../src/redating
 import ../../src/requests { Asked, Record }
+import ./ask_screen { DateFields }
 import ./layout { Field, Shell }
 import ./request_parts { StatusNote, YearList }
 
@@ -69,6 +71,7 @@ view Buttons(record: Record) {
   live asked = record.followed.asked
   live decision = calls.deciding_on(@asked)
   var is_correcting = false
+  var is_redating = false
 
   fn take_back() {
     question = "Take back the request for {@asked.wording.name}?"
@@ -95,6 +98,9 @@ view Buttons(record: Record) {
     if record.may_correct {
       <button on.click={@is_correcting = true}>"Correct the words"</button>
     }
+    if record.may_correct_date {
+      <button on.click={@is_redating = true}>"Correct the date"</button>
+    }
     if record.may_take_back { <button on.click={await take_back()}>"Take back"</button> }
     if @asked.status is :promised {
       <button on.click={await release()}>"Release the promise"</button>
@@ -102,6 +108,9 @@ view Buttons(record: Record) {
   </div>
   if @is_correcting {
     <CorrectionDialog asked={@asked} on.close={@is_correcting = false}/>
+  }
+  if @is_redating {
+    <DateDialog record={record} on.close={@is_redating = false}/>
   }
 }
 
@@ -132,6 +141,33 @@ view CorrectionDialog(asked: Asked, on.close) {
         "A note for the guest master (optional)"
         <textarea rows="3" value={edit @draft.note}></textarea>
       </label>
+      <footer>
+        <button class="primary">"Save"</button>
+        <button type="button" on.click={on.close()}>"Cancel"</button>
+      </footer>
+    </form>
+  </dialog.Dialog>
+}
+
+view DateDialog(record: Record, on.close) {
+  // This doesn't follow the book, so that the server can tell if someone else has been first.
+  var opened = record
+  live asked = @opened.followed.asked
+
+  <dialog.Dialog aria-label="Correct the date" on.close={on.close()}>
+    // allow(unchecked-edit): the server refuses an old form, where a Draft would take in the change.
+    <form
+      on.submit={
+        await Server.redating.correct(@asked.id, @opened.corrections, form)
+        form.reset()
+        on.close()
+      }
+    >
+      <h2>"Correct the date"</h2>
+      <div class="fields"><DateFields initial={@asked.anniversary}/></div>
+      <p class="muted">
+        "The promise keeps its place in the book, so later ones may move. Days that have begun stay as they are. If the new date has passed, a reading that's still owed is made from tomorrow."
+      </p>
       <footer>
         <button class="primary">"Save"</button>
         <button type="button" on.click={on.close()}>"Cancel"</button>
