@@ -8,16 +8,19 @@ import ./account { joined }
 import ./answers { guest_master, promised }
 import ./feasts { bars }
 import ./limits { sets_limit }
+import ./redating { redates }
 import ./requests { seen }
 
 pub type Guest = ann | bo
 pub type Few = Int where 1 <= it <= 4
+pub type Day = Int where 1 <= it <= 8
 
 pub data Wish { guest: Guest, days_ahead: Few, days: Few }
 
 pub type Action =
   | promise(Wish)
   | release(which: Few, is_by_guest: Bool)
+  | correct_date(which: Few, day_of_march: Day)
   | toggle_feast(days_ahead: Few)
   | set_limit(days_ahead: Few, names: Few)
   | wait_ten_minutes
@@ -48,6 +51,10 @@ pub fn act_out(history: History) -> List<Made> {
         releaser = if is_by_guest { guests[Int(made.guest)] } else { master }
         releaser.send(Server.requests.release(seen(releaser, made.id)))
         made.is_released = true
+      }
+      :correct_date(which, day_of_march) => {
+        made = promises[which % promises.size]
+        if not made.is_released { redates(master, made.id, 3, day_of_march) }
       }
       :toggle_feast(days_ahead) => toggle_feast(master, from_today(master, days_ahead))
       :set_limit(days_ahead, names) => {

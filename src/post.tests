@@ -8,11 +8,12 @@ import ./answers { guest_master, promised }
 import ./book { date }
 import ./correspondents { id_of, mr_okoro, mrs_hale, writes_in }
 import ./feasts { bars }
-import ./histories { Few, from_today, toggle_feast }
+import ./histories { Day, Few, from_today, toggle_feast }
 import ./limits { sets_limit }
 import ./main { play }
 import ./old_book { confirms, four_lines }
 import ./people { invited }
+import ./redating { redates }
 import ./requests { renames, seen }
 import ./register
 import ./reminders
@@ -253,6 +254,7 @@ type Step =
   | write_in(is_for_hale: Bool, days_ahead: Few, days: Few)
   | promise_to_guest(days_ahead: Few)
   | release(which: Few)
+  | correct_date(which: Few, day_of_march: Day)
   | toggle_feast(days_ahead: Few)
   | set_limit(days_ahead: Few, names: Few)
   | wait_days(Few)
@@ -317,6 +319,11 @@ test "whatever is done, those who are listed as due are those whom the rule name
           if not promise.is_released {
             master.send(Server.requests.release(seen(master, promise.id)))
           }
+        }
+        :correct_date(which, day_of_march) => {
+          book = standings(master)
+          promise = book[which % book.size]
+          if not promise.is_released { redates(master, promise.id, 3, day_of_march) }
         }
         :toggle_feast(days_ahead) => toggle_feast(master, from_today(master, days_ahead))
         :set_limit(days_ahead, names) => {

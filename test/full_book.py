@@ -1,6 +1,6 @@
 #!/usr/bin/env python3
 """Fills the built server's book nearly to its limit, and reads a whole year back day by day. Then
-it pastes the longest lines that are allowed, and posts their letters."""
+it pastes the longest lines that are allowed, posts their letters, and corrects two dates."""
 import calendar, collections, datetime, http.cookiejar, json, os, random, subprocess, time, urllib.request, uuid
 
 PROMISES = 1500
@@ -112,6 +112,17 @@ def check_old_book():
     assert len(call("register/entries")) == PROMISES + 2 * LINES + 1
 
 
+def check_correction(number):
+    def dates_by_promise():
+        return [(entry["number"], entry["date"], entry.get("next")) for entry in call("register/entries")]
+
+    before, request_id = dates_by_promise(), call("register/entries")[number - 1]["request_id"]
+    call("redating/correct", id=request_id, corrections_seen=0, anniversary={"month": 8, "day": 30})
+    after = dates_by_promise()
+    assert after[: number - 1] == before[: number - 1]
+    assert after[number - 1][:2] == (number, "2000-08-30")
+
+
 settings = {"ADMIN_EMAIL": "master@example.com", "ADMIN_PASSWORD": "a-long-password", "SMTP": "log"}
 with open("server.log", "w") as log:
     server = subprocess.Popen([os.environ["PROGRAM"]], env=os.environ | settings, stdout=log, stderr=log)
@@ -126,6 +137,8 @@ try:
     assert len(call("register/entries")) == PROMISES
     assert call("reminders/current").get("overdue") is None
     check_old_book()
+    check_correction(1)
+    check_correction(PROMISES + 2 * LINES)
     for export, seconds in slowest.items():
         print(f"{export}: {seconds * 1000:.0f} ms at most")
 finally:
