@@ -8,7 +8,7 @@ import time { Date }
 import ../share/anniversary { Anniversary }
 import ../share/dates
 import ./placing { Calendar, Limit, Run, Tally }
-import ./state { Correction, Promise, Remembrance, RemembranceKey, State }
+import ./state { Promise, Remembrance, RemembranceKey, State }
 
 // With two whole years ahead, each promise has met a New Year's overflow by the time it's accepted.
 const years_ahead = 2
@@ -86,6 +86,7 @@ fn save(edit db: State, keys: [RemembranceKey], runs: [Run]) -> List<Change> {
 // Without that, an overfull book would put off its last promises for ever.
 pub fn rewrite_if_room(edit db: State, today: Date) -> List<Change> {
   claim is_rewritten(old db, db, today)
+  claim is_settled(db, today)
   claim fails == any key: RemembranceKey { is_put_off_too_long(old db, db, key) }
 
   changes = rewrite(edit db, today)
@@ -307,21 +308,52 @@ pub fn correct_date(
   anniversary: Anniversary,
   today: Date,
 ) -> List<Change> {
+  proved require db.promises.row(number) is some(kept) and kept.last_year is none
+  claim if succeeds { changes_only_to_come(old db, db, number, today) }
+  claim if succeeds { is_redated(old db, db, number, anniversary, today) }
+  claim if succeeds and is_complete(old db) { is_complete(db) }
+  claim if succeeds {
+    every key: RemembranceKey {
+      not is_put_off_too_long(old db, db, key)
+        and not (key.0 == number and waits_too_long(db, key, today))
+    }
+  }
+
+  // The harm: someone who asked earlier loses their days.
+  claim if succeeds and is_settled(old db, today) {
+    every key: RemembranceKey {
+      key.0 >= number or db.remembrances.row(key) == (old db).remembrances.row(key)
+    }
+  }
+
   var promise = db.promise(number)
   last_begun = remove_coming_years(edit db, number, today)
   if last_begun is none {
-    // It can start sooner only on a date that's still to come. It starts later only if it would
-    // have done so when it was accepted.
-    soonest = min(promise.first_year, anniversary.next_after(today).year)
-    promise.first_year = max(soonest, anniversary.next_after(db.accepted_on(promise)).year)
+    promise.first_year =
+      first_year_on(anniversary, promise.first_year, db.accepted_on(promise), today)
   }
 
   from_year = last_begun.map(year => year + 1) else promise.first_year
-  promise.corrections.push(Correction { made_on: today, was: promise.anniversary, from_year })
-  promise.anniversary = anniversary
+  promise.redate(anniversary, from_year, today)
   check_in_time(promise, from_year, today)
   db.promises.put(number, promise)
-  rewrite_if_room(edit db, today)
+  changes = rewrite_if_room(edit db, today)
+  proof if is_settled(old db, today) {
+    earlier_rows_stay(old db, db, number, today, rows_to_come(old db, today).size)
+  }
+
+  changes
+}
+
+// For a promise that has never begun, and that was to start in `first_year`.
+fn first_year_on(anniversary: Anniversary, first_year: Int, accepted_on: Date, today: Date) -> Int {
+  // It gains no year whose date has passed, and loses none whose date came after it was accepted.
+  claim if result < first_year { anniversary.in_year(result) > today }
+  claim every year in 0..result {
+    year < first_year or anniversary.in_year(year) <= accepted_on
+  }
+
+  max(min(first_year, anniversary.next_after(today).year), anniversary.next_after(accepted_on).year)
 }
 
 // `rewrite_if_room` would refuse this too, but would blame the feasts.

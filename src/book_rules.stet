@@ -30,15 +30,6 @@ pub fn check_change(before: State, after: State, edit tx: Tx) {
     tx.keeps_rule("a promise starts on its next date", starts_on_time(before, after, today))
   proved require kept_start
 
-  kept_corrections = tx.keeps_rule(
-    "a corrected date holds for each year that hasn't begun, and for no other",
-    all_corrections(before, after, (number, was, now) => {
-      has_right_dates(after, number, was, now, today)
-        and has_right_start(was, now, before.accepted_on(was), today)
-    }),
-  )
-  proved require kept_corrections
-
   kept_years = tx.keeps_rule(
     "the book is written for this year and the next two",
     after.written_through == max(before.written_through, today.year + 2),
@@ -51,11 +42,23 @@ pub fn check_change(before: State, after: State, edit tx: Tx) {
   )
   proved require kept_room
 
-  kept_own_room = tx.keeps_rule(
+  check_corrections(before, after, today, edit tx)
+  tx.guard_rule("each remembrance has the first days with room", is_in_order(after, today))
+}
+
+fn check_corrections(before: State, after: State, today: Date, edit tx: Tx) {
+  tx.guard_rule(
+    "a corrected date holds for each year that hasn't begun, and for no other",
+    all_corrections(before, after, (number, was, now) => {
+      has_right_dates(after, number, was, now, today)
+        and has_right_start(was, now, before.accepted_on(was), today)
+    }),
+  )
+
+  tx.guard_rule(
     "a corrected date can't leave its own promise waiting a year",
     all_corrections(before, after, (number, _, now) => is_over_in_time(after, number, now, today)),
   )
-  proved require kept_own_room
 
   // A new year can move any promise, and a correction adds that if the daily job is late.
   tx.guard_rule(
@@ -65,8 +68,6 @@ pub fn check_change(before: State, after: State, edit tx: Tx) {
         after.remembrances.all_changes(before.remembrances, (key, _, _) => key.0 >= number)
       }),
   )
-
-  tx.guard_rule("each remembrance has the first days with room", is_in_order(after, today))
 }
 
 fn is_same_book(before: State, after: State) -> Bool {

@@ -103,6 +103,57 @@ spec fn are_changes(before: State, after: State, changes: [Change]) -> Bool {
     }
 }
 
+// All that changes is one promise, and the remembrances that haven't begun.
+spec fn changes_only_to_come(before: State, after: State, number: Int, today: Date) -> Bool {
+  identical(after, State {
+    ..before,
+    promises: after.promises,
+    remembrances: after.remembrances,
+    written_through: after.written_through,
+  })
+    and after.written_through == max(before.written_through, today.year + 2)
+    and (every other: Int {
+      other == number or after.promises.row(other) == before.promises.row(other)
+    })
+    and every key: RemembranceKey {
+      if has_begun(before, key, today)
+          or has_begun(after, key, today)
+          or after.promises.row(key.0) is none {
+        after.remembrances.row(key) == before.remembrances.row(key)
+      }
+    }
+}
+
+// Each year that had begun keeps its date, and the years after those have the new one.
+spec fn is_redated(
+  before: State,
+  after: State,
+  number: Int,
+  anniversary: Anniversary,
+  today: Date,
+) -> Bool {
+  was = before.promises.row(number) else return false
+  now = after.promises.row(number) else return false
+  now == Promise { ..was, anniversary, first_year: now.first_year, corrections: now.corrections }
+    and now.corrections.size == was.corrections.size + 1
+    and (every year: Int {
+      if has_begun(before, (number, year), today) {
+        now.anniversary_for(year) == was.anniversary_for(year)
+      }
+    })
+    and every year: Int {
+      if year >= now.first_year and every later: Int {
+        later < year or not has_begun(before, (number, later), today)
+      } {
+        now.anniversary_for(year) == anniversary
+      }
+    }
+}
+
+spec fn has_begun(db: State, key: RemembranceKey, today: Date) -> Bool {
+  db.remembrances.row(key) is some(placed) and placed.first_day <= today
+}
+
 type Row = (RemembranceKey, Remembrance)
 
 // It starts on its own date, or tomorrow if that has passed, unless it has no room there. Then it
@@ -116,6 +167,15 @@ spec fn has_first_days_with_room(db: State, key: RemembranceKey, today: Date) ->
   start >= earliest
     and has_room(db, key, today, start, promise.days)
     and every other in earliest..start { not has_room(db, key, today, other, promise.days) }
+}
+
+// It's as a rewrite leaves it, with no new year waiting to be added.
+spec fn is_settled(db: State, today: Date) -> Bool {
+  db.written_through >= today.year + 2 and every key: RemembranceKey {
+    if is_to_place(db, db.written_through, key, today) {
+      is_placed_whole(db, key) and has_first_days_with_room(db, key, today)
+    }
+  }
 }
 
 spec fn has_room(db: State, key: RemembranceKey, today: Date, start: Int, days: Int) -> Bool {

@@ -120,6 +120,16 @@ pub fn Promise.anniversary_for(self, year: Int) -> Anniversary {
   @corrections.get(applied)?.was else @anniversary
 }
 
+pub fn Promise.redate(edit self, anniversary: Anniversary, from_year: Int, today: Date) {
+  claim every year: Int {
+    @anniversary_for(year)
+      == if year < from_year { (old self).anniversary_for(year) } else { anniversary }
+  }
+
+  @corrections.push(Correction { made_on: today, was: @anniversary, from_year })
+  @anniversary = anniversary
+}
+
 pub fn Promise.due_in(self, year: Int) -> Date { @anniversary_for(year).in_year(year) }
 
 // The days on which one promise is kept for one year. They may fall in the next year.
