@@ -2,6 +2,7 @@
 
 ## Open questions
 - **When is a year read, if its corrected date has already passed?** On the first days with room from tomorrow, shown as moved, since no year may be skipped and nothing can be added to a closed list. So a letter about it may arrive too late. The other choice is to leave that one year on the old date.
+- **Should a correction make up a year that a promise never had?** It doesn't. A promise that's accepted in March for 10 February, and corrected in June to 4 May, still starts next year, since it can no longer start on its next date after it was accepted. The other choice is to read that year from tomorrow too.
 
 ## Rules that always hold
 Who may do what:
