@@ -42,8 +42,11 @@ test "only a guest master can tell what someone's email address is" with scenari
       () => admin.post_call(Server.people.invite("Ann", "amy@example.com", :guest)),
     )
 
-    // The test can't make up a paste that works.
+    // The test can't make up a paste, a request or a letter that works.
     expect bo.send(Server.old_book.confirm("Ann\t\tWalter\t2 March")) fails _
+    _ = ask_with_note(bo, "Walter", "")
+    _ = correspondents.writes_in(admin, correspondents.mrs_hale, "Walter", 5, 4)
+    expect bo.send(Server.post.mark_posted(admin.send(Server.post.due()))) fails _
   })
 }
 
