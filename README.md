@@ -13,48 +13,82 @@ The book's screen leads to writing in, pasting and the correspondents. Mark lett
 Any guest master can demote or disable another.
 
 ## What's proved, and what's only tested
-The proofs are about calls that return, so none says that the search for room ends, or that nothing panics. They trust Stet's store, and take today's date as `State.today` gives it, so setting the machine's clock back past midnight would reopen a day's list.
+The proofs have these limits:
+- They're about calls that return. None says that the search for room ends, or that nothing panics.
+- They cover the server, and not what the page shows, finds or prints.
+- They trust Stet's store and the machine's clock. Setting that back past midnight would reopen a day's list.
+- They don't say that a remembrance is ever read. A release, a removed feast or a new year can put one off, even for good (NOTES.md).
 
-**Proved of the rows that rewriting the book saves** (src/book.stet, in the terms of src/book_spec.stet):
-- Each year of each promise that hasn't begun is placed once, with all of its days in a row, after today, and never before its date. No other row is touched.
-- Each gets the first days with room, where only remembrances that have begun, promises accepted earlier, and its own earlier years can take its room. So it moves only if one of its days is barred or full, or its date has passed while it waited, or had passed when it was corrected.
+**Proved of placing the promises** (src/book.stet and src/book_spec.stet):
+- Each year of a promise that hasn't begun is placed once, with all of its days in a row, after today, and never before its date. Placing changes no other remembrance.
+- Each gets the first days with room. Only remembrances that have begun, promises accepted earlier, and its own earlier years can take that room. So it moves only if one of its days is barred or full, or its date has already passed.
 - None is put on a feast, or takes a day over its limit. A day's limit is the last one to have started, or 12 before the first.
 - An anniversary is on its own day of its own month, except that 29 February is the 28th in a common year.
-- The check for a full book refuses exactly when a remembrance that's new or put off wouldn't be over before its next anniversary.
-- A release ends a promise with a year that had begun, or leaves it no years at all. That the years before that one had begun too is only tested.
+- The book is called too full exactly when a remembrance that's new or put off wouldn't be over before its next anniversary.
+- A release leaves no year after the last one that had begun. That every year which it leaves had begun is only tested.
 
-**Proved of every change,** whichever mutation or job makes it (`State.rules` and src/book_rules.stet):
+**Proved of every change,** whoever or whatever makes it (`State.rules` and src/book_rules.stet):
 - Nobody asks in another account's name, and a request never changes hands. A guest can't change another's request, release another's promise, or change the words of a request that's been answered.
 - Only a guest master answers a request, corrects a promise's date, or sets the feasts, the limits or the time zone. An answer is final, and an accepted request is never erased.
 - Only a guest master adds or changes a correspondent, writes in a request for one, or marks a letter as posted.
-- Every promise has exactly one whole remembrance for each of its years in the book. A new promise goes at the end. Afterward it can only have its date corrected or be released, and keeps its number, its request and its number of days.
-- A new promise starts on its next date after today. A change to the book leaves it written for this year and the next two, and so does each run of the daily job.
+- Every promise has exactly one whole remembrance for each year, from its first until it's released or the book ends. But correcting its date can change which year is its first (see below).
+- A new promise goes at the end of the book, and starts on its next date after today. Afterward it can only have its date corrected or be released. It keeps its number, its request and its number of days.
+- A change to the book leaves it written for this year and the next two, and so does each run of the daily job.
 - What has begun is never moved or removed, and no feast or limit changes for today or earlier.
-- A new promise, a corrected date, a new feast or a change of limit never puts a remembrance off into its next anniversary, in the years that are written. A release, a removed feast and a new year can, even for good (NOTES.md). So nothing proves that a remembrance is ever read.
+- A new promise, a corrected date, a new feast or a change of limit never puts a remembrance off into its next anniversary, in the years that are written.
 
-The rules about releasing and about one remembrance a year are proved of a book that this program has written from the start. Rows that another release saved are checked when the server starts.
+The rules about releasing another's promise and about one remembrance a year are proved of a book that this version has written from the start. Data from an earlier version is checked when the server starts.
 
-**Proved of a corrected date that's accepted** (`correct_date` in src/book.stet):
-- Each year that had begun keeps its days and the date that it had, and each year after the last of those has the new date.
+**Proved of correcting a date** (`correct_date` in src/book.stet):
+- Each year that had begun keeps its days and its old date. Each year after those has the new date.
 - None of the promise's years to come is left waiting into its next anniversary.
-- It moves no promise that was accepted earlier, provided that each remembrance had the first days with room, and no new year was waiting to be added. Each change is checked to leave the book that way. That it stays so as days pass is only tested.
-- The first year that's worked out for a promise that has never begun adds no year whose date has passed, and drops none whose date came after it was accepted. That it does move when it should is only tested.
+- No promise that was accepted earlier moves, if the book was up to date: each remembrance had the first days with room, and no new year was waiting to be added. That it stays up to date from one day to the next is only tested.
+- A promise that has never begun may start in another year. The year that's worked out is sooner only if the new date is still to come in it, and later only if the new date had come by the day it was accepted. That it does change when it should is only tested.
 
-Refusing a repeat or an old form, that the words stay the same, that choosing the same date changes nothing, and who is emailed are only tested.
+So it isn't proved that a correction keeps every year that was owed. It can drop the first, and putting the date back doesn't always restore it (REVIEWS.md).
 
-**Proved of the monks' lists and the guests' dates** (src/reading.stet and src/years.stet): a day's list, past or to come, has one line for each saved remembrance that falls on that day, in the order of acceptance, and no others. The dates that are worked out for a promise cover exactly the days of its saved remembrances. Looking up a promise's words, a line's "day 2 of 3", and that a guest is given their own promise's dates are only tested.
+**Proved of the monks' lists and the guests' dates** (src/reading.stet and src/years.stet):
+- A day's list, past or to come, has one line for each saved remembrance on that day, and no others. They're sent in the order of acceptance, and the page groups them by intention.
+- A promise's dates are exactly the days of its saved remembrances.
 
-**Proved of the guest master's reminders** (src/reminders.stet): they hold a warning exactly when a remembrance that hasn't begun won't be over before its next anniversary. Its count and its date, and that the page shows it, are only tested.
+Finding the right words for a line, its "day 2 of 3", and finding the right promise for a guest are only tested.
 
-**Proved of a paste** (src/old_book.stet): if confirming succeeds, every line could be read, and each has a new promise with its date, days and words, in the lines' order, after every earlier promise. Those earlier promises are unchanged. The store saves all of a change or none. Reading the columns, finding repeats, choosing each line's correspondent and the preview are only tested, as is that a paste gives what writing in its lines one by one would.
+**Proved of the guest master's warning** (src/reminders.stet): the server gives it exactly when a remembrance that hasn't begun won't be over before its next anniversary. Its count and its date are only tested.
 
-**Proved of the letters to post** (src/post_due.stet and src/post.stet): the server lists a correspondent exactly when the rule in NOTES.md says that they're due, going by the saved book and by what's saved of their last letter. Marking a letter never saves a day on which the name isn't read. That it saves all that the letter gave, that a changed letter isn't marked, the rest of a letter's contents and the count on the first screen are only tested.
+**Proved of a paste** (src/old_book.stet): it's saved only if no line was found faulty. Each line that was read then has a new promise with its date, days and words, in the lines' order, at the end of the book. Earlier promises keep their numbers and their own dates, though this proof doesn't cover the days that they're read on. The store saves all of a paste or none. Reading the text into lines and columns, choosing each line's correspondent and the preview are only tested, as is that a paste gives what writing in its lines one by one would.
 
-**Proved of what a guest is sent** (src/privacy.stet): changing the name, the note or the reply in someone else's request, or a correspondent's name or address, makes no difference to what `account.me` or any export in src/requests.stet returns or refuses, apart from a new request's id, which isn't compared. The same goes for a monk who calls those. The reading list and the calendar refuse every guest. The compiler checks that only src/access.stet can look at a request's saved words, or at a correspondent's saved name and address, though the index that finds a correspondent holds those too, in the form in which they're compared. The proof doesn't cover timing, emails, the exports for signing in, or an export that's added later. A guest can tell from their own dates that a day is full.
+**Proved of the letters to post** (src/post_due.stet and src/post.stet):
+- A correspondent is listed as due exactly when the rule in NOTES.md says so, going by what was saved when their last letter was marked. That may not be the letter that was printed.
+- Marking a letter never saves a day on which the name isn't read.
 
-**Checked before each change is saved,** by code that's separate from the placing: those rules about changes, apart from that the daily job does its work, and three that aren't proved of every change. No day is overfilled, even by remembrances that have begun. Each remembrance still to begin has the first days with room, which catches a change that forgets to rewrite the book. And no change turns the date back. It's also checked that a correction gives its date to just the years that haven't begun, and moves no earlier promise unless it also adds a new year, that no two correspondents are the same, that none is removed, and that their requests are accepted. A change that fails these saves nothing.
+That marking saves every day that the letter gave, that a changed letter isn't marked, the rest of a letter's contents and the count on the first screen are only tested.
 
-**Only tested:** that a valid request, answer, correction, feast or limit is accepted; that a monk isn't refused a list; that the guest master's queries refuse everyone else, and a monk's list has no notes; that the server runs the daily job; time zones; repeated and blank names, and the limit of 30; which correspondent a typed name and address is; the preview of a request's dates; which dates are provisional; the cause that a refusal gives; the suggested feasts; the emails, including that the last one about a promise gives only days that are kept, and that none is about a correspondent's promise; and all that the page shows. The tests include generated years of changes, with runs of up to 40 days and leap days, and generated histories that check the emails, the lists and who is due a letter, as well as old screens, simultaneous answers, corrections and pastes, and crashes. The built server is given a book of 1,500 promises, and then two pastes of 1,000 of the longest lines, and two corrected dates. That each letter starts a sheet of paper was only checked by hand, in Chromium.
+**Proved of privacy** (src/privacy.stet):
+- When a guest or a monk asks for a name, or opens, corrects, takes back or releases a request, the reply or refusal doesn't depend on anyone else's words. Those are the name, how to say it, the intention, the note and the guest master's reply, and a correspondent's name and address. The same goes for their list of names and their own account.
+- The reading list and the calendar refuse every guest.
+- Only src/access.stet can look at those saved words, apart from the index that finds a correspondent by name and address.
+
+This is about words alone, so a guest can still tell from their own dates that a day is full. It doesn't cover timing, emails, signing in, a new request's id, or an export that's added later.
+
+**Checked before each change is saved,** by code that's separate from the placing. A change that fails saves nothing. The checks repeat the rules of every change above, apart from the one about the daily job. They add these, which aren't proved of every change:
+- No day is overfilled, even by remembrances that have begun.
+- Each remembrance still to begin has the first days with room.
+- No change turns today's date back.
+- A request's words belong to whoever asked, which the privacy proof relies on.
+- A correction gives its date to just the years that haven't begun, and starts the promise sooner or later only as said above. It moves no earlier promise, unless it also adds a new year.
+- No two correspondents are the same, none is removed, and their requests are all accepted.
+
+**Only tested,** besides what's named above:
+- That a valid request, answer, correction, feast or limit is accepted, and that a monk isn't refused a list.
+- That the guest master's screens refuse everyone else, and that a monk's list has no notes.
+- Refusing a repeat, a blank name, a 31st waiting request or an old form.
+- That correcting a date leaves the words alone, and that choosing the same date changes nothing.
+- Which correspondent a typed name and address is.
+- The preview of a request's dates, which dates are provisional, the suggested feasts, and the reason that's given for a move or a refusal.
+- Time zones, and that the server runs the daily job.
+- The emails: who gets one, that the last about a promise gives only days that are kept, and that none is about a correspondent's promise.
+
+The tests include generated years of changes, with runs of up to 40 days and leap days, and generated histories that check the emails, the lists and who is due a letter. They also try old screens, several people saving at once, and crashes. The built server is given a book of 1,500 promises, and then two pastes of 1,000 of the longest lines, and two corrected dates. That each letter starts a sheet of paper was only checked by hand, in Chromium.
 
     stet prove --thorough && stet test --thorough --scripts
 
