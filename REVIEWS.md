@@ -40,3 +40,37 @@ Each was seen, and is what NOTES.md or README.md describes, or a gap that they l
 - In Chromium: two open forms, a double click on Accept, a request taken back while it's being declined, bad addresses, a phone's width, and printing letters and a long list, in dark mode too.
 - With 5,000 promises, pasting 1,000 took 0.2 s, but refusing a limit of 1 took 8 s, and other saves waited for it. With 4,000 of 40 days each, that stopped at the server's limit of 10 s, and saved nothing.
 - Not tried: setting the machine's clock back, and a real mail relay.
+
+## 9 January 2027, a second review, at 861ef99
+This one looked where the first didn't, and found two more bugs, both at the turn of the year. The first review's bugs weren't tried again, and the code hasn't changed. Each case starts on 1 March 2027 with an empty book, unless it was run on the built server, whose date was 9 January.
+
+### Bugs, worst first
+**4. A guest is never emailed about a year that's moved as it's added to the book.**
+- Input: the zone is Pacific/Auckland, and Ann is promised Edith on 4 May. At 10:00 on 1 January 2028, by the monastery's clock, the guest master enters a feast on 4 May 2030, a year that he's now offered.
+- Right answer: Ann is emailed 5 May 2030, and he's told that one remembrance has moved. NOTES.md emails a guest when the dates move, and counts a move from a remembrance's own date. Her last email said "We'll write again if a date moves."
+- What it did: Edith went to 5 May 2030, the count of moves was 0, and no email had gone 30 hours later. Entered at 14:00 instead, the same feast counts 1 and emails her.
+- It also happens in UTC, at any hour. Ann is promised Edith on 4 May, Bo is promised Tom on 4 May, and the limit is 1 from 1 June 2029. Tom's 2030 is put on 5 May, marked as moved, and later his 2031 and 2032 are on 5 May too. On 4 May 2030 Bo's only email is still the first, which gives 4 May for every year in it. So he could come on the wrong day.
+
+**5. On New Year's morning, a feast that moves nothing can be refused as leaving the book too full.**
+- Input: the zone is Pacific/Auckland. Ten different names are written in for 40 days from 1 April, and the limit is 1 from 1 June 2029. At 10:00 on 1 January 2028 the guest master enters a feast on 6 January 2028.
+- Right answer: it's taken, since no name is near that day. It's the new year that's too full, and NOTES.md says that a new year is never refused for want of room.
+- What it did: "The book is too full for that. A remembrance due on 1 April 2030 wouldn't be over within a year. Allow more names in a day first." At 14:00 the same feast is taken, and moves nothing.
+
+### For the owner to decide
+Each was seen, and is what NOTES.md or README.md describes, or a gap that they leave.
+- **A guest master who has been removed can get back in by an invitation that he sent before.** Ann, a guest master, invites a second address of hers as a guest master. She's made a guest and disabled, and then uses the link. The new account read the correspondents, and disabled the one who had removed her. People shows the invitation, but not who sent it.
+- **A name that's written in for the wrong correspondent stays in their letters for good.** A promise can't change hands, so it has to be released. Ada Okoro, written in for Mrs Hale and released at once, is in Mrs Hale's first letter, and still in the one of June 2029, among "the names that you gave us".
+- **A correspondent who is entered twice can't be made one again.** Type "Mrs Hale" in full and tab on, without picking her or giving her address. Nothing warns of a second Mrs Hale, and her Walter is taken again and listed twice on 4 May. Giving the second the right address is refused.
+- **Names can be read on a feast, and the guest master can't stop it.** Walter has 40 days from 28 December. On 1 January, adding the suggested feasts is refused whole, since he runs through Epiphany. Epiphany is still refused after he's released.
+- **The house's own feast can drop out of the suggestions.** "Dedication" on 14 April 2027 isn't suggested for 2028, when that's Good Friday, and so not for 2029 either. And Corpus Christi, entered on 27 May 2027, is suggested for Saturday 27 May 2028.
+- **A wrong time zone can skip the rest of a day's list, and can't be undone.** At 07:00 on 2 March in Los Angeles, choose Sydney and go straight back. "Today" stays 3 March, and Edith's 2 March is shown as read. The form doesn't ask first.
+- **A request doesn't say which account made it.** A stranger joins as "Ann", and both the queue and the request's page say only that Ann asked. The guest master could accept it as hers, or disable the wrong Ann.
+
+### Tried, with nothing else found
+- Mail, from the built server to a small SMTP relay on the same machine, over 33 minutes: an address that's refused for good, one that's put off twice, a date corrected while its email was being sent, "zoë@" and "o'neil+x@", and a SITE_URL that ends in a slash. Every email that could go went once, with the right dates and link.
+- Accounts: two guest masters demoting each other at once, 30 times, inviting a member, a withdrawn or used link, restarting with ADMIN_EMAIL demoted, disabled or a guest's, and a monk demoted with his list open.
+- Data from 95199fd, with 204 promises, 70 correspondents and some letters marked, opened the same and took a correction. A journal cut short, a second server on the same data and a missing folder with DATA_THERE each stopped the start, and said why.
+- A date correction whose reply was lost, followed by a restart, was saved once.
+- In Chromium: two guests at one browser, markup in names, printing with a toast or a notice showing, the letters after Back, pasting from the clipboard with a cell of two lines, two people correcting the words, releasing while the date is corrected, a double click on a limit's Cancel, and the pickers for correspondents and zones.
+- With 4,000 promises on 2 November, each save took under 0.4 s. Their 4,000 letters opened in 3 s, and were marked in about 5.
+- Not tried: setting the machine's clock back, a relay with TLS or a login, and out/backup, since this machine lacks the tool that `stet deploy` needs.
