@@ -1,5 +1,5 @@
 import test_tabs { css, open_tab }
-import server/scenarios { TestClient, anonymous, checkpoint }
+import server/scenarios { TestClient, anonymous, checkpoint, wait }
 import ./account { mailed_code, signed_in }
 import ./main { play }
 import ./people
@@ -70,5 +70,50 @@ test "a guest is found by a search, and made a guest master only after a questio
     expect ann.send(Server.people.list()) fails e and e.kind is :forbidden
     office.click("Make guest master")
     expect ann.send(Server.people.list()).size == 3
+  })
+}
+
+// Returns the code in their link.
+fn invites(master: TestClient, name: Str, role: Role) -> Text {
+  since = checkpoint()
+  master.send(Server.people.invite(name, "{name}@example.com", role))
+  mailed_code(name, since)
+}
+
+fn link_works(code: Str) -> Bool {
+  anonymous().send(Server.reset.set_password(code, "a-password")) catch _ { return false }
+  true
+}
+
+fn names_listed(master: TestClient) -> List<Text> {
+  master.send(Server.people.list()).map(it => it.name).sorted()
+}
+
+test "a guest master's unused invitations end for good when she's demoted or disabled"
+    with scenarios {
+  play(() => {
+    (admin, (ann, anns_id)) = (signed_in("admin"), invited("ann", :guest_master))
+    bedes = invites(admin, "bede", :monk)
+    hers = [invites(ann, "ann2", :guest_master), invites(ann, "cy", :monk)]
+    (is_demoted, is_restored) = (each(true, false), each(false, true))
+    if is_demoted {
+      admin.send(Server.people.set_role(anns_id, :monk))
+      if is_restored { admin.send(Server.people.set_role(anns_id, :guest_master)) }
+    } else {
+      admin.send(Server.people.set_disabled(anns_id, true))
+      if is_restored { admin.send(Server.people.set_disabled(anns_id, false)) }
+    }
+
+    expect not hers.any(link_works)
+    expect names_listed(admin) == ["Guest master", "ann", "bede"]
+    wait(1h)
+    since = checkpoint()
+    for name in ["ann2", "cy"] {
+      anonymous().send(Server.reset.send_link("{name}@example.com"))
+    }
+
+    wait(1h)
+    expect since.outgoing_calls("MAIL").is_empty()
+    expect link_works(bedes)
   })
 }
