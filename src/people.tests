@@ -117,3 +117,57 @@ test "a guest master's unused invitations end for good when she's demoted or dis
     expect link_works(bedes)
   })
 }
+
+type Sender = ann | bo
+type Invitee = cy | di | ed
+
+type Step =
+  | invite(Sender, Invitee, Role)
+  | use_link(Invitee)
+  | set_role(Sender, Role)
+  | set_disabled(Sender, Bool)
+
+type Steps = List<Step> where it.size <= 12
+
+test "whatever is done, a link works exactly if it's the last one sent and its sender has stayed" (
+  steps: Steps,
+) with scenarios {
+  set_time_limit(3m)
+  play(() => {
+    (admin, ids) = (signed_in("admin"), Sender.all.map(it => invited(it.name, :guest_master).1))
+    var open = Map<Invitee, (Sender, Text)>(), codes = List<Text>(), accepted = Set<Invitee>()
+    for step in [Step.invite(:ann, :cy, :guest_master), :invite(:bo, :di, :monk)] + steps {
+      match step {
+        :invite(sender, invitee, role) => {
+          person = admin.send(Server.people.list()).first_where(it => it.name == sender.name)
+          if person?.role != :guest_master or person?.is_disabled == true { continue }
+          if accepted.has(invitee) { continue }
+          code = invites(signed_in(sender.name), invitee.name, role)
+          codes.push(code)
+          open[invitee] = (sender, code)
+        }
+        :use_link(invitee) => if open.swap_remove(invitee) is some((_, code)) {
+          expect link_works(code)
+          accepted.add(invitee)
+        }
+        :set_role(sender, role) => {
+          admin.send(Server.people.set_role(ids[Int(sender)], role))
+          if role is not :guest_master { open.retain((_, sent) => sent.0 != sender) }
+        }
+        :set_disabled(sender, is_disabled) => {
+          admin.send(Server.people.set_disabled(ids[Int(sender)], is_disabled))
+          if is_disabled { open.retain((_, sent) => sent.0 != sender) }
+        }
+      }
+    }
+
+    listed = names_listed(admin)
+    for it in Invitee.all {
+      expect listed.has(it.name) == (open.has(it) or accepted.has(it))
+    }
+
+    for code in codes {
+      expect link_works(code) == open.any((_, sent) => sent.1 == code)
+    }
+  })
+}

@@ -196,6 +196,10 @@ pub type State {
   pub clock: HouseClock = HouseClock {},
 
   pub posted: store.Table<Int, Told> = store.Table(),  // by the promise's number
+
+  // The id of whoever last sent each unused invitation, by the invitee's id. Older invitations have
+  // no row.
+  pub inviters: store.Table<Text, Text> = store.Table(),
 }
 
 pub State is store.Tables
@@ -250,6 +254,14 @@ pub State is saved_state.Stored {
 
     names_self = after.user_names.all_changes(before.user_names, (id, _, _) => id == user_id)
     tx.guard_rule("only a guest master can name someone else", is_master or names_self)
+
+    have_senders = after.inviters.all().values().all(id => {
+      tx.members.get(id) is some(sender)
+        and sender.role >= Role.guest_master.rank()
+        and not sender.disabled
+    })
+
+    tx.guard_rule("an unused invitation is from a current guest master", have_senders)
 
     kept_guests = tx.keeps_rule(
       "nobody can ask in someone else's name",

@@ -46,6 +46,11 @@ test "only a guest master can name someone else" {
   expect broken_rule("bo", :monk, db => db.user_names.put("ann", "Ann")).contains("name someone")
 }
 
+test "an unused invitation is from a current guest master" {
+  expect broken_rule("gm", :guest_master, db => db.inviters.put("cy", "someone who has gone"))
+    .contains("current guest master")
+}
+
 test "nobody can ask in someone else's name" {
   expect broken_rule("bo", :guest, db => put_request(edit db, "new", "bo")) == ""
   expect broken_rule("gm", :guest_master, db => put_request(edit db, each("new", "edith"), "bo"))
