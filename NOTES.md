@@ -10,6 +10,7 @@ Who may do what:
 - A guest asks for names, sees their dates, and can take back or release their own. Guests see only the names they asked for.
 - A monk also sees each day's reading list and the calendar, but not who asked, a guest's note, or a request that hasn't been accepted.
 - Only a guest master accepts or declines a request, enters feasts, sets how many names are read in a day, and gives roles. They may open any request.
+- Nobody gains a role by an invitation from someone who has since been demoted or disabled.
 - Only a current guest master corrects a promise's date.
 - Nobody can ask in another account's name. A guest master can write in a request for a correspondent, who has no account. It belongs to no account, not even his.
 - Only current guest masters see or change correspondents, their letters and their requests. Monks see only what's read aloud.
@@ -47,6 +48,7 @@ The book:
 - A guest is emailed when their request is answered, its dates move, or its promise is released, whoever releases it. The letter goes 15 minutes after the last such change, and replaces one that's waiting. It has the dates and a link, but not the name. Releases from before these emails were sent get none.
 - The letter about a release says that the name will no longer be read each year. If a remembrance has begun and isn't over when the letter goes, it gives those dates and says that they'll be finished. It gives no other dates to come, and doesn't promise to write again.
 - A remembrance is shown as provisional until its year has at least one feast. If its days run or move past New Year, so must each year that they reach.
+- Demoting or disabling a guest master withdraws, for good, every unused invitation that they were the last to send, whatever its role, and every older one whose sender wasn't saved. Other people's stay. Someone who has only been invited doesn't count as a guest master yet.
 - Disabling a guest's account stops their emails, but their promises are still kept.
 - "Today" is the monastery's, in the time zone that the guest master sets, which is UTC at first. Changing the zone never turns the date back.
 

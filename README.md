@@ -10,7 +10,7 @@ A guest can't repeat a name by changing its case, its white space or its unseen 
 
 The book's screen leads to writing in, pasting and the correspondents. Mark letters as posted before leaving their screen, since opening it again shows them afresh, and the app can't tell what was printed.
 
-Any guest master can demote or disable another.
+Any guest master can demote or disable another, which withdraws that one's unused invitations.
 
 ## What's proved, and what's only tested
 The proofs have these limits:
@@ -76,11 +76,13 @@ This is about words alone, so a guest can still tell from their own dates that a
 - No change turns today's date back.
 - A request's words belong to whoever asked, which the privacy proof relies on.
 - A correction gives its date to just the years that haven't begun, and starts the promise sooner or later only as said above. It moves no earlier promise, unless it also adds a new year.
+- Each unused invitation whose sender was saved is from a current guest master.
 - No two correspondents are the same, none is removed, and their requests are all accepted.
 
 **Only tested,** besides what's named above:
 - That a valid request, answer, correction, feast or limit is accepted, and that a monk isn't refused a list.
 - That the guest master's screens refuse everyone else, and that a monk's list has no notes.
+- That an invitation's sender is saved, that an older one is withdrawn along with any guest master's, and that other people's stay.
 - Refusing a repeat, a blank name, a 31st waiting request or an old form.
 - That correcting a date leaves the words alone, and that choosing the same date changes nothing.
 - Which correspondent a typed name and address is.

@@ -74,21 +74,35 @@ export mutation withdraw(staff: Staff, edit db: State, edit tx: Tx, id: Text) {
   db.inviters.remove(id)
 }
 
-export mutation set_role(staff: Staff, edit _db: State, edit tx: Tx, id: Text, role: Role) {
+export mutation set_role(staff: Staff, edit db: State, edit tx: Tx, id: Text, role: Role) {
+  if role is not :guest_master { withdraw_invitations_from(staff, edit db, edit tx, id) }
   members.set_role(edit tx, id, role.rank(), members.as_staff(staff), database)
 }
 
 // For someone who has left. They're signed out and can't sign in, and their rows stay.
 export mutation set_disabled(
   staff: Staff,
-  edit _db: State,
+  edit db: State,
   edit tx: Tx,
   id: Text,
   is_disabled: Bool,
 ) {
   if is_disabled {
+    withdraw_invitations_from(staff, edit db, edit tx, id)
     members.disable(edit tx, id, members.as_staff(staff), database)
   } else {
     members.enable(edit tx, id, members.as_staff(staff), database)
+  }
+}
+
+// Otherwise a guest master who's being removed could get back in, by a link to another address.
+fn withdraw_invitations_from(staff: Staff, edit db: State, edit tx: Tx, sender_id: Str) {
+  sender = tx.members.get(sender_id) else return
+  if sender.invited or sender.role < Role.guest_master.rank() { return }
+
+  for invitee in tx.members.list().items.filter(member => member.invited) {
+    // An older invitation, whose sender wasn't saved, may be theirs.
+    if db.inviters.get(invitee.id) is some(other) and other != sender_id { continue }
+    withdraw(staff, edit db, edit tx, invitee.id)
   }
 }

@@ -1,7 +1,8 @@
+import tasks
 import test_tabs { css, open_tab }
 import server/scenarios { TestClient, anonymous, checkpoint, wait }
 import ./account { mailed_code, signed_in }
-import ./main { play }
+import ./main { age_invitations, play }
 import ./people
 import ./reset
 import ./roles { Role }
@@ -115,6 +116,49 @@ test "a guest master's unused invitations end for good when she's demoted or dis
     wait(1h)
     expect since.outgoing_calls("MAIL").is_empty()
     expect link_works(bedes)
+  })
+}
+
+test "an older invitation ends when any guest master is demoted or disabled, and not before"
+    with scenarios {
+  play(() => {
+    (admin, (_, anns_id), (_, bos_id)) =
+      (signed_in("admin"), invited("ann", :guest_master), invited("bo", :monk))
+    older = invites(admin, "cy", :monk)
+    _ = invites(admin, "di", :monk)
+    age_invitations()
+    sent_again = invites(admin, "di", :guest_master)
+
+    // Bo is a monk, and Di has only been invited.
+    admin.send(Server.people.set_disabled(bos_id, true))
+    admin.send(Server.people.set_role(id_of(admin, "di"), :monk))
+    admin.send(Server.people.set_role(anns_id, :guest_master))
+    expect names_listed(admin).has("cy")
+
+    if each(true, false) {
+      admin.send(Server.people.set_role(anns_id, :guest))
+    } else {
+      admin.send(Server.people.set_disabled(anns_id, true))
+    }
+
+    expect not link_works(older) and link_works(sent_again)
+    expect names_listed(admin) == ["Guest master", "ann", "bo", "di"]
+  })
+}
+
+test "an invitation that's sent as its sender is demoted doesn't slip through" with scenarios {
+  play(() => {
+    (admin, (ann, anns_id)) = (signed_in("admin"), invited("ann", :guest_master))
+    simulate(only: [], () => {
+      _ = tasks.map_index(2, i => {
+        if i == 1 { return admin.send(Server.people.set_role(anns_id, :monk)) }
+        ann.send(Server.people.invite("cy", "cy@example.com", :guest_master)) catch e {
+          expect e.kind is :forbidden
+        }
+      })
+
+      expect names_listed(admin) == ["Guest master", "ann"]
+    })
   })
 }
 
