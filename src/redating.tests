@@ -280,6 +280,39 @@ test "a guest's promise starts from the day it was accepted, and not the day it 
   })
 }
 
+test "a date that's corrected by mistake and put back loses no year" with scenarios {
+  play(() => {
+    _ = bars(guest_master(), "2027-05-06")
+    edith = promised(guest_master(), joined("ann"), "Edith", 5, 4, days: 3)
+    master = skip_to("2027-05-05")
+    redates(master, edith, 2, 4)
+    expect dates_of(master, edith) == ["4–6 February 2028", "4–6 February 2029"]
+    redates(master, edith, 5, 4)
+    expect dates_of(master, edith) == ["7–9 May 2027", "4–6 May 2028", "4–6 May 2029"]
+    expect listed(master, date("2027-05-07")) == ["Edith, 1 of 3"]
+  })
+}
+
+test "a year that was missed through a wrong date is made up, unless the promise has begun"
+    with scenarios {
+  play(() => {
+    walter = writes_in(guest_master(), mrs_hale, "Walter", 12, 1)
+    joan = writes_in(guest_master(), mrs_hale, "Joan", 2, 10)
+    rex = writes_in(guest_master(), mrs_hale, "Rex", 5, 4)
+    master = skip_to("2027-06-01")
+    redates(master, walter, 2, 5)
+    redates(master, walter, 5, 2)
+    redates(master, joan, 5, 2)
+    for id in [walter, joan] {
+      expect dates_of(master, id) == ["2 June 2027", "2 May 2028", "2 May 2029"]
+    }
+
+    redates(master, rex, 2, 5)
+    redates(master, rex, 7, 2)
+    expect dates_of(master, rex) == ["4 May 2027", "2 July 2028", "2 July 2029"]
+  })
+}
+
 fn saves_date(tab: BrowserTab, day: Str, month: Str) {
   tab.type("Day", day)
   tab.type("Month", month)
