@@ -311,6 +311,7 @@ pub fn correct_date(
   proved require db.promises.row(number) is some(kept) and kept.last_year is none
   claim if succeeds { changes_only_to_come(old db, db, number, today) }
   claim if succeeds { is_redated(old db, db, number, anniversary, today) }
+  claim if succeeds { has_right_first_year(old db, db, number, today) }
   claim if succeeds and is_complete(old db) { is_complete(db) }
   claim if succeeds {
     every key: RemembranceKey {

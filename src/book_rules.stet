@@ -51,7 +51,7 @@ fn check_corrections(before: State, after: State, today: Date, edit tx: Tx) {
     "a corrected date holds for each year that hasn't begun, and for no other",
     all_corrections(before, after, (number, was, now) => {
       has_right_dates(after, number, was, now, today)
-        and has_right_start(was, now, before.accepted_on(was), today)
+        and has_right_start(before, number, was, now, today)
     }),
   )
 
@@ -141,11 +141,13 @@ fn has_right_dates(db: State, number: Int, was: Promise, now: Promise, today: Da
   })
 }
 
-// It gains no year whose date has passed, and loses none whose date came after it was accepted.
-fn has_right_start(was: Promise, now: Promise, accepted_on: Date, today: Date) -> Bool {
-  (now.first_year >= was.first_year or now.anniversary.in_year(now.first_year) > today)
-    and (now.first_year <= was.first_year
-      or now.anniversary.in_year(now.first_year - 1) <= accepted_on)
+// Until it has begun, it starts as if it had been accepted with its new date.
+fn has_right_start(before: State, number: Int, was: Promise, now: Promise, today: Date) -> Bool {
+  if before.remembrances.all().under(number).values().any(placed => placed.first_day <= today) {
+    now.first_year == was.first_year
+  } else {
+    starts_next_after(now, before.accepted_on(was))
+  }
 }
 
 // This goes even for a remembrance whose days are the same, since its next date may be sooner.
@@ -155,14 +157,17 @@ fn is_over_in_time(db: State, number: Int, promise: Promise, today: Date) -> Boo
   })
 }
 
-// A new promise is first kept this year if its date is still to come, and otherwise next year.
 fn starts_on_time(before: State, after: State, today: Date) -> Bool {
   after.promises.all_changes(before.promises, (_, old_promise, new_promise) => {
     (none, some(promise)) = (old_promise, new_promise) else return true
-    has_passed = promise.anniversary.in_year(today.year) <= today
-    promise.first_year == (if has_passed { today.year + 1 } else { today.year })
-      and promise.last_year is none
+    starts_next_after(promise, today) and promise.last_year is none
   })
+}
+
+// It's first kept in that day's year if its date is still to come, and otherwise in the next.
+fn starts_next_after(promise: Promise, day: Date) -> Bool {
+  has_passed = promise.anniversary.in_year(day.year) <= day
+  promise.first_year == (if has_passed { day.year + 1 } else { day.year })
 }
 
 fn is_past_kept(before: State, after: State, today: Date) -> Bool {

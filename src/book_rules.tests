@@ -151,13 +151,20 @@ test "a correction changes only a promise's date, and leaves a record of that" {
   expect broken_rule(released, after, date("2027-03-01")).contains("order of the promises")
 }
 
-test "a correction can't redate what has begun, leave out a year, or add one that has passed" {
+test "a correction can't redate what has begun, leave out a year, or add one that isn't owed" {
   rule = "for each year that hasn't begun"
   expect broken_by_correction("2027-05-07", 6, 1, _ => {}).contains(rule)
   expect broken_by_correction("2027-05-06", 6, 1, it => { it.corrections[0].from_year = 2028 })
     .contains(rule)
   expect broken_by_correction("2027-04-01", 3, 2, it => { it.first_year = 2028 }).contains(rule)
   expect broken_by_correction("2027-03-01", 6, 1, it => { it.first_year = 2026 }).contains(rule)
+
+  // It was to start in 2028, and with this date it would have started in 2027.
+  var before = State {}
+  _ = promise(edit before, "2027-03-01", 2, 10)
+  var after = copy before
+  corrects_badly(edit after, "2027-06-01", 1, 5, 2, _ => {})
+  expect broken_rule(before, after, date("2027-06-01")).contains(rule)
 }
 
 test "a correction can't move an earlier promise" {

@@ -150,6 +150,18 @@ spec fn is_redated(
     }
 }
 
+// Until it has begun, it starts with the first of its dates to come after the day it was accepted.
+spec fn has_right_first_year(before: State, after: State, number: Int, today: Date) -> Bool {
+  was = before.promises.row(number) else return false
+  now = after.promises.row(number) else return false
+  if any year: Int { has_begun(before, (number, year), today) } {
+    return now.first_year == was.first_year
+  }
+
+  now.anniversary.in_year(now.first_year) > before.accepted_on(was)
+    and every year in 0..now.first_year { now.anniversary.in_year(year) <= before.accepted_on(was) }
+}
+
 spec fn has_begun(db: State, key: RemembranceKey, today: Date) -> Bool {
   db.remembrances.row(key) is some(placed) and placed.first_day <= today
 }
