@@ -1,8 +1,7 @@
 # Notes
 
 ## Open questions
-- **When is a year read, if its corrected date has already passed?** On the first days with room from tomorrow, shown as moved, since no year may be skipped and nothing can be added to a closed list. So a letter about it may arrive too late. The other choice is to leave that one year on the old date.
-- **Should a correction make up a year that a promise never had?** It doesn't. A promise that's accepted in March for 10 February, and corrected in June to 4 May, still starts next year, since it can no longer start on its next date after it was accepted. The other choice is to read that year from tomorrow too.
+None.
 
 ## Rules that always hold
 Who may do what:
@@ -23,6 +22,7 @@ The book:
 - No name is read on a feast day, and no day has more names than its limit.
 - Promises are placed in the order they were accepted, and that order never changes. So the first accepted also wins at New Year, when last year's remembrance spills onto the date of this year's.
 - A promise whose date is corrected keeps its place in the book, and the correction moves no promise that was accepted before it.
+- Until a promise has begun, a correction gives it a first year that depends only on its new date and the day it was accepted.
 - A remembrance moves only when one of its days is barred or full, and then to the next days with room.
 - A move is counted from a remembrance's own date. Until it begins, it comes back toward that date when room opens, to tomorrow at the earliest.
 - Today's list is closed, and changes begin tomorrow. But a guest master's correction of the words shows at once, on past lists too.
@@ -55,8 +55,8 @@ The book:
 Correcting a date:
 - The promise keeps its number, its words, its number of days and whose it is, and takes its turn on the new date by that number.
 - A year that has been read or has begun keeps its days, and is still shown against the date that it had then. It isn't read again on the new date. If the next year's new date falls within those days, both are read.
-- A year that hasn't begun takes the new date. If that has passed, it's read from tomorrow, and its page says why.
-- A promise that has never begun starts a year sooner if the new date is still to come this year, and a year later if that date had come by the day it was accepted. For a promise from before dates could be corrected, that day is taken to be the day it was asked for.
+- A year that hasn't begun takes the new date. If that has passed, it's read on the first days with room from tomorrow, and its page says why.
+- A promise that has never begun starts in the year in which it would have started had it been accepted with its new date, whatever dates it has had in between. So a year that was missed through a wrong date is made up. One from before dates could be corrected is taken to have been accepted on the day it was asked for. One that an earlier release corrected keeps its days until it's corrected again.
 - It's refused if the same guest or correspondent has that name on the new date, waiting or promised, or if the date has been corrected since the form was opened, even if it was then put back. It's also refused if it leaves the book too full, where each of its own years to come counts as newly placed.
 - Choosing the date that it has changes nothing. A guest is emailed only if their days change, and correspondents are due a letter by the usual rule.
 - Like any change to the book, it adds the new year if the daily job hasn't yet. That can move any promise, just as the job would have.

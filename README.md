@@ -1,6 +1,6 @@
 # Guest Wing Remembrance Book
 
-A monastery's book of promised prayers. **Guests** ask for a name to be read each year, on one day or several in a row, and see their dates and why any has moved. **The guest master** answers the requests, enters each year's feasts and sets how many names are read in a day. He also writes in requests for **correspondents,** who ask by letter or at the door, pastes in the old paper book, corrects dates that were copied wrongly, and prints the letters that they're due. **Monks** read each day's list from a screen or a printout. NOTES.md has the rules, and two questions that are still open.
+A monastery's book of promised prayers. **Guests** ask for a name to be read each year, on one day or several in a row, and see their dates and why any has moved. **The guest master** answers the requests, enters each year's feasts and sets how many names are read in a day. He also writes in requests for **correspondents,** who ask by letter or at the door, pastes in the old paper book, corrects dates that were copied wrongly, and prints the letters that they're due. **Monks** read each day's list from a screen or a printout. NOTES.md has the rules.
 
     ADMIN_EMAIL=you@example.com ADMIN_PASSWORD=a-long-password stet run --watch
 
@@ -43,9 +43,7 @@ The rules about releasing another's promise and about one remembrance a year are
 - Each year that had begun keeps its days and its old date. Each year after those has the new date.
 - None of the promise's years to come is left waiting into its next anniversary.
 - No promise that was accepted earlier moves, if the book was up to date: each remembrance had the first days with room, and no new year was waiting to be added. That it stays up to date from one day to the next is only tested.
-- A promise that has never begun may start in another year. The year that's worked out is sooner only if the new date is still to come in it, and later only if the new date had come by the day it was accepted. That it does change when it should is only tested.
-
-So it isn't proved that a correction keeps every year that was owed. It can drop the first, and putting the date back doesn't always restore it (REVIEWS.md).
+- A promise that has never begun starts with the first of its new dates to come after the day it was accepted, whatever dates it had before. One that has begun keeps its first year. That the right day is saved as it's accepted is only tested.
 
 **Proved of the monks' lists and the guests' dates** (src/reading.stet and src/years.stet):
 - A day's list, past or to come, has one line for each saved remembrance on that day, and no others. They're sent in the order of acceptance, and the page groups them by intention.
@@ -75,7 +73,7 @@ This is about words alone, so a guest can still tell from their own dates that a
 - Each remembrance still to begin has the first days with room.
 - No change turns today's date back.
 - A request's words belong to whoever asked, which the privacy proof relies on.
-- A correction gives its date to just the years that haven't begun, and starts the promise sooner or later only as said above. It moves no earlier promise, unless it also adds a new year.
+- A correction gives its date to just the years that haven't begun, and starts the promise in the year that's said above. It moves no earlier promise, unless it also adds a new year.
 - Each unused invitation whose sender was saved is from a current guest master.
 - No two correspondents are the same, none is removed, and their requests are all accepted.
 

@@ -330,8 +330,7 @@ pub fn correct_date(
   var promise = db.promise(number)
   last_begun = remove_coming_years(edit db, number, today)
   if last_begun is none {
-    promise.first_year =
-      first_year_on(anniversary, promise.first_year, db.accepted_on(promise), today)
+    promise.first_year = anniversary.next_after(db.accepted_on(promise)).year
   }
 
   from_year = last_begun.map(year => year + 1) else promise.first_year
@@ -344,17 +343,6 @@ pub fn correct_date(
   }
 
   changes
-}
-
-// For a promise that has never begun, and that was to start in `first_year`.
-fn first_year_on(anniversary: Anniversary, first_year: Int, accepted_on: Date, today: Date) -> Int {
-  // It gains no year whose date has passed, and loses none whose date came after it was accepted.
-  claim if result < first_year { anniversary.in_year(result) > today }
-  claim every year in 0..result {
-    year < first_year or anniversary.in_year(year) <= accepted_on
-  }
-
-  max(min(first_year, anniversary.next_after(today).year), anniversary.next_after(accepted_on).year)
 }
 
 // `rewrite_if_room` would refuse this too, but would blame the feasts.

@@ -118,9 +118,9 @@ fn once_corrected(was: (Int, Int), today: Str, now: (Int, Int)) -> Text {
   first_days(db, number)
 }
 
-test "a corrected promise starts on its next date after it was accepted, if that can still be" {
+test "a corrected promise starts on its next date after it was accepted, even if that has passed" {
   expect once_corrected((2, 10), "2027-03-01", (3, 2)) == "2027-03-02 2028-03-02 2029-03-02"
-  expect once_corrected((2, 10), "2027-03-02", (3, 2)) == "2028-03-02 2029-03-02"
+  expect once_corrected((2, 10), "2027-03-02", (3, 2)) == "2027-03-03 2028-03-02 2029-03-02"
   expect once_corrected((5, 4), each("2027-03-01", "2027-05-03"), (3, 1)) == "2028-03-01 2029-03-01"
 }
 
@@ -146,6 +146,16 @@ test "a correction that's too late for a year to be over in time says so" {
     and e.message
       == "The remembrance for 2027 hasn't begun, and couldn't be over before 2 January 2028. Correct the date once it has begun."
   corrects(edit db, each("2027-12-23", "2027-12-25"), number, 1, 2)
+}
+
+test "a correction is refused if the year that it would make up couldn't be over in time" {
+  var db = State {}
+  number = promise(edit db, "2027-03-01", 2, 28, days: 9)
+  var refused = copy db
+  expect corrects(edit refused, "2028-02-22", number, 3, 2) fails e
+    and e.message.starts_with("The remembrance for 2027 hasn't begun")
+  corrects(edit db, "2028-02-21", number, 3, 2)
+  expect first_days(db, number) == "2028-02-22 2028-03-02 2029-03-02 2030-03-02"
 }
 
 test "a correction is refused if the same days would now run into the promise's next date" {

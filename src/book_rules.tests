@@ -445,9 +445,14 @@ fn correct(edit db: State, number: Int, anniversary: Anniversary, today: Date) {
   _ = book.correct_date(edit db, number, anniversary, today) catch refusal {
     if refusal.message.contains("once it has begun") {
       was = before.promise(number)
-      expect before.remembrances.all().under(number).to_list().any((((_, year), placed)) => {
-        placed.first_day > today and dates.later(today, was.days) >= anniversary.in_year(year + 1)
-      })
+      begun = before.remembrances.all().under(number).values().count(it => it.first_day <= today)
+      year = if begun > 0 {
+        was.first_year + begun
+      } else {
+        anniversary.next_after(before.accepted_on(was)).year
+      }
+
+      expect dates.later(today, was.days) >= anniversary.in_year(year + 1)
     } else {
       expect not is_none_put_off_too_long(before, db)
         or not is_over_in_time(db, number, db.promise(number), today)
