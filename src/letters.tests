@@ -1,12 +1,17 @@
 import calls { Seen }
-import server/scenarios { Checkpoint, PeerResponse, checkpoint, kill, set_peer, start, wait }
+import server/scenarios {
+  Checkpoint, PeerResponse, TestClient, checkpoint, kill, set_peer, start, wait,
+}
 import ./account { joined, signed_in }
 import ./answers { guest_master, promised }
+import ./book { date }
 import ./feasts { bars }
 import ./histories { History, act_out }
+import ./house_time
 import ./limits { sets_limit }
 import ./main { play }
 import ./people { invited }
+import ./post { skip_to }
 import ./requests { asks, dates_of, seen }
 
 const released =
@@ -156,5 +161,46 @@ test "whatever is done, the last letter about a promise gives only days on which
       expect last.contains("is released") == made.is_released
       expect last.contains("write again") == not made.is_released
     }
+  })
+}
+
+fn days_given(letter: Str) -> List<Text> {
+  letter.lines().filter_map(line => line.strip_prefix("- ").map(days => Text(days)))
+}
+
+test "a guest is told of a year that the daily job adds off its date, and of no other"
+    with scenarios {
+  play(() => {
+    master = guest_master()
+    _ = promised(master, joined("ann"), "Edith", 5, 4)
+    _ = promised(master, joined("bo"), "Tom", 5, 4)
+    _ = sets_limit(master, "2029-06-01", 1)
+    wait(1h)
+
+    since = checkpoint()
+    _ = skip_to("2027-12-31")
+    wait(date("2028-01-03").start_of_day() - Clock.now())
+    expect letters_to("bo", since).map(days_given) == [["4 May 2028", "4 May 2029", "5 May 2030"]]
+    expect letters_to("ann", since).is_empty()
+  })
+}
+
+// It's ten o'clock on 1 January 2028 in Auckland, and the daily job is three hours off.
+fn new_year_in_auckland() -> TestClient {
+  guest_master().send(Server.house_time.set_zone("Pacific/Auckland"))
+  wait(1h)
+  master = skip_to("2027-12-31")
+  wait(12h)
+  master
+}
+
+test "a feast that moves a year as it adds it counts that move, and the guest is told"
+    with scenarios {
+  play(() => {
+    _ = promised(guest_master(), joined("ann"), "Edith", 5, 4)
+    (master, since) = (new_year_in_auckland(), checkpoint())
+    expect bars(master, "2030-05-04") == 1
+    wait(30h)
+    expect letters_to("ann", since).map(days_given) == [["4 May 2028", "4 May 2029", "5 May 2030"]]
   })
 }
