@@ -5,13 +5,16 @@ import server/scenarios {
 import ./account { joined, signed_in }
 import ./answers { guest_master, promised }
 import ./book { date }
+import ./correspondents { mrs_hale, writes_in }
 import ./feasts { bars }
-import ./histories { History, act_out }
+import ./histories { Few, History, act_out }
 import ./house_time
 import ./limits { sets_limit }
 import ./main { play }
+import ./old_book { confirms }
 import ./people { invited }
 import ./post { skip_to }
+import ./redating { redates }
 import ./requests { asks, dates_of, seen }
 
 const released =
@@ -202,5 +205,84 @@ test "a feast that moves a year as it adds it counts that move, and the guest is
     expect bars(master, "2030-05-04") == 1
     wait(30h)
     expect letters_to("ann", since).map(days_given) == [["4 May 2028", "4 May 2029", "5 May 2030"]]
+  })
+}
+
+// Each of these adds the new year, if it's the first change to the book since New Year.
+type Opener =
+  | daily_job
+  | add_feast
+  | remove_feast
+  | set_limit
+  | cancel_limit
+  | accept
+  | write_in
+  | paste
+  | release
+  | correct_date
+
+// Returns the count of moves, if the guest master is shown one.
+fn open_year(master: TestClient, opener: Opener, id: Str, day: Few) -> Int? {
+  match opener {
+    :daily_job => {}
+    :add_feast => return bars(master, "2030-05-0{day}")
+    :remove_feast => {
+      feast = master.send(Server.feasts.of_year(2029)).entered[0]
+      return master.send(Server.feasts.remove(Seen.of(feast)))
+    }
+    :set_limit => return sets_limit(master, "2030-05-0{day}", 1)
+    :cancel_limit => {
+      limit = master.send(Server.limits.list()).coming[0]
+      return master.send(Server.limits.cancel(Seen.of(limit)))
+    }
+    :accept => _ = promised(master, master, "Rex", 5, day)
+    :write_in => _ = writes_in(master, mrs_hale, "Rex", 5, day)
+    :paste => _ = confirms(master, ["Mrs Hale||Rex|{day} May"])
+    :release => master.send(Server.requests.release(seen(master, id)))
+    :correct_date => redates(master, id, 5, day)
+  }
+
+  none
+}
+
+// Each is a day of May and a number of days.
+type Crowd = List<(Few, Few)> where 1 <= it.size <= 3
+
+test "whatever adds a year, a guest hears exactly if it's off its date or another has moved" (
+  crowd: Crowd,
+  day: Few,
+) with scenarios {
+  set_time_limit(3m)
+  opener = Opener.all[each(0..Opener.all.size)]
+  play(() => {
+    (office, ann) = (guest_master(), joined("ann"))
+    _ = (bars(office, "2029-05-02"), sets_limit(office, "2028-06-01", 2))
+    _ = sets_limit(office, "2029-06-01", 1)
+    var ids: List<Text> = [promised(office, ann, "Edith", 5, 3)]
+    for i, (due, days) in crowd {
+      ids.push(promised(office, ann, "Soul {i}", 5, due, days: days))
+    }
+
+    (master, since) = (new_year_in_auckland(), checkpoint())
+    before = ids.map(id => dates_of(master, id))
+    counted = open_year(master, opener, ids[1], day)
+    wait(30h)
+
+    var all_moves = 0
+    for i, id in ids {
+      followed = master.send(Server.requests.one(id)).followed
+      moves = followed.years.count(it => match before[i].get(it.year - 2027) {
+        some(was) => it.dates.in_words() != was
+        none => it.dates.first != followed.asked.anniversary.in_year(it.year)
+      })
+
+      coming = dates_of(master, id)[1..].list()
+      is_told = moves > 0 or followed.asked.status is :released
+      expect letters_to("ann", since).filter(it => it.contains(id)).map(days_given)
+        == if is_told { [coming] } else { [] }
+      all_moves += moves
+    }
+
+    expect counted is none or counted == all_moves
   })
 }
