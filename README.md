@@ -86,7 +86,7 @@ This is about words alone, so a guest can still tell from their own dates that a
 - Which correspondent a typed name and address is.
 - The preview of a request's dates, which dates are provisional, the suggested feasts, and the reason that's given for a move or a refusal.
 - Time zones, and that the server runs the daily job.
-- The emails: who gets one, that the last about a promise gives only days that are kept, and that none is about a correspondent's promise.
+- The count of moves, and the emails: who gets one, whatever adds a new year, that the last about a promise gives only days that are kept, and that none is about a correspondent's promise.
 
 The tests include generated years of changes, with runs of up to 40 days and leap days, and generated histories that check the emails, the lists and who is due a letter. They also try old screens, several people saving at once, and crashes. The built server is given a book of 1,500 promises, and then two pastes of 1,000 of the longest lines, and two corrected dates. That each letter starts a sheet of paper was only checked by hand, in Chromium.
 

@@ -27,12 +27,18 @@ pub fn write_about(db: State, edit tx: Tx, request_id: Str) {
 
 // Returns how many remembrances have moved.
 pub fn write_about_moves(db: State, edit tx: Tx, changes: [Change]) -> Int {
-  moves = changes.filter(change => change.was is not none)
+  moves = changes.filter(change => is_move(db, change))
   for number in Set.of(moves.map(change => change.key.0)) {
     write_about(db, edit tx, db.promise(number).request_id)
   }
 
   moves.size
+}
+
+// A guest expects a year that they haven't been told of to be on its own date.
+fn is_move(db: State, change: Change) -> Bool {
+  (number, year) = change.key
+  change.was is not none or change.now.first_day != db.promise(number).due_in(year)
 }
 
 // Runs until the server stops. account_mail.stet logs what's wrong with the settings.

@@ -208,6 +208,25 @@ test "a feast that moves a year as it adds it counts that move, and the guest is
   })
 }
 
+test "a correction that leaves the days alone is emailed only if it adds a year off its date"
+    with scenarios {
+  play(() => {
+    office = guest_master()
+    _ = sets_limit(office, "2029-06-01", 1)
+    for year in 2027..=2029 { _ = bars(office, "{year}-05-04") }
+
+    // Rex is in Edith's way only in 2030, and only if he has 5 May.
+    rexs_day = each(5, 6)
+    _ = writes_in(office, mrs_hale, "Rex", 5, rexs_day)
+    edith = promised(office, joined("ann"), "Edith", 5, 4)
+    (master, since) = (new_year_in_auckland(), checkpoint())
+    redates(master, edith, 5, 5)
+    wait(30h)
+    expect letters_to("ann", since).map(days_given)
+      == if rexs_day == 5 { [["5 May 2028", "5 May 2029", "6 May 2030"]] } else { [] }
+  })
+}
+
 // Each of these adds the new year, if it's the first change to the book since New Year.
 type Opener =
   | daily_job
@@ -250,10 +269,10 @@ type Crowd = List<(Few, Few)> where 1 <= it.size <= 3
 
 test "whatever adds a year, a guest hears exactly if it's off its date or another has moved" (
   crowd: Crowd,
+  opener: Opener,
   day: Few,
 ) with scenarios {
   set_time_limit(3m)
-  opener = Opener.all[each(0..Opener.all.size)]
   play(() => {
     (office, ann) = (guest_master(), joined("ann"))
     _ = (bars(office, "2029-05-02"), sets_limit(office, "2028-06-01", 2))

@@ -6,7 +6,7 @@ import ./access
 import ./book
 import ./letters
 import ./requests
-import ./state { Request, State }
+import ./state { Remembrance, Request, State }
 
 // `corrections_seen` is how often the date had been corrected when the form was opened. The date
 // itself wouldn't do, since it may have been changed and put back.
@@ -35,13 +35,19 @@ export mutation correct(
   if anniversary == promise.anniversary { return }
   check_not_repeated(db, staff, id, request, anniversary)
 
-  old_days = db.remembrances.all().under(number).values()
+  last_written = db.written_through
+  old_days = days_through(db, number, last_written)
   db.requests.put(id, Request { ..request, anniversary })
   changes = book.correct_date(edit db, number, anniversary, db.today(tx.now))
-  _ = letters.write_about_moves(db, edit tx, changes)
-  if db.remembrances.all().under(number).values() != old_days {
-    letters.write_about(db, edit tx, id)
-  }
+
+  // Its years that were already written have been placed afresh, perhaps on the same days.
+  others = changes.filter(change => change.key.0 != number or change.key.1 > last_written)
+  _ = letters.write_about_moves(db, edit tx, others)
+  if days_through(db, number, last_written) != old_days { letters.write_about(db, edit tx, id) }
+}
+
+fn days_through(db: State, number: Int, year: Int) -> List<Remembrance> {
+  db.remembrances.all().under(number).through((number, year)).values()
 }
 
 fn check_not_repeated(
