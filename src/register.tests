@@ -1,10 +1,12 @@
-import test_tabs { css }
+import test_tabs { BrowserTab, css }
 import server/scenarios
 import ../share/dates
 import ./account { joined }
 import ./answers { guest_master, promised }
 import ./feasts { bars }
 import ./main { play }
+import ./old_book { confirms }
+import ./pasted_lines { pasted }
 import ./requests { asks, seen }
 
 test "the book lists each promise with its next dates, to search and sort"
@@ -40,5 +42,40 @@ test "a novena that has begun is next read today" with scenarios {
     _ = promised(master, joined("ann"), "Edith", 3, 2, days: 9)
     scenarios.wait(48h)
     expect master.send(Server.register.entries())[0].next.map(dates.long) == "3 March 2027"
+  })
+}
+
+// Opens a paste's preview, or else saves the paste and opens the book.
+fn table_of(lines: [Text], is_preview: Bool) -> BrowserTab {
+  master = guest_master()
+  if not is_preview {
+    _ = confirms(master, lines)
+    return master.open_tab("/book")
+  }
+
+  office = master.open_tab("/old-book")
+  office.type("Lines from a spreadsheet", pasted(lines))
+  office.click("Preview")
+  office
+}
+
+fn found_by(office: BrowserTab, search: Str) -> List<Text> {
+  office.type("Search", search)
+  office.texts(css("tbody td")).filter(cell => ["Joan", "Walter", "Ada"].has(cell))
+}
+
+test "the book and a paste's preview are searched by the dates that they show"
+    with scenarios, test_tabs {
+  play(() => {
+    lines: List<Text> = [
+      "Mrs Hale||Joan|1 June",
+      "Mrs Hale||Walter|14 May",
+      "Mrs Hale||Ada|29 February",
+    ]
+    office = table_of(lines, is_preview: each(false, true))
+    expect found_by(office, "1 June") == ["Joan"] and found_by(office, "June") == ["Joan"]
+    expect found_by(office, "14 May") == ["Walter"]
+    expect found_by(office, "29 February") == ["Ada"]
+    expect found_by(office, "2000").is_empty()
   })
 }
