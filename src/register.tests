@@ -1,8 +1,10 @@
 import test_tabs { BrowserTab, css }
 import server/scenarios
-import ../share/dates
+import ../share/anniversary { Anniversary }
+import ../share/dates { Span }
 import ./account { joined }
 import ./answers { guest_master, promised }
+import ./book { date }
 import ./feasts { bars }
 import ./main { play }
 import ./old_book { confirms }
@@ -59,9 +61,11 @@ fn table_of(lines: [Text], is_preview: Bool) -> BrowserTab {
   office
 }
 
+const souls: List<Text> = ["Joan", "Walter", "Ada"]
+
 fn found_by(office: BrowserTab, search: Str) -> List<Text> {
   office.type("Search", search)
-  office.texts(css("tbody td")).filter(cell => ["Joan", "Walter", "Ada"].has(cell))
+  office.texts(css("tbody td")).filter(cell => souls.has(cell))
 }
 
 test "the book and a paste's preview are searched by the dates that they show"
@@ -78,4 +82,89 @@ test "the book and a paste's preview are searched by the dates that they show"
     expect found_by(office, "29 February") == ["Ada"]
     expect found_by(office, "2000").is_empty()
   })
+}
+
+// These days have digits in common with each other, and with the other numbers in a row.
+table Day       | number: Int {
+  first         | 1
+  second        | 2
+  fourth        | 4
+  fourteenth    | 14
+  twenty_eighth | 28
+}
+
+table Month | number: Int {
+  february  | 2
+  may       | 5
+  june      | 6
+  december  | 12
+}
+
+table Length | days: Int {
+  one        | 1
+  four       | 4
+  eleven     | 11
+}
+
+data Wish { day: Day, month: Month, length: Length }
+
+// Each way of writing the dates that its row shows. The book has room for it on its own date.
+fn shown_dates(wish: Wish, is_preview: Bool) -> List<Text> {
+  first =
+    Anniversary { month: wish.month.number, day: wish.day.number }.next_after(date("2027-03-01"))
+  last = if is_preview { dates.later(first, wish.length.days - 1) } else { first }
+  [Span { first, last }.in_words()] + [first, last].flat_map(ways_to_write)
+}
+
+fn ways_to_write(day: Date) -> List<Text> {
+  month = dates.month_name(day.month)
+  [dates.long(day), dates.day_and_month(day), "{month} {day.day}", "{month} {day.year}", month]
+}
+
+fn check_searches(wishes: [Wish], is_preview: Bool) {
+  play(() => {
+    lines = List.filled_by(wishes.size, i => {
+      Wish { day, month, length } = wishes[i]
+      "Mrs Hale||{souls[i]}|{day.number} {dates.month_name(month.number)}|{length.days}"
+    })
+
+    office = table_of(lines, is_preview)
+    var searches = Set.of(wishes.flat_map(wish => shown_dates(wish, is_preview)))
+    for wish in wishes {
+      for day in Day.all {
+        near = Date { year: 2027, month: wish.month.number, day: day.number }
+        for search in ways_to_write(near) + ["{near}", "{dates.day_and_month(near)} 2000"] {
+          searches.add(search)
+        }
+      }
+    }
+
+    for search in searches {
+      var showing = List<Text>()
+      for i, wish in wishes {
+        if shown_dates(wish, is_preview).has(search) { showing.push(souls[i]) }
+      }
+
+      expect (search, found_by(office, search)) == (search, showing)
+    }
+  })
+}
+
+test "a date finds exactly the rows of the book that show it" (wishes: [Wish; 3])
+    with scenarios, test_tabs {
+  set_time_limit(3m)
+  check_searches(wishes, is_preview: false)
+}
+
+// This needs Chromium, so its lines aren't generated.
+test "a date finds exactly the rows of a preview that begin or end on it"
+    with scenarios, test_tabs {
+  set_time_limit(3m)
+  wishes = [
+    Wish { day: :fourth, month: :may, length: :eleven },
+    Wish { day: :fourteenth, month: :may, length: :one },
+    Wish { day: :twenty_eighth, month: each(Month.may, Month.december), length: :eleven },
+  ]
+
+  check_searches(wishes, is_preview: true)
 }
