@@ -83,6 +83,7 @@ This is about words alone, so a guest can still tell from their own dates that a
 - That an invitation's sender is saved, that an older one is withdrawn along with any guest master's, and that other people's stay.
 - Refusing a repeat, a blank name, a 31st waiting request or an old form.
 - That correcting a date leaves the words alone, and that choosing the same date changes nothing.
+- Which rows a search finds.
 - Which correspondent a typed name and address is.
 - The preview of a request's dates, which dates are provisional, the suggested feasts, and the reason that's given for a move or a refusal.
 - Time zones, and that the server runs the daily job.
@@ -96,7 +97,7 @@ The tests include generated years of changes, with runs of up to 40 days and lea
 - src/state.stet is what's saved, and src/access.stet says who may see and do what. src/book.stet turns promises into dates with src/placing.stet. src/routes.stet lists the files that the page calls.
 - src/redating.stet corrects a promise's date, src/letters.stet emails guests, and src/post.stet has the paper letters to correspondents.
 - site/src/ has a file for each screen, and share/ has what both sides use.
-- The page uses Stet's look, data table, dialogs, toasts, menus and combobox, and code_view's field for the paste, since that numbers the lines. It leaves the data table's grid and its clipboard reader, since a paste is plain lines in which quotation marks mean nothing. The letters aren't a table either, since each is shown whole. It leaves widgets/tabs, since each year and month is a link with its own address. The calendar is a grid of links, and not a data table, since it has no rows to sort or filter.
+- The page uses Stet's look, data table, dialogs, toasts, menus and combobox, and code_view's field for the paste, since that numbers the lines. The table's search takes each word by itself, so site/src/date_search.stet first narrows the rows by whole dates. The page leaves the data table's grid and its clipboard reader, since a paste is plain lines in which quotation marks mean nothing. The letters aren't a table either, since each is shown whole. It leaves widgets/tabs, since each year and month is a link with its own address. The calendar is a grid of links, and not a data table, since it has no rows to sort or filter.
 
 ## Putting it online
 Stet's pages are experimental, and `stet doc KNOWN.pages` lists their known bugs.

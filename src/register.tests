@@ -84,6 +84,24 @@ test "the book and a paste's preview are searched by the dates that they show"
   })
 }
 
+test "a search can have a name and a date, and a name that looks like a date is still found"
+    with scenarios, test_tabs {
+  play(() => {
+    lines: List<Text> = [
+      "Mary Hale||Joan|1 June",
+      "The 7 July, 1916 Club||Walter|1 June",
+      "Mrs Hale||Ada|17 July|7",
+    ]
+    office = table_of(lines, is_preview: each(false, true))
+    expect found_by(office, "hale 1 jun") == ["Joan"]
+    expect found_by(office, "Mar") == ["Joan"]
+    expect found_by(office, "7 July") == ["Walter"]
+    expect found_by(office, "7 June").is_empty() and office.screen().contains("No results")
+    office.click("Reset")
+    expect office.value("Search") == "" and office.count(css("tbody tr")) == 3
+  })
+}
+
 // These days have digits in common with each other, and with the other numbers in a row.
 table Day       | number: Int {
   first         | 1
@@ -121,7 +139,15 @@ fn ways_to_write(day: Date) -> List<Text> {
   [dates.long(day), dates.day_and_month(day), "{month} {day.day}", "{month} {day.year}", month]
 }
 
-fn check_searches(wishes: [Wish], is_preview: Bool) {
+// Its own dates, another day of its month, and dates that no row shows.
+fn searches_near(wish: Wish, day: Day, is_preview: Bool) -> List<Text> {
+  near = Date { year: 2027, month: wish.month.number, day: day.number }
+  shown_dates(wish, is_preview)
+    + ways_to_write(near)
+    + ["{near}", "{dates.day_and_month(near)} 2000"]
+}
+
+fn check_searches(wishes: [Wish], searches: [Text], is_preview: Bool) {
   play(() => {
     lines = List.filled_by(wishes.size, i => {
       Wish { day, month, length } = wishes[i]
@@ -129,17 +155,7 @@ fn check_searches(wishes: [Wish], is_preview: Bool) {
     })
 
     office = table_of(lines, is_preview)
-    var searches = Set.of(wishes.flat_map(wish => shown_dates(wish, is_preview)))
-    for wish in wishes {
-      for day in Day.all {
-        near = Date { year: 2027, month: wish.month.number, day: day.number }
-        for search in ways_to_write(near) + ["{near}", "{dates.day_and_month(near)} 2000"] {
-          searches.add(search)
-        }
-      }
-    }
-
-    for search in searches {
+    for search in Set.of(searches) {
       var showing = List<Text>()
       for i, wish in wishes {
         if shown_dates(wish, is_preview).has(search) { showing.push(souls[i]) }
@@ -150,10 +166,10 @@ fn check_searches(wishes: [Wish], is_preview: Bool) {
   })
 }
 
-test "a date finds exactly the rows of the book that show it" (wishes: [Wish; 3])
+test "a date finds exactly the rows of the book that show it" (wishes: [Wish; 3], day: Day)
     with scenarios, test_tabs {
   set_time_limit(3m)
-  check_searches(wishes, is_preview: false)
+  check_searches(wishes, searches_near(wishes[0], day, is_preview: false), is_preview: false)
 }
 
 // This needs Chromium, so its lines aren't generated.
@@ -166,5 +182,7 @@ test "a date finds exactly the rows of a preview that begin or end on it"
     Wish { day: :twenty_eighth, month: each(Month.may, Month.december), length: :eleven },
   ]
 
-  check_searches(wishes, is_preview: true)
+  searches =
+    wishes.flat_map(wish => Day.all.flat_map(day => searches_near(wish, day, is_preview: true)))
+  check_searches(wishes, searches, is_preview: true)
 }

@@ -1,22 +1,46 @@
 // Every promise, for the guest master to search and sort.
-import extra/data_table { DataTable, FilterOption }
+import fields
+import extra/data_table { DataTable, FilterOption, Query }
 import ../../share/dates
 import ../../src/register { Entry, Standing }
+import ./date_search
 import ./layout { Shell }
+
+// The table sorts by the entry's dates, and searches these, which are what it shows.
+data Row { entry: Entry, date: Text, next: Text }
+
+Row is fields.Fields
+
+fn as_row(entry: Entry) -> Row {
+  Row { entry, date: dates.day_and_month(entry.date), next: entry.next.map(dates.long) else "—" }
+}
 
 view BookScreen() at "/book" in Shell {
   live entries = await Server.register.entries()
+  var query = Query {}
   live columns = [
-    data_table.column("name", "Name", cell_class: "wrap"),
-    data_table.column("number", "Order"),
-    data_table.column("guest", "Asked by"),
-    data_table.column("date", "Date"),
-    data_table.column("days", "Days"),
-    data_table.column("next", "Next read"),
-    data_table.column("standing", "Standing", options: Standing.all.map(as_option)),
+    data_table.column("entry.name", "Name", cell_class: "wrap"),
+    data_table.column("entry.number", "Order"),
+    data_table.column("entry.guest", "Asked by"),
+    data_table.column("entry.date", "Date", searchable: false, also_shows: ["date"]),
+    data_table.column("entry.days", "Days"),
+    data_table.column("entry.next", "Next read", searchable: false, also_shows: ["next"]),
+    data_table.column("entry.standing", "Standing", options: Standing.all.map(as_option)),
   ]
-  live table =
-    data_table.table(@entries, entry => entry.request_id, @columns, default_sort: "number")
+  live rows = @entries.map(as_row)
+  live sought = date_search.dates_in(@query.search)
+  live found = @rows.filter(row => {
+    date_search.are_shown(@sought, [row.date, row.next, row.entry.name, row.entry.guest])
+  })
+
+  live table = data_table.table(
+    @found,
+    row => row.entry.request_id,
+    @columns,
+    @query,
+    default_sort: "entry.number",
+    on.query: @query = value,
+  )
   live kept = @entries.count(entry => entry.standing is not :released)
 
   <title>"The book"</title>
@@ -32,15 +56,16 @@ view BookScreen() at "/book" in Shell {
     </div>
   </header>
   <DataTable table={@table} label="Promises" empty="No request has been accepted yet.">
-    view cell(entry, field) {
+    view cell(row, field) {
+      entry = row.entry
       match field {
-        "name" => <a class="row-link" href="/names/{entry.request_id}">{entry.name}</a>
-        "date" => "{dates.day_and_month(entry.date)}"
-        "next" => "{entry.next.map(dates.long) else "—"}"
-        "standing" => <span class="badge" class.warning={entry.standing is :moved}>
+        "entry.name" => <a class="row-link" href="/names/{entry.request_id}">{entry.name}</a>
+        "entry.date" => "{row.date}"
+        "entry.next" => "{row.next}"
+        "entry.standing" => <span class="badge" class.warning={entry.standing is :moved}>
           {label(entry.standing)}
         </span>
-        else => "{@table.cell_text(entry, field)}"
+        else => "{@table.cell_text(row, field)}"
       }
     }
   </DataTable>
