@@ -1,5 +1,15 @@
+import calls { Seen }
+import test_tabs { css }
+import server/scenarios { TestClient }
 import ../share/anniversary { Anniversary, Days }
+import ./account { joined, signed_in }
+import ./answers { guest_master, promised }
 import ./book { corrects, date, promise }
+import ./feasts { bars }
+import ./limits { sets_limit }
+import ./main { play }
+import ./post { skip_to }
+import ./requests { seen }
 
 // Days either side of New Year 2028.
 type Offset = Int where -45 <= it <= 45
@@ -41,4 +51,47 @@ test "each year is shown against the date that it had, however often that's corr
       "2030-01-10 -",
       "2031-01-10 -",
     ]
+}
+
+const date_had_passed = "Its date had passed before its days came free"
+
+// The dates and the reason that Ann's page gives for a promise's first year.
+fn first_year_shown(id: Str) -> List<Text> {
+  tab = signed_in("ann").open_tab("/names/{id}")
+  shown = tab.texts(css(".years li:first-child .dates, .years li:first-child small"))
+  tab.close()
+  shown
+}
+
+test "a guest isn't told of no room, when it was a feast that's since been removed"
+    with scenarios, test_tabs {
+  play(() => {
+    edith = promised(guest_master(), joined("ann"), "Edith", 3, 2, days: 9)
+    _ = bars(guest_master(), "2027-03-08")
+    master = skip_to("2027-03-04")
+    feast = master.send(Server.feasts.of_year(none)).entered[0]
+    _ = master.send(Server.feasts.remove(Seen.of(feast)))
+    if each(false, true) { _ = skip_to("2027-03-20") }
+    expect first_year_shown(edith) == ["5–13 March 2027", "Moved. {date_had_passed}."]
+  })
+}
+
+test "a guest is told of no room only while another name has it" with scenarios, test_tabs {
+  play(() => {
+    (office, ann) = (guest_master(), joined("ann"))
+    _ = sets_limit(office, "2027-04-01", 1)
+    tom = promised(office, ann, "Tom", 5, 6)
+    edith = promised(office, ann, "Edith", 5, 4, days: 3)
+    no_room: List<Text> = ["7–9 May 2027", "Moved. No room on one of its own days."]
+    expect first_year_shown(edith) == no_room
+
+    if each(false, true) {
+      master = skip_to("2027-05-05")
+      master.send(Server.requests.release(seen(master, tom)))
+      expect first_year_shown(edith) == ["6–8 May 2027", "Moved. {date_had_passed}."]
+    } else {
+      _ = skip_to("2027-05-10")
+      expect first_year_shown(edith) == no_room
+    }
+  })
 }
