@@ -4,8 +4,9 @@ import server/scenarios { TestClient }
 import ../share/anniversary { Anniversary, Days }
 import ./account { joined, signed_in }
 import ./answers { guest_master, promised }
-import ./book { corrects, date, promise }
+import ./book { corrects, date, narrow_book, promise }
 import ./feasts { bars }
+import ./histories { Few }
 import ./limits { sets_limit }
 import ./main { play }
 import ./post { skip_to }
@@ -94,4 +95,82 @@ test "a guest is told of no room only while another name has it" with scenarios,
       expect first_year_shown(edith) == no_room
     }
   })
+}
+
+type Step =
+  | accept(days_ahead: Few, days: Few)
+  | release(which: Few)
+  | correct_date(which: Few, day_of_march: Few)
+  | toggle_feast(days_ahead: Few)
+  | set_limit(days_ahead: Few, names: Few)
+  | wait
+
+type Steps = List<Step> where it.size <= 20
+
+test "whatever is done, a move is given the first reason that's true" (steps: Steps) {
+  var db = narrow_book(), today = date("2027-03-01")
+
+  // The first of these has 4 March, and the second is waiting for it.
+  for step in [Step.accept(3, 1), :accept(1, 4), :wait] + steps {
+    if step is :wait { today = dates.later(today, 1) } else { apply(edit db, step, today) }
+    for number in 1..=db.promises.size() {
+      for year in of_promise(db, number, today) {
+        expect year.moved_because == true_reason(db, (number, year.year), today)
+      }
+    }
+  }
+}
+
+fn apply(edit db: State, step: Step, today: Date) {
+  match step {
+    :accept(ahead, days) => {
+      due = dates.later(today, ahead)
+      _ = promise(edit db, "{today}", due.month, due.day, days: days)
+    }
+    :release(which) if is_kept(db, which) => _ = book.release(edit db, which, today)
+    :correct_date(which, day) if is_kept(db, which) => corrects(edit db, "{today}", which, 3, day)
+    :toggle_feast(ahead) => {
+      day = dates.later(today, ahead)
+      if db.feasts.has(day) {
+        db.feasts.remove(day)
+      } else if book.under_way_on(db, day, today) == 0 {
+        db.feasts.put(day, "A feast")
+      }
+    }
+    :set_limit(ahead, names) => {
+      since = dates.later(today, ahead)
+      if book.under_way_on(db, since, today) <= names { db.limits.put(since, names) }
+    }
+    else => {}
+  }
+
+  _ = book.rewrite(edit db, today)
+}
+
+fn is_kept(db: State, number: Int) -> Bool {
+  db.promises.get(number) is some(kept) and kept.last_year is none
+}
+
+// This counts the other names on each day from their rows.
+fn true_reason(db: State, key: RemembranceKey, today: Date) -> Text? {
+  kept = db.promise(key.0)
+  due = kept.due_in(key.1)
+  if db.remembrances.get(key)?.first_day == due { return none }
+
+  if kept.corrections.any(it => it.from_year <= key.1 and due <= it.made_on) {
+    return "The date was corrected too late for {dates.long(due)}"
+  }
+
+  own_days = due.through(dates.later(due, kept.days - 1))
+  if own_days.first_where(day => db.feasts.has(day)) is some(day) {
+    return "{dates.day_and_month(day)} is a feast: A feast"
+  }
+
+  others = db.remembrances.all().to_list().filter(row => row.0 != key)
+  if own_days.any(day => others.count(row => row.1.each_day().has(day)) >= db.limit_on(day)) {
+    return if kept.days == 1 { "No room on its own day" } else { "No room on one of its own days" }
+  }
+
+  expect due <= today
+  date_had_passed
 }
