@@ -49,6 +49,7 @@ The book:
 - A guest is emailed when their request is answered, its dates move, or its promise is released, whoever releases it. The letter goes 15 minutes after the last such change, and replaces one that's waiting. It has the dates and a link, but not the name. Releases from before these emails were sent get none.
 - A year that's added to the book off its own date is a move, whatever added it, and is in any count of moves for that change. One that's added on its own date, or that an earlier release added, sends nothing.
 - The letter about a release says that the name will no longer be read each year. If a remembrance has begun and isn't over when the letter goes, it gives those dates and says that they'll be finished. It gives no other dates to come, and doesn't promise to write again.
+- A move is given the first of these reasons that applies: its date was corrected too late, one of its own days is a feast, or one of its own days is full without it, whoever fills it. Otherwise it says "Its date had passed before its days came free".
 - A remembrance is shown as provisional until its year has at least one feast. If its days run or move past New Year, so must each year that they reach.
 - Demoting or disabling a guest master withdraws, for good, every unused invitation that they were the last to send, whatever its role, and every older one whose sender wasn't saved. Other people's stay. Someone who has only been invited doesn't count as a guest master yet.
 - Disabling a guest's account stops their emails, but their promises are still kept.

@@ -1,8 +1,6 @@
 // A promise's dates for each year, and why they've moved, as the page shows them.
 import time { Date }
-import server/store
 import ../share/dates { Span }
-import ../share/wording { Name }
 import ./state { Promise, Remembrance, RemembranceKey, State }
 
 pub type Progress = read | being_read | coming
@@ -42,7 +40,7 @@ pub fn shown(db: State, promise: Promise, year: Int, placed: Remembrance, today:
     year,
     dates: Span { first: placed.first_day, last: placed.last_day() },
     progress: progress(placed, today),
-    moved_because: if placed == own { none } else { obstacle(db.feasts, promise, year, own) },
+    moved_because: if placed == own { none } else { obstacle(db, promise, year, own, placed) },
     is_provisional: not placed.has_begun(today) and awaits_feasts(db, year, placed.last_day().year),
   }
 }
@@ -60,19 +58,20 @@ fn progress(placed: Remembrance, today: Date) -> Progress {
   if placed.has_begun(today) { :being_read } else { :coming }
 }
 
-fn obstacle(
-  feasts: store.Table<Date, Name>,
-  promise: Promise,
-  year: Int,
-  own: Remembrance,
-) -> Text {
+fn obstacle(db: State, promise: Promise, year: Int, own: Remembrance, placed: Remembrance) -> Text {
   if promise.corrections.last_where(it => it.from_year <= year) is some(correction)
       and own.has_begun(correction.made_on) {
     return "The date was corrected too late for {dates.long(own.first_day)}"
   }
 
   for day in own.each_day() {
-    if feasts.get(day) is some(feast) { return "{dates.day_and_month(day)} is a feast: {feast}" }
+    if db.feasts.get(day) is some(feast) { return "{dates.day_and_month(day)} is a feast: {feast}" }
+  }
+
+  // A day that it's read on has room for it, even if it takes the last place.
+  if not own.each_day()
+      .any(day => day < placed.first_day and db.names_on(day) >= db.limit_on(day)) {
+    return "Its date had passed before its days came free"
   }
 
   if own.days == 1 { "No room on its own day" } else { "No room on one of its own days" }
