@@ -53,7 +53,7 @@ The book:
 - A remembrance is shown as provisional until its year has at least one feast. If its days run or move past New Year, so must each year that they reach.
 - Demoting or disabling a guest master withdraws, for good, every unused invitation that they were the last to send, whatever its role, and every older one whose sender wasn't saved. Other people's stay. Someone who has only been invited doesn't count as a guest master yet.
 - Disabling a guest's account stops their emails, but their promises are still kept.
-- In The book and in a paste's preview, a row is found by any date as it shows it, and never by one that it doesn't show. A month with its day or its year is sought as one date, so `4 May` doesn't find 14 May. A run such as 4–6 May shows its first day and its last.
+- In The book and in a paste's preview, a row is found by any date as it shows it, and never by one that it doesn't show. A month with its day or its year is sought as one date, so `4 May` doesn't find 14 May. A run such as 4–6 May shows its first day and its last. A hidden column's dates aren't searched.
 - "Today" is the monastery's, in the time zone that the guest master sets, which is UTC at first. Changing the zone never turns the date back.
 
 Correcting a date:

@@ -102,6 +102,22 @@ test "a search can have a name and a date, and a name that looks like a date is 
   })
 }
 
+test "a date isn't searched while its column is hidden" with scenarios, test_tabs {
+  play(() => {
+    is_preview = each(false, true)
+    columns: List<Text> = if is_preview { ["First read"] } else { ["Next read", "Date"] }
+    office = table_of(["Mrs Hale||Joan|1 June"], is_preview)
+    office.click("Columns")
+    for column in columns {
+      expect found_by(office, "1 June") == ["Joan"]
+      office.click(css("label", text: column))
+      expect found_by(office, "2027").is_empty()
+    }
+
+    expect found_by(office, "1 June").is_empty() and found_by(office, "Joan") == ["Joan"]
+  })
+}
+
 // These days have digits in common with each other, and with the other numbers in a row.
 table Day       | number: Int {
   first         | 1

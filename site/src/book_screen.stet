@@ -11,8 +11,12 @@ data Row { entry: Entry, date: Text, next: Text }
 
 Row is fields.Fields
 
-fn as_row(entry: Entry) -> Row {
-  Row { entry, date: dates.day_and_month(entry.date), next: entry.next.map(dates.long) else "—" }
+fn as_row(entry: Entry, hidden: [Text]) -> Row {
+  Row {
+    entry,
+    date: if hidden.has("entry.date") { "" } else { dates.day_and_month(entry.date) },
+    next: if hidden.has("entry.next") { "" } else { entry.next.map(dates.long) else "—" },
+  }
 }
 
 view BookScreen() at "/book" in Shell {
@@ -27,7 +31,9 @@ view BookScreen() at "/book" in Shell {
     data_table.column("entry.next", "Next read", searchable: false, also_shows: ["next"]),
     data_table.column("entry.standing", "Standing", options: Standing.all.map(as_option)),
   ]
-  live rows = @entries.map(as_row)
+  live choices = data_table.column_choices()
+  live hidden = @choices.arrange(@columns).filter(it => it.hidden).map(it => it.field)
+  live rows = @entries.map(entry => as_row(entry, @hidden))
   live sought = date_search.dates_in(@query.search)
   live found = @rows.filter(row => {
     date_search.are_shown(@sought, [row.date, row.next, row.entry.name, row.entry.guest])
@@ -39,6 +45,7 @@ view BookScreen() at "/book" in Shell {
     @columns,
     @query,
     default_sort: "entry.number",
+    choices: @choices,
     on.query: @query = value,
   )
   live kept = @entries.count(entry => entry.standing is not :released)

@@ -107,7 +107,11 @@ view FirstDates(placed: List<Placed>) {
     data_table.column("placed.asked_by", "Asked by", cell_class: "wrap"),
     data_table.column("placed.first.first", "First read", searchable: false, also_shows: ["first"]),
   ]
-  live rows = placed.map(it => Row { placed: it, first: it.first.in_words() })
+  live choices = data_table.column_choices()
+  live hides_dates =
+    @choices.arrange(@columns).any(it => it.hidden and it.field == "placed.first.first")
+  live rows =
+    placed.map(it => Row { placed: it, first: if @hides_dates { "" } else { it.first.in_words() } })
   live sought = date_search.dates_in(@query.search)
   live found = @rows.filter(row => date_search.are_shown(@sought, row.cells()))
   live table = data_table.table(
@@ -116,6 +120,7 @@ view FirstDates(placed: List<Placed>) {
     @columns,
     @query,
     default_sort: "placed.line",
+    choices: @choices,
     on.query: @query = value,
   )
 
