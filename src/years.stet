@@ -69,10 +69,9 @@ fn obstacle(db: State, promise: Promise, year: Int, own: Remembrance, placed: Re
   }
 
   // A day that it's read on has room for it, even if it takes the last place.
-  if not own.each_day()
-      .any(day => day < placed.first_day and db.names_on(day) >= db.limit_on(day)) {
-    return "Its date had passed before its days came free"
-  }
+  full_day = own.each_day()
+    .last_where(day => day < placed.first_day and db.names_on(day) >= db.limit_on(day))
+  if full_day is none { return "Its date had passed before its days came free" }
 
   if own.days == 1 { "No room on its own day" } else { "No room on one of its own days" }
 }

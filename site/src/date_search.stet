@@ -4,6 +4,7 @@ import text_search
 import time
 
 const punctuation = ascii_set(".,;:()")
+const months: List<Text> = time.month_names.map(name => name.lower_ascii())
 
 // A month, with its day, its year or both. `day` may be a run, such as "4–6".
 pub type WrittenDate { day: Text?, month: Text, year: Text? }
@@ -40,7 +41,7 @@ fn WrittenDate.is_part_of(self, other: WrittenDate) -> Bool {
 // Three letters are enough to tell the months apart.
 fn month_called(word: Str) -> Text? {
   if word.size < 3 { return none }
-  time.month_names.map(text_search.fold).first_where(name => name.starts_with(word))
+  months.first_where(name => name.starts_with(word))
 }
 
 fn is_day(word: Str) -> Bool {
