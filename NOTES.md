@@ -1,7 +1,7 @@
 # Notes
 
 ## Open questions
-None.
+- **Should a change be refused because the year that it adds is too full?** Between the monastery's New Year and the daily job it is, even if it moves nothing itself, though a new year is otherwise never refused (REVIEWS.md, bug 5). The other choice is to add the year first, and judge the change alone.
 
 ## Rules that always hold
 Who may do what:

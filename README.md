@@ -1,6 +1,6 @@
 # Guest Wing Remembrance Book
 
-A monastery's book of promised prayers. **Guests** ask for a name to be read each year, on one day or several in a row, and see their dates and why any has moved. **The guest master** answers the requests, enters each year's feasts and sets how many names are read in a day. He also writes in requests for **correspondents,** who ask by letter or at the door, pastes in the old paper book, corrects dates that were copied wrongly, and prints the letters that they're due. **Monks** read each day's list from a screen or a printout. NOTES.md has the rules.
+A monastery's book of promised prayers. **Guests** ask for a name to be read each year, on one day or several in a row, and see their dates and why any has moved. **The guest master** answers the requests, enters each year's feasts and sets how many names are read in a day. He also writes in requests for **correspondents,** who ask by letter or at the door, pastes in the old paper book, corrects dates that were copied wrongly, and prints the letters that they're due. **Monks** read each day's list from a screen or a printout. NOTES.md has the rules, and one question that's still open.
 
     ADMIN_EMAIL=you@example.com ADMIN_PASSWORD=a-long-password stet run --watch
 
@@ -43,7 +43,7 @@ The rules about releasing another's promise and about one remembrance a year are
 - Each year that had begun keeps its days and its old date. Each year after those has the new date.
 - None of the promise's years to come is left waiting into its next anniversary.
 - No promise that was accepted earlier moves, if the book was up to date: each remembrance had the first days with room, and no new year was waiting to be added. That it stays up to date from one day to the next is only tested.
-- A promise that has never begun starts with the first of its new dates to come after the day it was accepted, whatever dates it had before. One that has begun keeps its first year. That the right day is saved as it's accepted is only tested.
+- A promise that has never begun starts with the first of its new dates to come after the day it was accepted, whatever dates it had before. One that has begun keeps its first year. That the right day is saved as it's accepted is only tested, and an older promise goes by the day it was asked for.
 
 **Proved of the monks' lists and the guests' dates** (src/reading.stet and src/years.stet):
 - A day's list, past or to come, has one line for each saved remembrance on that day, and no others. They're sent in the order of acceptance, and the page groups them by intention.
@@ -106,6 +106,6 @@ For a hosting service, run `stet release --verify --target x86_64-linux-gnu` and
 - HOST=0.0.0.0 serves other machines, and PORT is 8080 by default. HOSTS lists the names that people call it by, separated by commas, such as notes.example.com or a router's nas.lan or nas.fritz.box. The server refuses any other, apart from an address or a local name such as localhost.
 - STET_BEHIND_PROXY=https says that a proxy in front of it handles TLS. With no proxy, as on a local network, set it to `none`. Passwords and cookies then travel unencrypted.
 - DATA is the folder that it saves in, which has to be on a disk that lasts. After the first start, set DATA_THERE=1, so that it won't start empty if that disk is missing. Back it up with `out/backup --from FOLDER --to NEW_FOLDER`, and never with cp.
-- Data from any earlier release opens as it is. Back it up before upgrading, since an older release can't be used on it afterward.
+- Data from any earlier release opens as it is. Back it up before upgrading, since an older release can't be used on it afterward. If a guest master was removed in the week before upgrading from a release that didn't save who sent invitations, withdraw any of theirs in People.
 - ADMIN_EMAIL and ADMIN_PASSWORD add a guest master. Use an address that's yours, since its mail can reset the password. If no guest master can sign in, a new address adds another.
 - SMTP is the mail relay's HOST:PORT, and SMTP_LOGIN is user:password@HOST if it needs a login. MAIL_FROM is the sender's address, and SITE_URL is where a mail's links lead.
