@@ -1,8 +1,5 @@
 # Notes
 
-## Open questions
-- **Should a change be refused because the year that it adds is too full?** Between the monastery's New Year and the daily job it is, even if it moves nothing itself, though a new year is otherwise never refused (REVIEWS.md, bug 5). The other choice is to add the year first, and judge the change alone.
-
 ## Rules that always hold
 Who may do what:
 - A visitor sees nothing, and anyone may join as a guest.
@@ -44,6 +41,7 @@ The book:
 - A feast or a limit that would break into a remembrance that has begun is refused.
 - A promise, a corrected date, a feast or a change of limit is refused if it leaves the book too full: if it would place a remembrance, or put one off, so that it wasn't over before its date came round again. So a long promise can keep a feast out.
 - A release, a removed feast and a new year are never refused for want of room, so they can leave a remembrance waiting past its next anniversary, even until the limit is raised. The guest master's first screen warns of it until it has room or has begun. Nobody is emailed a warning.
+- Between the monastery's New Year and the daily job, any change to the book adds the new year. So a change can then be refused because that year is too full, even if it moves nothing itself. This is a known limit.
 - A guest can correct a request until it's answered. After that only a guest master can correct the words. Its date can be corrected only while it's promised.
 - Taking back a request that's waiting or declined erases it. Releasing a promise ends it for good, but a remembrance that has begun is finished.
 - A guest is emailed when their request is answered, its dates move, or its promise is released, whoever releases it. The letter goes 15 minutes after the last such change, and replaces one that's waiting. It has the dates and a link, but not the name. Releases from before these emails were sent get none.
@@ -80,5 +78,5 @@ The old book:
 Letters to post:
 - A letter has the correspondent's name and address, today's date, and each of their promises in the book's order: the name, its own date as its page gives it, and every remembrance that isn't over, marked if provisional. A released promise is shown as released, without its own date, and with any days still to be finished. Notes are left out.
 - Letters print singly or together, each starting a page, without the menus.
-- The screen keeps the letters as they were first shown, and says when newer ones are waiting. So marking them all never marks one that came after they were printed.
+- The screen keeps the letters as they were first shown, and says when newer ones are waiting. Marking them all marks whichever are on the screen, printed or not. After a reload those are the latest, and a letter that's refused as changed is swapped for the new one, which a second click marks.
 - A letter isn't marked as posted if a promise has been added or released since it was shown, or its dates have moved or gained a year. The guest master is told which, and the others are marked. It's still marked if a date has only passed, or is no longer provisional, or after a correction of the words, of the correspondent's name or address, or of a promise's own date that left its days alone.

@@ -1,6 +1,6 @@
 # Guest Wing Remembrance Book
 
-A monastery's book of promised prayers. **Guests** ask for a name to be read each year, on one day or several in a row, and see their dates and why any has moved. **The guest master** answers the requests, enters each year's feasts and sets how many names are read in a day. He also writes in requests for **correspondents,** who ask by letter or at the door, pastes in the old paper book, corrects dates that were copied wrongly, and prints the letters that they're due. **Monks** read each day's list from a screen or a printout. NOTES.md has the rules, and one question that's still open.
+A monastery's book of promised prayers. **Guests** ask for a name to be read each year, on one day or several in a row, and see their dates and why any has moved. **The guest master** answers the requests, enters each year's feasts and sets how many names are read in a day. He also writes in requests for **correspondents,** who ask by letter or at the door, pastes in the old paper book, corrects dates that were copied wrongly, and prints the letters that they're due. **Monks** read each day's list from a screen or a printout. NOTES.md has the rules.
 
     ADMIN_EMAIL=you@example.com ADMIN_PASSWORD=a-long-password stet run --watch
 
