@@ -11,6 +11,7 @@ import ./old_book
 import ./people { invited }
 import ./post
 import ./reading
+import ./redating { redates }
 import ./register
 import ./requests { dates_of, fill_in, renames, seen }
 
@@ -272,5 +273,20 @@ test "a guest master who's demoted loses the correspondents, even one he wrote i
     renames(second, walter, "Walther")
     second.send(Server.requests.release(seen(second, walter)))
     expect seen(second, walter).value.status is :released
+  })
+}
+
+test "a released name isn't in the way of another, but can't be corrected into a repeat"
+    with scenarios {
+  play(() => {
+    master = guest_master()
+    walter = writes_in(master, mrs_hale, "Walter", 5, 4)
+    master.send(Server.requests.release(seen(master, walter)))
+    joan = writes_in(master, mrs_hale, "Joan", 5, 4)
+    expect renames(master, walter, "JOAN") fails e
+      and e.message == "This correspondent already has that name on that date."
+    renames(master, joan, "Walter")
+    expect redates(master, writes_in(master, mrs_hale, "Walter", 5, 14), 5, 4) fails e
+      and e.message == "Mrs Hale already has that name on that date, waiting or promised."
   })
 }

@@ -171,6 +171,28 @@ fn days_given(letter: Str) -> List<Text> {
   letter.lines().filter_map(line => line.strip_prefix("- ").map(days => Text(days)))
 }
 
+test "a lower limit emails each guest whom it moves once, and setting it again emails nobody"
+    with scenarios {
+  play(() => {
+    master = guest_master()
+    _ = writes_in(master, mrs_hale, "Walter", 5, 4)
+    _ = promised(master, joined("ann"), "Edith", 5, 4)
+    _ = promised(master, joined("bo"), "Tom", 5, 4)
+    wait(1h)
+
+    since = checkpoint()
+    expect sets_limit(master, "2027-04-01", 1) == 6
+    wait(1h)
+    expect since.outgoing_calls("MAIL").size == 2
+    expect letters_to("ann", since).map(days_given) == [["5 May 2027", "5 May 2028", "5 May 2029"]]
+    expect letters_to("bo", since).map(days_given) == [["6 May 2027", "6 May 2028", "6 May 2029"]]
+
+    expect sets_limit(master, "2027-04-01", 1) == 0
+    wait(1h)
+    expect since.outgoing_calls("MAIL").size == 2
+  })
+}
+
 test "a guest is told of a year that the daily job adds off its date, and of no other"
     with scenarios {
   play(() => {

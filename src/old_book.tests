@@ -12,8 +12,10 @@ import ./limits { sets_limit }
 import ./main { play }
 import ./pasted_lines { pasted }
 import ./people { invited }
+import ./post { skip_to }
+import ./redating { redates }
 import ./register
-import ./requests { dates_of }
+import ./requests { asks, dates_of }
 import ./years
 
 pub const four_lines: List<Text> = [
@@ -192,6 +194,23 @@ test "a paste that's refused when it's confirmed shows what's now in the way"
     expect office.texts(css(".faults b")) == ["Line 2:", "Line 4:"]
     expect office.screen().contains("Nothing was saved.")
     expect office.value("Lines from a spreadsheet") == pasted(four_lines)
+  })
+}
+
+test "a new promise starts in the same year whether it's previewed, written in, asked for or corrected"
+    with scenarios, test_tabs {
+  play(() => {
+    master = skip_to("2029-02-28")
+    expect previews(master, ["Mrs Hale||Ada|29 February"]) == ["1: 28 February 2030"]
+    ada = writes_in(master, mrs_hale, "Ada", 2, 29)
+    expect dates_of(master, ada) == ["28 February 2030", "28 February 2031"]
+    _ = asks(joined("ann"), "Edith", 2, 29)
+    expect master.open_tab("/requests").texts(css(".dates")) == ["28 February 2030"]
+
+    joan = writes_in(master, mrs_hale, "Joan", 3, 1)
+    expect dates_of(master, joan)[0] == "1 March 2029"
+    redates(master, joan, 2, 29)
+    expect dates_of(master, joan)[0] == "28 February 2030"
   })
 }
 

@@ -119,6 +119,25 @@ test "a guest master's unused invitations end for good when she's demoted or dis
   })
 }
 
+test "an invitee's own new link ends with their invitation, unless they've used it" with scenarios {
+  play(() => {
+    (admin, (ann, anns_id)) = (signed_in("admin"), invited("ann", :guest_master))
+    _ = (invites(ann, "cy", :guest_master), invites(ann, "di", :monk))
+    wait(1h)
+    since = checkpoint()
+    for name in ["cy", "di"] {
+      anonymous().send(Server.reset.send_link("{name}@example.com"))
+    }
+
+    cys = mailed_code("cy", since)
+    expect link_works(mailed_code("di", since))
+
+    admin.send(Server.people.set_role(anns_id, :monk))
+    expect not link_works(cys) and names_listed(admin) == ["Guest master", "ann", "di"]
+    expect signed_in("di").send(Server.account.me()).role is :monk
+  })
+}
+
 test "an older invitation ends when any guest master is demoted or disabled, and not before"
     with scenarios {
   play(() => {

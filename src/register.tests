@@ -5,6 +5,7 @@ import ../share/dates { Span }
 import ./account { joined }
 import ./answers { guest_master, promised }
 import ./book { date }
+import ./correspondents { mrs_hale, writes_in }
 import ./feasts { bars }
 import ./main { play }
 import ./old_book { confirms }
@@ -61,7 +62,7 @@ fn table_of(lines: [Text], is_preview: Bool) -> BrowserTab {
   office
 }
 
-const souls: List<Text> = ["Joan", "Walter", "Ada"]
+const souls: List<Text> = ["Joan", "Walter", "Ada", "Rex"]
 
 fn found_by(office: BrowserTab, search: Str) -> List<Text> {
   office.type("Search", search)
@@ -115,6 +116,44 @@ test "a date isn't searched while its column is hidden" with scenarios, test_tab
     }
 
     expect found_by(office, "1 June").is_empty() and found_by(office, "Joan") == ["Joan"]
+  })
+}
+
+test "a preview finds a run by its first day or its last, and the book only by its first"
+    with scenarios, test_tabs {
+  play(() => {
+    office =
+      table_of(["Mrs Hale||Walter|4 May|3", "Mrs Hale||Joan|30 December|9"], is_preview: true)
+    for search in ["4 May", "6 May"] { expect found_by(office, search) == ["Walter"] }
+    for search in ["7 January 2028", "January 2028"] { expect found_by(office, search) == ["Joan"] }
+    for search in ["5 May", "1 January", "7 January 2027"] {
+      expect found_by(office, search).is_empty()
+    }
+
+    office.click("Confirm 2 promises")
+    expect found_by(office, "4 May") == ["Walter"]
+    expect found_by(office, "30 December 2027") == ["Joan"]
+    for search in ["6 May", "7 January 2028"] { expect found_by(office, search).is_empty() }
+  })
+}
+
+test "the book is searched by each promise's own date and its next, and stays sorted"
+    with scenarios, test_tabs {
+  play(() => {
+    master = guest_master()
+    _ = writes_in(master, mrs_hale, "Walter", 5, 14)
+    _ = writes_in(master, mrs_hale, "Joan", 5, 4)
+    _ = writes_in(master, mrs_hale, "Ada", 6, 1)
+    rex = writes_in(master, mrs_hale, "Rex", 5, 9)
+    _ = bars(master, "2027-06-01")
+    master.send(Server.requests.release(seen(master, rex)))
+
+    office = master.open_tab("/book")
+    office.click("Date")
+    expect found_by(office, "May") == ["Joan", "Rex", "Walter"]
+    expect found_by(office, "May 2027") == ["Joan", "Walter"]
+    for search in ["1 June", "2 June"] { expect found_by(office, search) == ["Ada"] }
+    expect found_by(office, "1 June 2027").is_empty()
   })
 }
 

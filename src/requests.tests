@@ -50,6 +50,20 @@ test "a guest asks for a novena, and sees only their own names" with scenarios, 
   })
 }
 
+test "a guest's names come soonest first, then those that are waiting, and then the rest"
+    with scenarios, test_tabs {
+  play(() => {
+    (master, ann) = (guest_master(), joined("ann"))
+    master.send(Server.answers.decline(seen(master, asks(ann, "Rex", 4, 1)), ""))
+    _ = asks(ann, "Tom", 3, 10)
+    _ = promised(master, ann, "Edith", 2, 1)
+    _ = promised(master, ann, "Walter", 5, 4)
+    _ = promised(master, ann, "Joan", 5, 5)
+    expect ann.open_tab("/names").texts(css(".cards h2"))
+      == ["Walter", "Joan", "Edith", "Tom", "Rex"]
+  })
+}
+
 test "a date that doesn't exist is explained, and what was typed stays" with scenarios, test_tabs {
   play(() => {
     tab = joined("ann").open_tab("/ask")

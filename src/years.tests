@@ -5,6 +5,7 @@ import ../share/anniversary { Anniversary, Days }
 import ./account { joined, signed_in }
 import ./answers { guest_master, promised }
 import ./book { corrects, date, narrow_book, promise }
+import ./correspondents { mrs_hale, writes_in }
 import ./feasts { bars }
 import ./histories { Few }
 import ./limits { sets_limit }
@@ -94,6 +95,22 @@ test "a guest is told of no room only while another name has it" with scenarios,
       _ = skip_to("2027-05-10")
       expect first_year_shown(edith) == no_room
     }
+  })
+}
+
+test "a move is put down to its first feast, before any want of room" with scenarios, test_tabs {
+  play(() => {
+    master = guest_master()
+    _ = sets_limit(master, "2027-04-01", 1)
+    _ = writes_in(master, mrs_hale, "Tom", 5, 4)
+    _ = bars(master, "2027-05-06", name: "Dedication")
+    _ = bars(master, "2027-05-05", name: "Founder")
+    edith = writes_in(master, mrs_hale, "Edith", 5, 4, days: 3)
+    expect master.open_tab("/names/{edith}").texts(css(".years .dates, .years small")) == [
+      "7–9 May 2027", "Moved. 5 May is a feast: Founder.",
+      "5–7 May 2028", "Moved. No room on one of its own days.",
+      "5–7 May 2029", "Moved. No room on one of its own days.",
+    ]
   })
 }
 
