@@ -5,14 +5,14 @@ import server/two_worlds
 import ../share/anniversary { Anniversary }
 import ../share/correspondent { Correspondent }
 import ../share/wording { Intention }
-import ./account { joined, mailed_code, signed_in }
-import ./answers { accepts, promised }
 import ./correspondents
+import ./helpers {
+  accepts, invited, joined, mailed_code, mrs_hale, promised, redates, seen, signed_in, writes_in,
+}
 import ./main { play }
 import ./old_book
-import ./people { invited }
-import ./redating { redates }
-import ./requests { seen }
+import ./people
+import ./requests
 import ./post
 import ./reading
 import ./reset
@@ -45,7 +45,7 @@ test "only a guest master can tell what someone's email address is" with scenari
     // The test can't make up a paste, a request or a letter that works.
     expect bo.send(Server.old_book.confirm("Ann\t\tWalter\t2 March")) fails _
     _ = ask_with_note(bo, "Walter", "")
-    _ = correspondents.writes_in(admin, correspondents.mrs_hale, "Walter", 5, 4)
+    _ = writes_in(admin, mrs_hale, "Walter", 5, 4)
     expect bo.send(Server.post.mark_posted(admin.send(Server.post.due()))) fails _
   })
 }

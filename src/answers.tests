@@ -1,38 +1,12 @@
 import tasks
 import test_tabs { css }
-import server/scenarios { TestClient, wait }
+import server/scenarios { wait }
 import ../share/anniversary { Anniversary }
 import ../share/wording { Intention, Wording }
-import ./account { joined, signed_in }
+import ./helpers { accepts, asks, guest_master, invited, joined, promised, proposal_for }
 import ./main { play }
-import ./people { invited }
-import ./requests { asks }
+import ./requests
 import ./roles { Role }
-
-pub fn guest_master() -> TestClient { signed_in("admin") }
-
-fn proposal_for(master: TestClient, id: Str) -> Seen<Proposal> {
-  queue = master.send(Server.answers.waiting())
-  Seen.of((queue.first_where(it => it.proposal.asked.id == id) else panic("not waiting")).proposal)
-}
-
-pub fn accepts(master: TestClient, id: Str) -> Year {
-  master.send(Server.answers.accept(proposal_for(master, id)))
-}
-
-// Has a request made and accepted, and returns its id.
-pub fn promised(
-  master: TestClient,
-  guest: TestClient,
-  name: Str,
-  month: Int,
-  day: Int,
-  days: Int = 1,
-) -> Text {
-  id = asks(guest, name, month, day, days: days)
-  _ = accepts(master, id)
-  id
-}
 
 test "the guest master accepts a request, and the guest sees its dates" with scenarios, test_tabs {
   play(() => {

@@ -1,29 +1,6 @@
 import ../share/anniversary { Anniversary, Days }
-
-pub fn date(text: Str) -> Date { Date.parse(text) else panic("that's not a date") }
-
-// Accepts a promise on `today`, and returns its number.
-pub fn promise(edit db: State, today: Str, month: Int, day: Int, days: Int = 1) -> Int {
-  anniversary = Anniversary { month, day }
-  first_year = anniversary.next_after(date(today)).year
-  number = add_promise(edit db, Promise {
-    request_id: "",
-    anniversary,
-    days,
-    first_year,
-    accepted_on: date(today),
-  })
-
-  _ = rewrite(edit db, date(today))
-  number
-}
-
-// A book in which one name is read each day.
-pub fn narrow_book() -> State {
-  var db = State {}
-  db.limits.put(date("2027-01-01"), 1)
-  db
-}
+import ./book_helpers { corrects, narrow_book, promise }
+import ./helpers { date }
 
 fn first_days(db: State, number: Int) -> Text {
   db.remembrances.all().under(number).map(row => "{row.value().first_day}").join(" ")
@@ -104,10 +81,6 @@ test "a remembrance has to be over, and not just begun, before its date comes ro
   (last_feast, is_refused) = each(("2028-04-30", false), ("2028-05-01", true))
   for day in date("2027-05-04").through(date(last_feast)) { db.feasts.put(day, "A feast") }
   expect (rewrite_if_room(edit db, date("2027-03-01")) fails _) == is_refused
-}
-
-pub fn corrects(edit db: State, today: Str, number: Int, month: Int, day: Int) {
-  _ = correct_date(edit db, number, Anniversary { month, day }, date(today))
 }
 
 // The first days of a promise that was accepted on 1 March 2027, once its date is corrected.

@@ -1,6 +1,8 @@
 // These break each rule on purpose, and then check that book.stet never does.
 import ../share/anniversary { Anniversary, Days, longest_run }
-import ./book { corrects, date, narrow_book, promise }
+import ./book
+import ./book_helpers { corrects, narrow_book, promise }
+import ./helpers { date }
 import ./state { Correction }
 import ./house_time
 

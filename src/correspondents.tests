@@ -1,43 +1,18 @@
 import calls { Edit }
 import test_tabs { css }
-import server/scenarios { TestClient, checkpoint, wait }
-import ./account { joined }
-import ./answers { guest_master, promised }
-import ./book { date }
+import server/scenarios { checkpoint, wait }
+import ./helpers {
+  all_correspondents, correspondent_id, date, dates_of, fill_in, guest_master, invited, joined,
+  mr_okoro, mrs_hale, promised, redates, renames, seen, sets_limit, writes_in,
+}
 import ./roles { Role }
-import ./limits { sets_limit }
 import ./main { play }
 import ./old_book
-import ./people { invited }
+import ./people
 import ./post
 import ./reading
-import ./redating { redates }
 import ./register
-import ./requests { dates_of, fill_in, renames, seen }
-
-pub const mrs_hale = Correspondent { name: "Mrs Hale", address: "2 Mill Lane" }
-pub const mr_okoro = Correspondent { name: "Mr Okoro" }
-
-// Writes in a departed person, and returns the request's id.
-pub fn writes_in(
-  master: TestClient,
-  who: Correspondent,
-  name: Str,
-  month: Int,
-  day: Int,
-  days: Int = 1,
-) -> Text {
-  wording = Wording { name, intention: :departed }
-  _ = master.send(
-    Server.correspondents.write_in(:typed(who), wording, Anniversary { month, day }, days)
-  )
-  copy (master.send(Server.register.entries()).last() else panic("it isn't in the book")).request_id
-}
-
-// Each correspondent's name, address and number of promises.
-pub fn everyone(master: TestClient) -> List<Text> {
-  master.send(Server.correspondents.list()).map(it => "{it.name}|{it.address}|{it.promises}")
-}
+import ./requests
 
 test "a promise that's written in takes its turn in the book, and belongs to no account"
     with scenarios {
@@ -86,7 +61,7 @@ test "repeats are judged for each correspondent, however they're typed" with sce
     )
     master.send(Server.requests.release(seen(master, walter)))
     _ = writes_in(master, mrs_hale, "Walter", 5, 4)
-    expect everyone(master) == ["Mrs Hale|2 Mill Lane|3", "Mrs Hale|9 High Street|1"]
+    expect all_correspondents(master) == ["Mrs Hale|2 Mill Lane|3", "Mrs Hale|9 High Street|1"]
   })
 }
 
@@ -106,7 +81,7 @@ test "a correspondent may have more than 30 promises" with scenarios {
   play(() => {
     master = guest_master()
     for day in 1..=31 { _ = writes_in(master, mrs_hale, "Walter", 5, day) }
-    expect everyone(master) == ["Mrs Hale|2 Mill Lane|31"]
+    expect all_correspondents(master) == ["Mrs Hale|2 Mill Lane|31"]
   })
 }
 
@@ -129,7 +104,7 @@ test "a request that's refused leaves no new correspondent" with scenarios {
     expect master.send(
       Server.correspondents.write_in(:picked("nobody"), wording, anniversary, 1)
     ) fails e and e.kind is :not_found
-    expect everyone(master) == ["Mrs Hale|2 Mill Lane|9"]
+    expect all_correspondents(master) == ["Mrs Hale|2 Mill Lane|9"]
   })
 }
 
@@ -160,17 +135,11 @@ test "the guest master writes in for a new correspondent, and then picks her"
     office.click("Write it in")
     expect office.texts(css("tbody td")).chunks(7).map(cells => cells[..3].join("|"))
       == ["Ada|1|Mr Okoro", "Walter|2|Mrs Hale", "Joan|3|Mrs Hale"]
-    expect everyone(master) == ["Mr Okoro||1", "Mrs Hale|2 Mill Lane|2"]
+    expect all_correspondents(master) == ["Mr Okoro||1", "Mrs Hale|2 Mill Lane|2"]
 
     office.click("Walter")
     expect office.is_visible("Mrs Hale, on 1 March 2027") and office.is_visible("Her husband")
   })
-}
-
-pub fn id_of(master: TestClient, who: Correspondent) -> Text {
-  listed = master.send(Server.correspondents.list())
-  copy (listed.first_where(it => it.name == who.name and it.address == who.address)
-    else panic("not listed")).id
 }
 
 test "a correspondent is found and corrected, but not into another" with scenarios, test_tabs {
@@ -201,7 +170,7 @@ test "a correspondent is found and corrected, but not into another" with scenari
     expect office.attribute("Name", "aria-invalid") == "true"
     office.type("Name", "Mrs HALE")
     office.click("Save")
-    expect everyone(master) == ["Mrs HALE|9 HIGH STREET|2", "Mrs Hale|2 Mill Lane|1"]
+    expect all_correspondents(master) == ["Mrs HALE|9 HIGH STREET|2", "Mrs Hale|2 Mill Lane|1"]
 
     office.click("Walter")
     office.click("Mrs HALE")
@@ -213,11 +182,12 @@ test "a correspondent who moves keeps her promises, and frees her old address" w
   play(() => {
     master = guest_master()
     _ = writes_in(master, mrs_hale, "Walter", 5, 4)
-    (id, moved) = (id_of(master, mrs_hale), Correspondent { ..mrs_hale, address: "9 High Street" })
+    (id, moved) =
+      (correspondent_id(master, mrs_hale), Correspondent { ..mrs_hale, address: "9 High Street" })
     _ = master.send(Server.correspondents.correct(id, Edit.of(mrs_hale, moved)))
     expect writes_in(master, moved, "Walter", 5, 4) fails e and e.message == repeats_the_book
     _ = writes_in(master, mrs_hale, "Walter", 5, 4)
-    expect everyone(master) == ["Mrs Hale|9 High Street|1", "Mrs Hale|2 Mill Lane|1"]
+    expect all_correspondents(master) == ["Mrs Hale|9 High Street|1", "Mrs Hale|2 Mill Lane|1"]
 
     late = Server.correspondents.correct(id, Edit.of(mrs_hale, mr_okoro))
     expect master.send(late) fails e and e.code == "changed_elsewhere"
@@ -229,7 +199,8 @@ test "a guest master who's demoted loses the correspondents, even one he wrote i
   play(() => {
     ((first, first_id), second) = (invited("bo", :guest_master), guest_master())
     walter = writes_in(first, mrs_hale, "Walter", 5, 4)
-    (id, asked, due) = (id_of(first, mrs_hale), seen(first, walter), first.send(Server.post.due()))
+    (id, asked, due) =
+      (correspondent_id(first, mrs_hale), seen(first, walter), first.send(Server.post.due()))
     second.send(Server.people.set_role(first_id, each(Role.guest, Role.monk)))
 
     wording = asked.value.wording

@@ -1,19 +1,11 @@
 import tasks
 import test_tabs { css }
-import server/scenarios { TestClient, wait }
-import ./account { joined }
-import ./answers { accepts, guest_master, promised }
-import ./book { date }
-import ./limits { sets_limit }
-import ./main { play }
-import ./people { invited }
-import ./requests { asks, dates_of }
-import ./roles { Role }
-
-// Returns how many remembrances moved.
-pub fn bars(master: TestClient, day: Str, name: Str = "A feast") -> Int {
-  master.send(Server.feasts.add([Feast { date: date(day), name }]))
+import server/scenarios { wait }
+import ./helpers {
+  accepts, asks, bars, date, dates_of, guest_master, invited, joined, promised, sets_limit,
 }
+import ./main { play }
+import ./roles { Role }
 
 test "a feast moves a whole novena, the guest is told why, and removing it moves it back"
     with scenarios, test_tabs {

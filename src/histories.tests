@@ -3,13 +3,9 @@
 import calls { Seen }
 import time { Date }
 import server/scenarios { TestClient, kill, start, wait }
-import ../share/dates
-import ./account { joined }
-import ./answers { guest_master, promised }
-import ./feasts { bars }
-import ./limits { sets_limit }
-import ./redating { redates }
-import ./requests { seen }
+import ./feasts
+import ./helpers { bars, from_today, guest_master, joined, promised, redates, seen, sets_limit }
+import ./requests
 
 pub type Guest = ann | bo
 pub type Few = Int where 1 <= it <= 4
@@ -71,10 +67,6 @@ pub fn act_out(history: History) -> List<Made> {
   }
 
   promises
-}
-
-pub fn from_today(master: TestClient, days: Int) -> Date {
-  dates.later(master.send(Server.limits.list()).today, days)
 }
 
 pub fn toggle_feast(master: TestClient, day: Date) {

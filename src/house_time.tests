@@ -1,11 +1,7 @@
 import test_tabs { css }
 import server/scenarios { kill, start, wait }
-import ./account { joined, signed_in }
-import ./answers { guest_master, promised }
-import ./feasts { bars }
+import ./helpers { bars, dates_of, guest_master, invited, joined, promised, signed_in }
 import ./main { play }
-import ./people { invited }
-import ./requests { dates_of }
 import ./reading
 
 test "the day turns at the monastery's midnight" with scenarios, test_tabs {

@@ -1,28 +1,20 @@
 import calls { Seen }
-import server/scenarios {
-  Checkpoint, PeerResponse, TestClient, checkpoint, kill, set_peer, start, wait,
+import server/scenarios { PeerResponse, TestClient, checkpoint, kill, set_peer, start, wait }
+import ./answers
+import ./feasts
+import ./helpers {
+  asks, bars, confirms, date, dates_of, guest_master, invited, joined, letters_to, mrs_hale,
+  promised, redates, seen, sets_limit, signed_in, skip_to, writes_in,
 }
-import ./account { joined, signed_in }
-import ./answers { guest_master, promised }
-import ./book { date }
-import ./correspondents { mrs_hale, writes_in }
-import ./feasts { bars }
 import ./histories { Few, History, act_out }
 import ./house_time
-import ./limits { sets_limit }
+import ./limits
 import ./main { play }
-import ./old_book { confirms }
-import ./people { invited }
-import ./post { skip_to }
-import ./redating { redates }
-import ./requests { asks, dates_of, seen }
+import ./people
+import ./requests
 
 const released =
   "Our promise is released, and the name that you gave us will no longer be read each year."
-
-pub fn letters_to(name: Str, since: Checkpoint) -> List<Text> {
-  since.outgoing_calls("MAIL {name}@example.com").map(call => call.body)
-}
 
 test "an acceptance and the moves that follow it make one letter, without the name" with scenarios {
   play(() => {

@@ -1,18 +1,10 @@
 import test_tabs { css }
-import server/scenarios { TestClient, wait }
-import ./account { joined }
-import ./answers { accepts, guest_master, promised }
-import ./book { date }
-import ./feasts { bars }
-import ./main { play }
-import ./people { invited }
-import ./requests { asks, dates_of, seen }
-import ./roles { Role }
-
-// Returns how many remembrances moved.
-pub fn sets_limit(master: TestClient, since: Str, names: Int) -> Int {
-  master.send(Server.limits.set(Limit { since: date(since), names }))
+import server/scenarios { wait }
+import ./helpers {
+  accepts, asks, bars, date, dates_of, guest_master, invited, joined, promised, seen, sets_limit,
 }
+import ./main { play }
+import ./roles { Role }
 
 test "a lower limit moves the last promises, and canceling it brings them back"
     with scenarios, test_tabs {

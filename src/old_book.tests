@@ -4,26 +4,17 @@ import server/scenarios { TestClient }
 import ../share/anniversary { Anniversary }
 import ../share/correspondent { Correspondent }
 import ../share/wording { Wording }
-import ./account { joined }
-import ./answers { guest_master, promised }
-import ./book { date, narrow_book, promise }
-import ./correspondents { everyone, mrs_hale, writes_in }
-import ./limits { sets_limit }
+import ./book
+import ./book_helpers { narrow_book, promise }
+import ./correspondents
+import ./helpers {
+  all_correspondents, asks, confirms, date, dates_of, four_lines, guest_master, invited, joined,
+  mrs_hale, pasted, promised, redates, sets_limit, skip_to, writes_in,
+}
 import ./main { play }
-import ./pasted_lines { pasted }
-import ./people { invited }
-import ./post { skip_to }
-import ./redating { redates }
+import ./pasted_lines
 import ./register
-import ./requests { asks, dates_of }
 import ./years
-
-pub const four_lines: List<Text> = [
-  "Mrs Hale|2 Mill Lane|Walter|4 May|3",
-  "Mr Okoro||Ada|5 may",
-  "",
-  "Mrs Hale|2 Mill Lane|Joan|29 February||Living",
-]
 
 // What the preview says of each line that it mentions.
 fn previews(master: TestClient, lines: [Text]) -> List<Text> {
@@ -32,10 +23,6 @@ fn previews(master: TestClient, lines: [Text]) -> List<Text> {
     :too_full(fault) => ["{fault.line}: no room"]
     :fits(placed) => placed.map(it => "{it.line}: {it.first.in_words()}")
   }
-}
-
-pub fn confirms(master: TestClient, lines: [Text]) -> Int {
-  master.send(Server.old_book.confirm(pasted(lines)))
 }
 
 fn in_book(master: TestClient) -> List<Text> {
@@ -48,11 +35,11 @@ test "a paste is previewed, saved in its order, and then repeats the book" with 
     _ = sets_limit(master, "2027-04-01", 1)
     expect previews(master, four_lines)
       == ["1: 4–6 May 2027", "2: 7 May 2027", "4: 29 February 2028"]
-    expect in_book(master).is_empty() and everyone(master).is_empty()
+    expect in_book(master).is_empty() and all_correspondents(master).is_empty()
 
     expect confirms(master, four_lines) == 3
     expect in_book(master) == ["Walter for Mrs Hale", "Ada for Mr Okoro", "Joan for Mrs Hale"]
-    expect everyone(master) == ["Mrs Hale|2 Mill Lane|2", "Mr Okoro||1"]
+    expect all_correspondents(master) == ["Mrs Hale|2 Mill Lane|2", "Mr Okoro||1"]
     expect previews(master, four_lines)
       == [1, 2, 4].map(line => "{line}: {correspondents.repeats_the_book}")
   })
@@ -73,7 +60,7 @@ test "every faulty line is reported, and then nothing is saved" with scenarios {
     ]
 
     expect confirms(master, lines) fails e and e.message.contains("Line 2")
-    expect in_book(master).is_empty() and everyone(master).is_empty()
+    expect in_book(master).is_empty() and all_correspondents(master).is_empty()
   })
 }
 
@@ -84,7 +71,7 @@ test "the first line that leaves the book too full is reported" with scenarios {
     lines = List.filled_by(each(10, 1_000), i => "A||Soul {i}|2 March|40")
     expect previews(master, lines) == ["10: no room"]
     expect confirms(master, lines) fails e and e.message.contains("Line 10: The book is too full")
-    expect in_book(master).is_empty() and everyone(master).is_empty()
+    expect in_book(master).is_empty() and all_correspondents(master).is_empty()
     expect confirms(master, lines[..9]) == 9
   })
 }
@@ -131,7 +118,7 @@ test "of two guest masters who confirm the same lines at once, one is refused" w
       expect replies.count(reply => reply.contains("already has that name")) == 1
     })
 
-    expect everyone(masters[0]) == ["Mrs Hale|2 Mill Lane|2", "Mr Okoro||1"]
+    expect all_correspondents(masters[0]) == ["Mrs Hale|2 Mill Lane|2", "Mr Okoro||1"]
   })
 }
 
@@ -141,7 +128,7 @@ test "a paste is saved whole or not at all, even if the server crashes or its di
     master = guest_master()
     same_call = master.with_header("idempotency-key", "k1")
     _ = simulate(() => same_call.post_call(Server.old_book.confirm(pasted(four_lines))))
-    expect (in_book(master).size, everyone(master).size) is (0, 0) | (3, 2)
+    expect (in_book(master).size, all_correspondents(master).size) is (0, 0) | (3, 2)
     expect confirms(same_call, four_lines) == 3
     expect in_book(master) == ["Walter for Mrs Hale", "Ada for Mr Okoro", "Joan for Mrs Hale"]
   })
@@ -271,7 +258,7 @@ fn book_after(crowd: Crowd, scene: fn(TestClient) fails calls.CallError) -> List
     _ = sets_limit(master, "2027-03-02", 1)
     _ = confirms(master, List.filled_by(crowd, i => "Mr Okoro||Soul {i}|2 March|40"))
     scene(master)
-    shown = everyone(master) + master.send(Server.register.entries()).map(it => {
+    shown = all_correspondents(master) + master.send(Server.register.entries()).map(it => {
       "{it.number} {it.name} {it.guest} {dates_of(master, it.request_id).join(", ")}"
     })
   })

@@ -1,5 +1,4 @@
-// Joins the lines, with a tab in place of each |.
-pub fn pasted(lines: [Text]) -> Text { lines.join("\n").replace("|", "\t") }
+import ./helpers { pasted }
 
 fn flaw_in(line: Str) -> Flaw? {
   _ = read_line(1, line.replace("|", "\t")) catch flaw { return flaw }

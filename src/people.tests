@@ -1,24 +1,12 @@
 import tasks
-import test_tabs { css, open_tab }
+import test_tabs { css }
 import server/scenarios { TestClient, anonymous, checkpoint, wait }
-import ./account { mailed_code, signed_in }
+import ./account
+import ./helpers { account_id, invited, mailed_code, signed_in }
 import ./main { age_invitations, play }
 import ./people
 import ./reset
 import ./roles { Role }
-
-// Returns someone whom the guest master has invited, and their account's id.
-pub fn invited(name: Str, role: Role = :guest) -> (TestClient, Text) {
-  (admin, since) = (signed_in("admin"), checkpoint())
-  admin.send(Server.people.invite(name, "{name}@example.com", role))
-  anonymous().send(Server.reset.set_password(mailed_code(name, since), "a-password"))
-  (signed_in(name), id_of(admin, name))
-}
-
-fn id_of(staff: TestClient, name: Str) -> Text {
-  everyone = staff.send(Server.people.list())
-  copy (everyone.first_where(it => it.email == "{name}@example.com") else panic("not listed")).id
-}
 
 test "a guest master invites another, demotes them, and disables them" with scenarios, test_tabs {
   play(() => {
@@ -53,7 +41,7 @@ test "a monk or a guest can't invite anyone, give a role or disable anyone" with
 test "a guest master can disable another, even the first, but not themselves" with scenarios {
   play(() => {
     ((ann, ann_id), first) = (invited("ann", :guest_master), signed_in("admin"))
-    ann.send(Server.people.set_disabled(id_of(ann, "admin"), true))
+    ann.send(Server.people.set_disabled(account_id(ann, "admin"), true))
     expect first.send(Server.people.list()) fails e and e.kind is :signed_out
     expect ann.send(Server.people.set_disabled(ann_id, true)) fails e and e.kind is :forbidden
   })
@@ -150,7 +138,7 @@ test "an older invitation ends when any guest master is demoted or disabled, and
 
     // Bo is a monk, and Di has only been invited.
     admin.send(Server.people.set_disabled(bos_id, true))
-    admin.send(Server.people.set_role(id_of(admin, "di"), :monk))
+    admin.send(Server.people.set_role(account_id(admin, "di"), :monk))
     admin.send(Server.people.set_role(anns_id, :guest_master))
     expect names_listed(admin).has("cy")
 

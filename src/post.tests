@@ -1,34 +1,20 @@
 import calls { Edit, Seen }
 import tasks
 import test_tabs { css }
-import server/scenarios { TestClient, kill, start, wait }
+import server/scenarios { TestClient, wait }
 import ../share/wording { Wording }
-import ./account { joined }
-import ./answers { guest_master, promised }
-import ./book { date }
-import ./correspondents { id_of, mr_okoro, mrs_hale, writes_in }
-import ./feasts { bars }
-import ./histories { Day, Few, from_today, toggle_feast }
-import ./limits { sets_limit }
+import ./correspondents
+import ./feasts
+import ./helpers {
+  bars, confirms, correspondent_id, date, four_lines, from_today, guest_master, invited, joined,
+  letters_due, marks, mr_okoro, mrs_hale, names_due, posts_all, promised, redates, renames, seen,
+  sets_limit, skip_to, writes_in,
+}
+import ./histories { Day, Few, toggle_feast }
 import ./main { play }
-import ./old_book { confirms, four_lines }
-import ./people { invited }
-import ./redating { redates }
-import ./requests { renames, seen }
+import ./requests
 import ./register
 import ./reminders
-
-pub fn letters_due(master: TestClient) -> List<Letter> { master.send(Server.post.due()) }
-
-pub fn names_due(master: TestClient) -> List<Text> {
-  letters_due(master).map(it => Text(it.to.name))
-}
-
-pub fn marks(master: TestClient, letters: List<Letter>) -> List<Text> {
-  master.send(Server.post.mark_posted(letters))
-}
-
-pub fn posts_all(master: TestClient) { expect marks(master, letters_due(master)).is_empty() }
 
 // A line for each promise, in which a provisional date has a question mark.
 fn in_words(shown: Letter) -> List<Text> {
@@ -37,15 +23,6 @@ fn in_words(shown: Letter) -> List<Text> {
       item.remembrances.map(it => "{it.span.in_words()}{if it.is_provisional { "?" } else { "" }}")
     "{item.name}{if item.is_released { " (released)" } else { "" }}: {days.join(", ")}"
   })
-}
-
-// Stops the server until that day, and signs in again.
-pub fn skip_to(day: Str) -> TestClient {
-  kill()
-  wait(date(day).start_of_day() + 9h - Clock.now())
-  start([])
-  wait(1m)
-  guest_master()
 }
 
 test "a letter is due until it's posted, and again only while it gives a wrong day" with scenarios {
@@ -60,7 +37,7 @@ test "a letter is due until it's posted, and again only while it gives a wrong d
     renames(master, walter, "Walther")
     moved = Correspondent { ..mrs_hale, address: "9 High Street" }
     _ = master.send(
-      Server.correspondents.correct(id_of(master, mrs_hale), Edit.of(mrs_hale, moved))
+      Server.correspondents.correct(correspondent_id(master, mrs_hale), Edit.of(mrs_hale, moved))
     )
     _ = bars(master, "2027-12-25")
     expect names_due(master).is_empty()
@@ -136,7 +113,7 @@ test "a letter isn't marked if a promise has been added, released or moved since
       else => master.send(Server.requests.release(seen(master, walter)))
     }
 
-    expect marks(master, shown) == [id_of(master, mrs_hale)]
+    expect marks(master, shown) == [correspondent_id(master, mrs_hale)]
     expect names_due(master) == ["Mrs Hale"]
   })
 }

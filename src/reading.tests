@@ -1,20 +1,13 @@
 import test_tabs { css }
-import server/scenarios { TestClient, wait }
+import server/scenarios { wait }
 import ../share/anniversary { Anniversary }
 import ../share/wording { Wording }
-import ./account { joined, signed_in }
-import ./answers { accepts, guest_master, promised }
-import ./book { date }
-import ./histories { History, act_out }
-import ./limits { sets_limit }
-import ./main { play }
-import ./people { invited }
-import ./requests { asks, seen }
-
-pub fn listed(reader: TestClient, day: Date) -> List<Text> {
-  lines = reader.send(Server.reading.list(day)).lines
-  lines.map(line => "{line.spoken.name}, {line.day_of_run} of {line.days}")
+import ./helpers {
+  accepts, asks, date, guest_master, invited, joined, listed, promised, seen, sets_limit, signed_in,
 }
+import ./histories { History, act_out }
+import ./main { play }
+import ./requests
 
 test "a monk reads each day's names by intention, in the order of acceptance"
     with scenarios, test_tabs {

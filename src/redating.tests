@@ -1,25 +1,17 @@
 import tasks
 import test_tabs { BrowserTab, css }
 import server/scenarios { TestClient, checkpoint, kill, start, wait }
-import ./account { joined }
-import ./answers { guest_master, promised }
-import ./book { date }
-import ./correspondents { mr_okoro, mrs_hale, writes_in }
-import ./feasts { bars }
-import ./letters { letters_to }
-import ./limits { sets_limit }
-import ./main { play }
-import ./people { invited }
-import ./post { letters_due, marks, names_due, posts_all, skip_to }
-import ./reading { listed }
-import ./requests { asks, dates_of, seen }
-import ./register
-
-// Opens the form, and saves it at once.
-pub fn redates(master: TestClient, id: Str, month: Int, day: Int) {
-  corrections = master.send(Server.requests.one(id)).corrections
-  master.send(Server.redating.correct(id, corrections, Anniversary { month, day }))
+import ./answers
+import ./helpers {
+  accepts, asks, bars, date, dates_of, guest_master, invited, joined, letters_due, letters_to,
+  listed, marks, mr_okoro, mrs_hale, names_due, posts_all, promised, redates, seen, sets_limit,
+  skip_to, writes_in,
 }
+import ./main { play }
+import ./people
+import ./reading
+import ./requests
+import ./register
 
 fn in_each_year(days: Str) -> List<Text> { [2027, 2028, 2029].map(year => "{days} {year}") }
 
@@ -271,7 +263,7 @@ test "a guest's promise starts from the day it was accepted, and not the day it 
     since = checkpoint()
     edith = asks(joined("ann"), "Edith", 5, 4)
     master = skip_to("2027-04-01")
-    _ = answers.accepts(master, edith)
+    _ = accepts(master, edith)
     redates(master, edith, 3, 15)
     wait(1h)
     expect dates_of(master, edith) == ["15 March 2028", "15 March 2029"]

@@ -2,15 +2,11 @@ import test_tabs { BrowserTab, css }
 import server/scenarios
 import ../share/anniversary { Anniversary }
 import ../share/dates { Span }
-import ./account { joined }
-import ./answers { guest_master, promised }
-import ./book { date }
-import ./correspondents { mrs_hale, writes_in }
-import ./feasts { bars }
+import ./helpers {
+  asks, bars, confirms, date, guest_master, joined, mrs_hale, pasted, promised, seen, writes_in,
+}
 import ./main { play }
-import ./old_book { confirms }
-import ./pasted_lines { pasted }
-import ./requests { asks, seen }
+import ./requests
 
 test "the book lists each promise with its next dates, to search and sort"
     with scenarios, test_tabs {

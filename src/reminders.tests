@@ -1,11 +1,7 @@
 import test_tabs { css }
-import server/scenarios { kill, start, wait }
-import ./account { joined }
-import ./answers { guest_master, promised }
-import ./feasts { bars }
-import ./limits { sets_limit }
+import server/scenarios { wait }
+import ./helpers { asks, bars, dates_of, guest_master, joined, promised, sets_limit, skip_to }
 import ./main { play }
-import ./requests { asks, dates_of }
 import ./house_time
 
 test "the guest master is reminded of what's waiting, until it's done" with scenarios, test_tabs {
@@ -35,13 +31,6 @@ test "the next year's feasts are asked for from October" with scenarios {
   })
 }
 
-fn skip_a_year() {
-  kill()
-  wait(365 * 24h)
-  start([])
-  wait(1m)
-}
-
 test "the guest master is warned of a promise that each new year puts off, until there's room"
     with scenarios, test_tabs {
   set_time_limit(2m)
@@ -53,13 +42,13 @@ test "the guest master is warned of a promise that each new year puts off, until
     expect sets_limit(master, "2029-06-01", 1) == 0
     warning = css(".alert.danger")
 
-    skip_a_year()
+    _ = skip_to("2028-02-29")
     expect dates_of(guest_master(), ids[9])[3] == "27 March – 5 May 2031"
     first_look = guest_master().open_tab("/requests")
     expect first_look.texts(warning).size == 1
     first_look.close()  // or it would try to reconnect for a year
 
-    skip_a_year()
+    _ = skip_to("2029-02-28")
     expect dates_of(guest_master(), ids[9])[3] == "26 March – 4 May 2032"
     office = guest_master().open_tab("/requests")
     expect office.has_text(warning, "2 remembrances won't be over within a year")

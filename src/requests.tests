@@ -1,39 +1,13 @@
-import test_tabs { BrowserTab, css }
-import server/scenarios { TestClient, anonymous, kill, start, wait }
-import ./account { joined, signed_in }
-import ./answers { accepts, guest_master, promised }
-import ./book { date }
+import test_tabs { css }
+import server/scenarios { anonymous, kill, start, wait }
+import ./answers
+import ./helpers {
+  accepts, asks, date, dates_of, fill_in, guest_master, invited, joined, promised, renames, seen,
+  signed_in,
+}
 import ./main { play }
-import ./people { invited }
 import ./reading
 import ./roles { Role }
-
-// Asks for a departed person, and returns the request's id.
-pub fn asks(guest: TestClient, name: Str, month: Int, day: Int, days: Int = 1) -> Text {
-  wording = Wording { name, intention: :departed }
-  guest.send(Server.requests.ask(wording, Anniversary { month, day }, days))
-}
-
-pub fn seen(reader: TestClient, id: Str) -> Seen<Asked> {
-  Seen.of(reader.send(Server.requests.one(id)).followed.asked)
-}
-
-// A request's dates for each year, in words.
-pub fn dates_of(reader: TestClient, id: Str) -> List<Text> {
-  reader.send(Server.requests.one(id)).followed.years.map(year => year.dates.in_words())
-}
-
-pub fn renames(user: TestClient, id: Str, name: Str) {
-  was = seen(user, id).value.wording
-  _ = user.send(Server.requests.correct(id, Edit.of(was, Wording { ..was, name })))
-}
-
-pub fn fill_in(tab: BrowserTab, name: Str, day: Str, month: Str, days: Str) {
-  tab.type("Name to be read", name)
-  tab.type("Day", day)
-  tab.type("Month", month)
-  tab.type("Days in a row", days)
-}
 
 test "a guest asks for a novena, and sees only their own names" with scenarios, test_tabs {
   play(() => {

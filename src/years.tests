@@ -1,17 +1,17 @@
 import calls { Seen }
 import test_tabs { css }
-import server/scenarios { TestClient }
-import ../share/anniversary { Anniversary, Days }
-import ./account { joined, signed_in }
-import ./answers { guest_master, promised }
-import ./book { corrects, date, narrow_book, promise }
-import ./correspondents { mrs_hale, writes_in }
-import ./feasts { bars }
+import server/scenarios
+import ../share/anniversary { Days }
+import ./book
+import ./book_helpers { corrects, narrow_book, promise }
+import ./feasts
+import ./helpers {
+  bars, date, guest_master, joined, mrs_hale, promised, seen, sets_limit, signed_in, skip_to,
+  writes_in,
+}
 import ./histories { Few }
-import ./limits { sets_limit }
 import ./main { play }
-import ./post { skip_to }
-import ./requests { seen }
+import ./requests
 
 // Days either side of New Year 2028.
 type Offset = Int where -45 <= it <= 45
