@@ -12,7 +12,6 @@ import server/scenarios {
 }
 import ../share/anniversary { Anniversary }
 import ../share/correspondent { Correspondent }
-import ../share/dates
 import ../share/wording { Wording }
 import ./account
 import ./answers { Proposal }
@@ -44,9 +43,7 @@ pub fn skip_to(day: Str) -> TestClient {
   guest_master()
 }
 
-pub fn from_today(master: TestClient, days: Int) -> Date {
-  dates.later(master.send(Server.limits.list()).today, days)
-}
+pub fn today_at(master: TestClient) -> Date { master.send(Server.limits.list()).today }
 
 // People.
 

@@ -145,12 +145,16 @@ test "whatever is done, the last letter about a promise gives only days on which
     wait(1h)
 
     for made in promises {
-      guest = signed_in(made.guest.name)
-      letters = letters_to(made.guest.name, since)
+      guest = made.guest else {
+        expect not since.outgoing_calls("MAIL").any(call => call.body.contains(made.id))
+        continue
+      }
+
+      letters = letters_to(guest.name, since)
       last = letters.last_where(it => it.contains(made.id)) else panic("the guest never heard")
-      kept = dates_of(guest, made.id).map(dates => "- {dates}")
+      kept = dates_of(signed_in(guest.name), made.id).map(dates => "- {dates}")
       for line in last.lines() {
-        if line.contains(" 202") { expect kept.has(line) }
+        if line.contains(" 20") { expect kept.has(line) }
       }
 
       expect last.contains("is released") == made.is_released

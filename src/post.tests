@@ -6,11 +6,10 @@ import ../share/wording { Wording }
 import ./correspondents
 import ./feasts
 import ./helpers {
-  bars, confirms, correspondent_id, date, four_lines, from_today, guest_master, invited, joined,
-  letters_due, marks, mr_okoro, mrs_hale, names_due, posts_all, promised, redates, renames, seen,
-  sets_limit, skip_to, writes_in,
+  bars, confirms, correspondent_id, date, four_lines, guest_master, invited, letters_due, marks,
+  mr_okoro, mrs_hale, names_due, posts_all, renames, seen, skip_to, today_at, writes_in,
 }
-import ./histories { Day, Few, toggle_feast }
+import ./histories { Action, Wish, act, begin }
 import ./main { play }
 import ./requests
 import ./register
@@ -227,20 +226,9 @@ test "a feast that races with the marking leaves the letter due, whichever is fi
   })
 }
 
-type Step =
-  | write_in(is_for_hale: Bool, days_ahead: Few, days: Few)
-  | promise_to_guest(days_ahead: Few)
-  | release(which: Few)
-  | correct_date(which: Few, day_of_march: Day)
-  | toggle_feast(days_ahead: Few)
-  | set_limit(days_ahead: Few, names: Few)
-  | wait_days(Few)
-  | wait_a_year
-  | look
-  | mark_what_was_seen
-  | post_everything
-
-type Steps = List<Step> where it.size <= 14
+// What the guest master does about the letters, after each action.
+type Posting = nothing_yet | look | mark_what_was_seen | post_everything
+type Steps = List<(Action, Posting)> where it.size <= 14
 
 // A promise as its own page gives it, with every day on which it's read.
 data Standing { id: Text, asked_by: Text, is_released: Bool, days: List<Date> }
@@ -269,55 +257,34 @@ fn model_is_due(told: [Standing], now: [Standing], today: Date) -> Bool {
   })
 }
 
+// `held` has what each correspondent's last letter was written from.
+fn check_due(master: TestClient, held: Map<Text, List<Standing>>, now: [Standing]) {
+  today = today_at(master)
+  due = [mrs_hale, mr_okoro].map(who => Text(who.name)).filter(name => {
+    model_is_due(held.get(name) else [], now.filter(it => it.asked_by == name), today)
+  })
+
+  expect names_due(master) == due
+  expect master.send(Server.reminders.current()).letters_due == due.size
+}
+
 test "whatever is done, those who are listed as due are those whom the rule names" (steps: Steps)
     with scenarios {
   set_time_limit(3m)
   play(() => {
-    var master = guest_master(), year = 2027
-    _ = sets_limit(master, "2027-03-02", 1)
-    _ = promised(master, joined("ann"), "Edith", 3, 3)
-    _ = writes_in(master, mrs_hale, "Walter", 3, 3, days: 2)
+    var promises = begin(:ann, Wish { days_ahead: 2, days: 1 })
+    walter = Action.write_in(true, Wish { days_ahead: 2, days: 2 })
 
     var held = Map<Text, List<Standing>>(), letters = List<Letter>(), when_seen = List<Standing>()
-    for number, step in [Step.post_everything] + steps {
-      match step {
-        :write_in(is_for_hale, days_ahead, days) => {
-          (who, day) =
-            (if is_for_hale { mrs_hale } else { mr_okoro }, from_today(master, days_ahead))
-          _ = writes_in(master, who, "Soul {number}", day.month, day.day, days: days)
-        }
-        :promise_to_guest(days_ahead) => {
-          day = from_today(master, days_ahead)
-          _ = promised(master, master, "Soul {number}", day.month, day.day)
-        }
-        :release(which) => {
-          book = standings(master)
-          promise = book[which % book.size]
-          if not promise.is_released {
-            master.send(Server.requests.release(seen(master, promise.id)))
-          }
-        }
-        :correct_date(which, day_of_march) => {
-          book = standings(master)
-          promise = book[which % book.size]
-          if not promise.is_released { redates(master, promise.id, 3, day_of_march) }
-        }
-        :toggle_feast(days_ahead) => toggle_feast(master, from_today(master, days_ahead))
-        :set_limit(days_ahead, names) => {
-          since = from_today(master, days_ahead)
-          _ = sets_limit(master, "{since}", names) catch e { expect e.message.contains("be split") }
-        }
-        :wait_days(days) => master = skip_to("{from_today(master, days)}")
-        :wait_a_year => {
-          year += 1
-          master = skip_to("{year}-03-04")
-        }
-        :look | :mark_what_was_seen | :post_everything => {}
-      }
+    for (action, posting) in [(walter, Posting.post_everything)] + steps {
+      act(edit promises, action)
+      master = guest_master()
+      now = standings(master)
+      check_due(master, held, now)
 
-      (now, today) = (standings(master), from_today(master, 0))
-      if step is :look | :post_everything { (letters, when_seen) = (letters_due(master), now) }
-      if step is :mark_what_was_seen | :post_everything {
+      if posting is :look | :post_everything { (letters, when_seen) = (letters_due(master), now) }
+
+      if posting is :mark_what_was_seen | :post_everything {
         changed = marks(master, letters)
         for shown in letters {
           told = when_seen.filter(it => it.asked_by == shown.to.name)
@@ -325,14 +292,9 @@ test "whatever is done, those who are listed as due are those whom the rule name
           expect changed.has(shown.correspondent_id) == not is_same
           if is_same { held[shown.to.name] = told }
         }
+
+        check_due(master, held, now)
       }
-
-      due = [mrs_hale, mr_okoro].map(who => Text(who.name)).filter(name => {
-        model_is_due(held.get(name) else [], now.filter(it => it.asked_by == name), today)
-      })
-
-      expect names_due(master) == due
-      expect master.send(Server.reminders.current()).letters_due == due.size
     }
   })
 }

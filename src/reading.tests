@@ -3,9 +3,9 @@ import server/scenarios { wait }
 import ../share/anniversary { Anniversary }
 import ../share/wording { Wording }
 import ./helpers {
-  accepts, asks, date, guest_master, invited, joined, listed, promised, seen, sets_limit, signed_in,
+  accepts, asks, date, guest_master, invited, joined, listed, promised, seen, sets_limit, today_at,
 }
-import ./histories { History, act_out }
+import ./histories { History, act_out, reader_of }
 import ./main { play }
 import ./requests
 
@@ -124,7 +124,7 @@ test "whatever is done, each day's list has exactly the names whose guests are s
   play(() => {
     var shown = Map<Date, List<Text>>()
     for made in act_out(history) {
-      followed = signed_in(made.guest.name).send(Server.requests.one(made.id)).followed
+      followed = reader_of(made).send(Server.requests.one(made.id)).followed
       for year in followed.years {
         days = year.dates.first.through(year.dates.last)
         for i, day in days {
@@ -133,12 +133,13 @@ test "whatever is done, each day's list has exactly the names whose guests are s
       }
     }
 
+    master = guest_master()
+
     // A name could be left behind on a day that no guest is shown any longer.
-    for year in [2027, 2028] {
+    for year in 2027..=today_at(master).year + 1 {
       for day in 1..=15 { _ = shown.get_or_insert(Date { year, month: 3, day }, []) }
     }
 
-    master = guest_master()
     for day, names in shown { expect listed(master, day) == names }
   })
 }
