@@ -1,10 +1,9 @@
 // These break each rule on purpose, and then check that book.stet never does.
 import ../share/anniversary { Anniversary, Days, longest_run }
 import ./book
-import ./book_helpers { corrects, narrow_book, promise }
+import ./book_helpers { Deed, anniversary_of, apply, corrects, is_kept, narrow_book, promise }
 import ./helpers { date }
 import ./state { Correction }
-import ./house_time
 
 fn broken_rule(before: State, after: State, today: Date) -> Text {
   var tx = saved_state.fake_tx("gm", today.start_of_day())
@@ -356,18 +355,11 @@ fn play_steps(season: Season, steps: [Step]) -> State {
   var db = narrow_book(), today = dates.later(date(season.first_day), -5)
   for step in steps {
     before = copy db
-    match step {
-      :wait(days) => today = dates.later(today, days)
-      :wait_most_of_a_year => today = dates.later(today, 350)
-      else => apply(edit db, season, step, today) catch _ {
-        expect not is_none_put_off_too_long(before, db)
-        db = copy before
-      }
+    if step is :wait(days) { today = dates.later(today, days) }
+    if step is :wait_most_of_a_year { today = dates.later(today, 350) }
+    if deed_for(step, season, db.promises.size(), today) is some(deed) {
+      apply_and_check(edit db, deed, today)
     }
-
-    // The server refuses such a feast or limit, as feasts.tests and limits.tests show.
-    may_take_room = step is :toggle_feast(_) | :set_limit(_, _) | :cancel_next_limit
-    if may_take_room and breaks_into_begun(db, today) { db = copy before }
 
     expect broken_rule(before, db, today) == ""
     expect is_each_year_placed(db) and is_in_order(db, today)
@@ -378,95 +370,69 @@ fn play_steps(season: Season, steps: [Step]) -> State {
   db
 }
 
-fn breaks_into_begun(db: State, today: Date) -> Bool {
-  today.through(dates.later(today, longest_run))
-    .any(day => book.under_way_on(db, day, today) > room_on(db, day))
-}
-
-fn apply(edit db: State, season: Season, step: Step, today: Date) {
+fn deed_for(step: Step, season: Season, promises: Int, today: Date) -> Deed? {
   match step {
-    :accept(offset, days) => accept(edit db, season.anniversary(offset), days, today)
-    :accept_longest(offset) => accept(edit db, season.anniversary(offset), longest_run, today)
-    :accept_leap_day(days) => accept(edit db, Anniversary { month: 2, day: 29 }, days, today)
-    :release(number) if db.promises.get(number) is some(kept) and kept.last_year is none => {
-      begun = db.remembrances.all().under(number).values().filter(it => it.first_day <= today)
-      _ = book.release(edit db, number, today)
-      expect db.remembrances.all().under(number).values() == begun
-    }
-    :correct_date(which, to) if db.promises.size() > 0 => {
-      number = which % db.promises.size() + 1
-      if db.promise(number).last_year is none {
-        correct(edit db, number, season.anniversary(to), today)
-      }
-    }
-    :toggle_feast(offset) if db.feasts.has(dates.later(today, offset + 1)) => {
-      db.feasts.remove(dates.later(today, offset + 1))
-      _ = book.rewrite(edit db, today)
-    }
-    :toggle_feast(offset) => {
-      db.feasts.put(dates.later(today, offset + 1), "A feast")
-      _ = book.rewrite_if_room(edit db, today)
-    }
-    :set_limit(offset, names) => {
-      db.limits.put(dates.later(today, offset + 1), names)
-      _ = book.rewrite_if_room(edit db, today)
-    }
-    :cancel_next_limit => if db.limits.all().after(today).keys().first() is some(since) {
-      db.limits.remove(since)
-      _ = book.rewrite_if_room(edit db, today)
-    }
-    :daily_job => {
-      var tx = saved_state.fake_tx("", today.start_of_day())
-      house_time.open_new_year(edit db, edit tx)
-    }
-    else => {}
+    :accept(offset, days) => :accept(season.anniversary(offset), days)
+    :accept_longest(offset) => :accept(season.anniversary(offset), longest_run)
+    :accept_leap_day(days) => :accept(Anniversary { month: 2, day: 29 }, days)
+    :release(number) => :release(number)
+    :correct_date(_, _) if promises == 0 => none
+    :correct_date(which, to) => :correct_date(which % promises + 1, season.anniversary(to))
+    :toggle_feast(offset) => :toggle_feast(dates.later(today, offset + 1))
+    :set_limit(offset, names) => :set_limit(dates.later(today, offset + 1), names)
+    :cancel_next_limit => :cancel_next_limit
+    :daily_job => :daily_job
+    :wait(_) | :wait_most_of_a_year => none
   }
 }
 
 fn Season.anniversary(self, offset: Offset) -> Anniversary {
-  day = dates.later(date(@first_day), offset * @stride)
-  Anniversary { month: day.month, day: day.day }
+  anniversary_of(dates.later(date(@first_day), offset * @stride))
 }
 
-fn accept(edit db: State, anniversary: Anniversary, days: Days, today: Date) {
-  first_year = anniversary.next_after(today).year
-  _ = book.add_promise(edit db, Promise {
-    request_id: "",
-    anniversary,
-    days,
-    first_year,
-    accepted_on: today,
-  })
-
-  _ = book.rewrite_if_room(edit db, today)
-}
-
-// A refused correction is undone here, once it's clear that some year couldn't be over in time.
-fn correct(edit db: State, number: Int, anniversary: Anniversary, today: Date) {
+// A refused deed is undone here, once it's clear that some year couldn't be over in time.
+fn apply_and_check(edit db: State, deed: Deed, today: Date) {
   before = copy db
-  _ = book.correct_date(edit db, number, anniversary, today) catch refusal {
-    if refusal.message.contains("once it has begun") {
-      was = before.promise(number)
-      begun = before.remembrances.all().under(number).values().count(it => it.first_day <= today)
-      year = if begun > 0 {
-        was.first_year + begun
-      } else {
-        anniversary.next_after(before.accepted_on(was)).year
+  apply(edit db, deed, today) catch refusal {
+    match deed {
+      :correct_date(number, to) if refusal.message.contains("once it has begun") => {
+        expect is_too_late_to_correct(before, number, to, today)
       }
-
-      expect dates.later(today, was.days) >= anniversary.in_year(year + 1)
-    } else {
-      expect not is_none_put_off_too_long(before, db)
-        or not is_over_in_time(db, number, db.promise(number), today)
+      :correct_date(number, _) => {
+        expect not is_none_put_off_too_long(before, db)
+          or not is_over_in_time(db, number, db.promise(number), today)
+      }
+      else => expect not is_none_put_off_too_long(before, db)
     }
 
     db = copy before
     return
   }
 
+  if deed is :release(number) and is_kept(before, number) {
+    expect db.remembrances.all().under(number).values() == begun(before, number, today)
+  }
+
   // Those before it have the days that they'd have had anyway, even if a new year was waiting.
-  var uncorrected = copy before
-  _ = book.rewrite(edit uncorrected, today)
-  expect db.remembrances.all().to_list().filter(row => row.0.0 < number)
-    == uncorrected.remembrances.all().to_list().filter(row => row.0.0 < number)
+  if deed is :correct_date(number, _) and is_kept(before, number) {
+    var uncorrected = copy before
+    _ = book.rewrite(edit uncorrected, today)
+    expect db.remembrances.all().to_list().filter(row => row.0.0 < number)
+      == uncorrected.remembrances.all().to_list().filter(row => row.0.0 < number)
+  }
+}
+
+fn is_too_late_to_correct(db: State, number: Int, to: Anniversary, today: Date) -> Bool {
+  (was, years_begun) = (db.promise(number), begun(db, number, today).size)
+  year = if years_begun > 0 {
+    was.first_year + years_begun
+  } else {
+    to.next_after(db.accepted_on(was)).year
+  }
+
+  dates.later(today, was.days) >= to.in_year(year + 1)
+}
+
+fn begun(db: State, number: Int, today: Date) -> List<Remembrance> {
+  db.remembrances.all().under(number).values().filter(it => it.first_day <= today)
 }

@@ -1,9 +1,8 @@
 import calls { Seen }
 import test_tabs { css }
 import server/scenarios
-import ../share/anniversary { Days }
-import ./book
-import ./book_helpers { corrects, narrow_book, promise }
+import ../share/anniversary { Anniversary, Days }
+import ./book_helpers { Deed, anniversary_of, apply, corrects, narrow_book, promise }
 import ./feasts
 import ./helpers {
   bars, date, guest_master, joined, mrs_hale, promised, seen, sets_limit, signed_in, skip_to,
@@ -129,7 +128,11 @@ test "whatever is done, a move is given the first reason that's true" (steps: St
 
   // The first of these has 4 March, and the second is waiting for it.
   for step in [Step.accept(3, 1), :accept(1, 4), :wait] + steps {
-    if step is :wait { today = dates.later(today, 1) } else { apply(edit db, step, today) }
+    match deed_for(step, today) {
+      some(deed) => apply(edit db, deed, today)
+      none => today = dates.later(today, 1)
+    }
+
     for number in 1..=db.promises.size() {
       for year in of_promise(db, number, today) {
         expect year.moved_because == true_reason(db, (number, year.year), today)
@@ -138,34 +141,15 @@ test "whatever is done, a move is given the first reason that's true" (steps: St
   }
 }
 
-fn apply(edit db: State, step: Step, today: Date) {
+fn deed_for(step: Step, today: Date) -> Deed? {
   match step {
-    :accept(ahead, days) => {
-      due = dates.later(today, ahead)
-      _ = promise(edit db, "{today}", due.month, due.day, days: days)
-    }
-    :release(which) if is_kept(db, which) => _ = book.release(edit db, which, today)
-    :correct_date(which, day) if is_kept(db, which) => corrects(edit db, "{today}", which, 3, day)
-    :toggle_feast(ahead) => {
-      day = dates.later(today, ahead)
-      if db.feasts.has(day) {
-        db.feasts.remove(day)
-      } else if book.under_way_on(db, day, today) == 0 {
-        db.feasts.put(day, "A feast")
-      }
-    }
-    :set_limit(ahead, names) => {
-      since = dates.later(today, ahead)
-      if book.under_way_on(db, since, today) <= names { db.limits.put(since, names) }
-    }
-    else => {}
+    :accept(ahead, days) => :accept(anniversary_of(dates.later(today, ahead)), days)
+    :release(which) => :release(which)
+    :correct_date(which, day) => :correct_date(which, Anniversary { month: 3, day })
+    :toggle_feast(ahead) => :toggle_feast(dates.later(today, ahead))
+    :set_limit(ahead, names) => :set_limit(dates.later(today, ahead), names)
+    :wait => none
   }
-
-  _ = book.rewrite(edit db, today)
-}
-
-fn is_kept(db: State, number: Int) -> Bool {
-  db.promises.get(number) is some(kept) and kept.last_year is none
 }
 
 // This counts the other names on each day from their rows.
