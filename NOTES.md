@@ -26,7 +26,7 @@ The book:
 - What has been read, or has begun, is never moved or removed, and stays on the monks' lists.
 - A release ends every year that hasn't begun.
 - The monks' list for any day, past or to come, has exactly the names whose guests are shown that day.
-- Once a guest's letters have gone out, the last one about a promise gives no coming day on which the name won't be read, unless their account was disabled.
+- Once a guest's emails have gone out, the last one about a promise gives no coming day on which the name won't be read, unless their account was disabled.
 - A guest hears of a year added off its own date, like any other move.
 - A paste is saved whole or not at all, in its order, after every earlier promise, exactly as if its lines were written in one by one.
 - A correspondent is listed as due a letter exactly when, for any of their promises, the last letter marked as posted gives a day after today on which it won't be read, or lacks the next day after today on which it will be read, or gives it as kept though it's now released. Having had no letter counts as an empty one.
@@ -44,9 +44,9 @@ The book:
 - Between the monastery's New Year and the daily job, any change to the book adds the new year. So a change can then be refused because that year is too full, even if it moves nothing itself. This is a known limit.
 - A guest can correct a request until it's answered. After that only a guest master can correct the words. Its date can be corrected only while it's promised.
 - Taking back a request that's waiting or declined erases it. Releasing a promise ends it for good, but a remembrance that has begun is finished.
-- A guest is emailed when their request is answered, its dates move, or its promise is released, whoever releases it. The letter goes 15 minutes after the last such change, and replaces one that's waiting. It has the dates and a link, but not the name. Releases from before these emails were sent get none.
+- A guest is emailed when their request is answered, its dates move, or its promise is released, whoever releases it. The email goes 15 minutes after the last such change, and replaces one that's waiting. It has the dates and a link, but not the name. Releases from before these emails were sent get none.
 - A year that's added to the book off its own date is a move, whatever added it, and is in any count of moves for that change. One that's added on its own date, or that an earlier release added, sends nothing.
-- The letter about a release says that the name will no longer be read each year. If a remembrance has begun and isn't over when the letter goes, it gives those dates and says that they'll be finished. It gives no other dates to come, and doesn't promise to write again.
+- The email about a release says that the name will no longer be read each year. If a remembrance has begun and isn't over when the email goes, it gives those dates and says that they'll be finished. It gives no other dates to come, and doesn't promise to write again.
 - A move is given the first of these reasons that applies: its date was corrected too late, one of its own days is a feast, or one of its own days is full without it, whoever fills it. Otherwise it says "Its date had passed before its days came free".
 - A remembrance is shown as provisional until its year has at least one feast. If its days run or move past New Year, so must each year that they reach.
 - Demoting or disabling a guest master withdraws, for good, every unused invitation that they were the last to send, whatever its role, and every older one whose sender wasn't saved. Other people's stay. Someone who has only been invited doesn't count as a guest master yet.

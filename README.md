@@ -95,7 +95,7 @@ The tests include generated years of changes, with runs of up to 40 days and lea
 
 ## The code
 - src/state.stet is what's saved, and src/access.stet says who may see and do what. src/book.stet turns promises into dates with src/placing.stet. src/routes.stet lists the files that the page calls.
-- src/redating.stet corrects a promise's date, src/letters.stet emails guests, and src/post.stet has the paper letters to correspondents.
+- src/redating.stet corrects a promise's date, src/emails.stet emails guests, and src/post.stet has the paper letters to correspondents.
 - site/src/ has a file for each screen, and share/ has what both sides use.
 - The page uses Stet's look, data table, dialogs, toasts, menus and combobox, and code_view's field for the paste, since that numbers the lines. The table's search takes each word by itself, so site/src/date_search.stet first narrows the rows by whole dates. The page leaves the data table's grid and its clipboard reader, since a paste is plain lines in which quotation marks mean nothing. The letters aren't a table either, since each is shown whole. It leaves widgets/tabs, since each year and month is a link with its own address. The calendar is a grid of links, and not a data table, since it has no rows to sort or filter.
 

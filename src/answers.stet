@@ -6,7 +6,7 @@ import server/private_rows { Private }
 import ../share/wording { Note }
 import ./access
 import ./book
-import ./letters
+import ./emails
 import ./requests { Asked }
 import ./state { Petition, Promise, Request, State }
 import ./years { Year }
@@ -42,8 +42,8 @@ export mutation accept(staff: Staff, edit db: State, edit tx: Tx, seen: Seen<Pro
   number = book.add_promise(edit db, promise_for(id, request, today))
   db.requests.put(id, Request { ..request, answer: :accepted(number) })
   changes = book.rewrite_if_room(edit db, today)
-  _ = letters.write_about_moves(db, edit tx, changes)
-  letters.write_about(db, edit tx, id)
+  _ = emails.write_about_moves(db, edit tx, changes)
+  emails.write_about(db, edit tx, id)
   years.of_promise(db, number, today).first() else panic("a new promise has an open year")
 }
 
@@ -55,7 +55,7 @@ export mutation decline(staff: Staff, edit db: State, edit tx: Tx, seen: Seen<As
 
   db.requests.put(id, Request { ..request, answer: :declined })
   db.petitions.put(id, Private(request.asker.owner(), Petition { wording: asked.wording, reply }))
-  letters.write_about(db, edit tx, id)
+  emails.write_about(db, edit tx, id)
 }
 
 fn proposal(db: State, staff: Staff, id: Str, today: Date) -> Proposal {

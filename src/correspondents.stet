@@ -10,7 +10,7 @@ import ../share/wording { Wording }
 import ./access
 import ./answers
 import ./book
-import ./letters
+import ./emails
 import ./names
 import ./requests { Followed }
 import ./state { AddressCard, Petition, Request, State, the_house }
@@ -46,7 +46,7 @@ export mutation write_in(
   check_not_repeated(db, user, id, wording, anniversary)
   number = add_promise(edit db, edit tx, id, wording, anniversary, days, today)
   changes = book.rewrite_if_room(edit db, today)
-  _ = letters.write_about_moves(db, edit tx, changes)
+  _ = emails.write_about_moves(db, edit tx, changes)
   years.of_promise(db, number, today).first() else panic("a new promise has an open year")
 }
 

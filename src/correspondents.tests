@@ -5,7 +5,6 @@ import ./helpers {
   all_correspondents, correspondent_id, date, dates_of, fill_in, guest_master, invited, joined,
   mr_okoro, mrs_hale, promised, redates, renames, seen, sets_limit, writes_in,
 }
-import ./roles { Role }
 import ./main { play }
 import ./old_book
 import ./people
@@ -13,6 +12,7 @@ import ./post
 import ./reading
 import ./register
 import ./requests
+import ./roles { Role }
 
 test "a promise that's written in takes its turn in the book, and belongs to no account"
     with scenarios {
@@ -22,7 +22,7 @@ test "a promise that's written in takes its turn in the book, and belongs to no 
     edith = promised(master, ann, "Edith", 5, 4)
     since = checkpoint()
     walter = writes_in(master, mrs_hale, "Walter", 5, 4)
-    expect master.send(Server.register.entries()).map(it => "{it.number} {it.name} {it.guest}")
+    expect master.send(Server.register.entries()).map(it => "{it.number} {it.name} {it.asked_by}")
       == ["1 Edith ann", "2 Walter Mrs Hale"]
     expect dates_of(master, walter) == ["5 May 2027", "5 May 2028", "5 May 2029"]
 

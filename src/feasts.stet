@@ -6,7 +6,7 @@ import ../share/anniversary { Anniversary }
 import ../share/dates
 import ./book
 import ./church_year { Feast }
-import ./letters
+import ./emails
 import ./state { State }
 
 // `suggested` has the feasts that could still be added with a tick.
@@ -70,7 +70,7 @@ export mutation add(_: Staff, edit db: State, edit tx: Tx, feasts: List<Feast>) 
   }
 
   changes = book.rewrite_if_room(edit db, today)
-  letters.write_about_moves(db, edit tx, changes)
+  emails.write_about_moves(db, edit tx, changes)
 }
 
 fn check_may_bar(db: State, date: Date, today: Date) {
@@ -94,5 +94,5 @@ export mutation remove(_: Staff, edit db: State, edit tx: Tx, seen: Seen<Feast>)
   book.check_open(date, today)
   db.feasts.remove(date)
   changes = book.rewrite(edit db, today)
-  letters.write_about_moves(db, edit tx, changes)
+  emails.write_about_moves(db, edit tx, changes)
 }

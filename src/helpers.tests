@@ -211,7 +211,7 @@ pub fn names_due(master: TestClient) -> List<Text> {
   letters_due(master).map(it => Text(it.to.name))
 }
 
-pub fn letters_to(name: Str, since: Checkpoint) -> List<Text> {
+pub fn emails_to(name: Str, since: Checkpoint) -> List<Text> {
   since.outgoing_calls("MAIL {name}@example.com").map(call => call.body)
 }
 

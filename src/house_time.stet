@@ -3,7 +3,7 @@ import calls
 import tzdata
 import server/backend { Staff, Tx }
 import ./book
-import ./letters
+import ./emails
 import ./state { HouseClock, State }
 
 pub data Zones { chosen: Text, known: List<Text> }
@@ -27,5 +27,5 @@ pub fn open_new_year(edit db: State, edit tx: Tx) {
   today = db.today(tx.now)
   if db.written_through >= book.last_open_year(today) { return }
   changes = book.rewrite(edit db, today)
-  _ = letters.write_about_moves(db, edit tx, changes)
+  _ = emails.write_about_moves(db, edit tx, changes)
 }

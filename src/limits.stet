@@ -5,7 +5,7 @@ import server/backend { Now, Staff, Tx }
 import ../share/anniversary { longest_run }
 import ../share/dates
 import ./book
-import ./letters
+import ./emails
 import ./state { NamesPerDay, State }
 
 pub data Limit { key since: Date, names: NamesPerDay }
@@ -45,5 +45,5 @@ fn rewrite(edit db: State, edit tx: Tx, today: Date) -> Int {
   }
 
   changes = book.rewrite_if_room(edit db, today)
-  letters.write_about_moves(db, edit tx, changes)
+  emails.write_about_moves(db, edit tx, changes)
 }

@@ -7,7 +7,7 @@ import server/private_rows { Private }
 import ../share/dates { Span }
 import ./book
 import ./correspondents { RepeatKey }
-import ./letters
+import ./emails
 import ./names { Identity }
 import ./pasted_lines { Fault, Line, Paste }
 import ./state { Petition, Promise, State, the_house }
@@ -43,7 +43,7 @@ export mutation confirm(staff: Staff, edit db: State, edit tx: Tx, text: Text) -
   // No promise can take an earlier one's room, so rewriting once is as good as after each line.
   add_lines(edit db, edit tx, paste.lines, today)
   changes = book.rewrite_if_room(edit db, today)
-  _ = letters.write_about_moves(db, edit tx, changes)
+  _ = emails.write_about_moves(db, edit tx, changes)
   paste.lines.size
 }
 

@@ -26,7 +26,7 @@ fn previews(master: TestClient, lines: [Text]) -> List<Text> {
 }
 
 fn in_book(master: TestClient) -> List<Text> {
-  master.send(Server.register.entries()).map(it => "{it.name} for {it.guest}")
+  master.send(Server.register.entries()).map(it => "{it.name} for {it.asked_by}")
 }
 
 test "a paste is previewed, saved in its order, and then repeats the book" with scenarios {
@@ -259,7 +259,7 @@ fn book_after(crowd: Crowd, scene: fn(TestClient) fails calls.CallError) -> List
     _ = confirms(master, List.filled_by(crowd, i => "Mr Okoro||Soul {i}|2 March|40"))
     scene(master)
     shown = all_correspondents(master) + master.send(Server.register.entries()).map(it => {
-      "{it.number} {it.name} {it.guest} {dates_of(master, it.request_id).join(", ")}"
+      "{it.number} {it.name} {it.asked_by} {dates_of(master, it.request_id).join(", ")}"
     })
   })
 

@@ -1,5 +1,5 @@
-// The letters that a guest master prints and posts to correspondents. letters.stet has the emails
-// to guests.
+// The letters that a guest master prints and posts to correspondents. A letter is always on paper,
+// and what guests are sent is in emails.stet.
 import time { Date }
 import server/backend { Now, Staff, User }
 import ../share/anniversary { Anniversary, Days }

@@ -11,9 +11,9 @@ import ./helpers {
 }
 import ./histories { Action, Wish, act, begin }
 import ./main { play }
-import ./requests
 import ./register
 import ./reminders
+import ./requests
 
 // A line for each promise, in which a provisional date has a question mark.
 fn in_words(shown: Letter) -> List<Text> {
@@ -238,7 +238,7 @@ fn standings(master: TestClient) -> List<Standing> {
     followed = master.send(Server.requests.one(entry.request_id)).followed
     Standing {
       id: entry.request_id,
-      asked_by: entry.guest,
+      asked_by: entry.asked_by,
       is_released: followed.asked.status is :released,
       days: followed.years.flat_map(year => year.dates.first.through(year.dates.last)),
     }

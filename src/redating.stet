@@ -4,7 +4,7 @@ import server/backend { Staff, Tx, User }
 import ../share/anniversary { Anniversary }
 import ./access
 import ./book
-import ./letters
+import ./emails
 import ./requests
 import ./state { Remembrance, Request, State }
 
@@ -42,8 +42,8 @@ export mutation correct(
 
   // Its years that were already written have been placed afresh, perhaps on the same days.
   others = changes.filter(change => change.key.0 != number or change.key.1 > last_written)
-  _ = letters.write_about_moves(db, edit tx, others)
-  if days_through(db, number, last_written) != old_days { letters.write_about(db, edit tx, id) }
+  _ = emails.write_about_moves(db, edit tx, others)
+  if days_through(db, number, last_written) != old_days { emails.write_about(db, edit tx, id) }
 }
 
 fn days_through(db: State, number: Int, year: Int) -> List<Remembrance> {

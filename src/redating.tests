@@ -3,15 +3,15 @@ import test_tabs { BrowserTab, css }
 import server/scenarios { TestClient, checkpoint, kill, start, wait }
 import ./answers
 import ./helpers {
-  accepts, asks, bars, date, dates_of, guest_master, invited, joined, letters_due, letters_to,
+  accepts, asks, bars, date, dates_of, emails_to, guest_master, invited, joined, letters_due,
   listed, marks, mr_okoro, mrs_hale, names_due, posts_all, promised, redates, seen, sets_limit,
   skip_to, writes_in,
 }
 import ./main { play }
 import ./people
 import ./reading
-import ./requests
 import ./register
+import ./requests
 
 fn in_each_year(days: Str) -> List<Text> { [2027, 2028, 2029].map(year => "{days} {year}") }
 
@@ -33,7 +33,7 @@ test "a corrected promise keeps its number and its words, and is read on its new
     start([])
 
     expect master.send(Server.register.entries()).map(it => {
-      "{it.number} {it.name} {it.guest} {it.date.day}/{it.date.month} {it.days} {it.standing.name}"
+      "{it.number} {it.name} {it.asked_by} {it.date.day}/{it.date.month} {it.days} {it.standing.name}"
     }) == ["1 Walter Mrs Hale 14/5 3 on_its_date"]
 
     expect dates_of(master, walter) == in_each_year("14–16 May")
@@ -66,10 +66,10 @@ test "later promises give way to a corrected one or take its room, and all of th
     expect names_due(master) == ["Mrs Hale"]
 
     wait(14m)
-    expect letters_to("ann", since).is_empty() and letters_to("bo", since).is_empty()
+    expect emails_to("ann", since).is_empty() and emails_to("bo", since).is_empty()
     wait(1h)
     for (guest, day) in [("ann", "1 June"), ("bo", "4 May")] {
-      [email] = letters_to(guest, since) else panic("there should be one email")
+      [email] = emails_to(guest, since) else panic("there should be one email")
       expect email.lines()[1..4].map(it => Text(it)) == in_each_year("- {day}")
       expect not email.contains("Edith") and not email.contains("Tom")
     }
@@ -92,7 +92,7 @@ test "a corrected promise gives way to earlier ones, and its own date changes no
     redates(master, edith, 5, 4)
     expect whole_book(master) == before
     wait(1h)
-    expect letters_to("ann", since).is_empty() and letters_to("bo", since).is_empty()
+    expect emails_to("ann", since).is_empty() and emails_to("bo", since).is_empty()
   })
 }
 
@@ -109,7 +109,7 @@ test "nobody hears of a correction that leaves their days alone, and it stops no
     expect marks(master, shown).is_empty()
     redates(master, joan, 5, 5)
     wait(1h)
-    expect names_due(master).is_empty() and letters_to("bo", since).is_empty()
+    expect names_due(master).is_empty() and emails_to("bo", since).is_empty()
   })
 }
 
@@ -267,7 +267,7 @@ test "a guest's promise starts from the day it was accepted, and not the day it 
     redates(master, edith, 3, 15)
     wait(1h)
     expect dates_of(master, edith) == ["15 March 2028", "15 March 2029"]
-    emails = letters_to("ann", since)
+    emails = emails_to("ann", since)
     expect emails[emails.size - 1].lines()[1..4] == ["- 15 March 2028", "- 15 March 2029", ""]
   })
 }

@@ -10,13 +10,13 @@ import ./years
 
 pub type Standing = on_its_date | moved | released
 
-// `date` is the anniversary in a leap year, so that a table can sort by it. `next` is the first day
-// on which the name is read, from today on.
+// `asked_by` is a guest's name or a correspondent's. `date` is the anniversary in a leap year, so
+// that a table can sort by it. `next` is the first day on which the name is read, from today on.
 pub data Entry {
   number: Int,
   request_id: Text,
   name: Text,
-  guest: Text,
+  asked_by: Text,
   date: Date,
   days: Int,
   next: Date?,
@@ -38,7 +38,7 @@ fn entry(db: State, user: User, number: Int, promise: Promise, today: Date) -> E
     number,
     request_id,
     name: access.petition(db, user, request_id).wording.name,
-    guest: requests.name_of(db, user, access.request(db, user, request_id).asker),
+    asked_by: requests.name_of(db, user, access.request(db, user, request_id).asker),
     date: anniversary.in_year(a_leap_year),
     days,
     next: next.map(year => if year.progress is :being_read { today } else { year.dates.first }),

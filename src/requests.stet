@@ -9,7 +9,7 @@ import ./access
 import ./account
 import ./book
 import ./correspondents
-import ./letters
+import ./emails
 import ./names
 import ./state { Asker, Petition, Request, State }
 import ./years { Year }
@@ -70,10 +70,11 @@ export query mine(user: User, db: State, now: Now) -> List<Followed> {
   })
 }
 
-// `corrections` is how often its date has been corrected.
+// `asked_by` is a guest's name or a correspondent's. `corrections` is how often its date has been
+// corrected.
 pub data Record {
   followed: Followed,
-  guest: Text,
+  asked_by: Text,
   correspondent_id: Text?,
   asked_on: Date,
   corrections: Int,
@@ -86,7 +87,7 @@ export query one(user: User, db: State, now: Now, id: Text) -> Record {
   request = access.request(db, user, id)
   Record {
     followed: followed(db, user, id, db.today(now)),
-    guest: name_of(db, user, request.asker),
+    asked_by: name_of(db, user, request.asker),
     correspondent_id: if request.asker is :correspondent(asker_id) { asker_id } else { none },
     asked_on: request.asked_on,
     corrections: if request.answer is :accepted(number) {
@@ -210,8 +211,8 @@ export mutation release(user: User, edit db: State, edit tx: Tx, seen: Seen<Aske
   seen.check_unchanged(asked)
   if access.request(db, user, id).answer is :accepted(number) and asked.status is :promised {
     changes = book.release(edit db, number, db.today(tx.now))
-    _ = letters.write_about_moves(db, edit tx, changes)
-    letters.write_about(db, edit tx, id)
+    _ = emails.write_about_moves(db, edit tx, changes)
+    emails.write_about(db, edit tx, id)
   } else {
     fail calls.invalid("There's no promise here to release.")
   }

@@ -6,9 +6,9 @@ import ./account
 import ./account_mail
 import ./answers
 import ./correspondents
+import ./emails
 import ./feasts
 import ./house_time
-import ./letters
 import ./limits
 import ./old_book
 import ./people
@@ -52,7 +52,7 @@ pub fn add(edit router: backend.Router) {
   backend.add_sign_out(edit router, database)
   router.background(() => account_mail.send_codes(database))
   router.background(() => account_mail.send_links(database))
-  router.background(() => letters.send_all())
+  router.background(() => emails.send_all())
   router.background(() => jobs.every(database, "open the new year", 24h, house_time.open_new_year))
 }
 

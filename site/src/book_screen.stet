@@ -25,7 +25,7 @@ view BookScreen() at "/book" in Shell {
   live columns = [
     data_table.column("entry.name", "Name", cell_class: "wrap"),
     data_table.column("entry.number", "Order"),
-    data_table.column("entry.guest", "Asked by"),
+    data_table.column("entry.asked_by", "Asked by"),
     data_table.column("entry.date", "Date", searchable: false, also_shows: ["date"]),
     data_table.column("entry.days", "Days"),
     data_table.column("entry.next", "Next read", searchable: false, also_shows: ["next"]),
@@ -36,7 +36,7 @@ view BookScreen() at "/book" in Shell {
   live rows = @entries.map(entry => as_row(entry, @hidden))
   live sought = date_search.dates_in(@query.search)
   live found = @rows.filter(row => {
-    date_search.are_shown(@sought, [row.date, row.next, row.entry.name, row.entry.guest])
+    date_search.are_shown(@sought, [row.date, row.next, row.entry.name, row.entry.asked_by])
   })
 
   live table = data_table.table(

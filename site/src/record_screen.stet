@@ -51,9 +51,9 @@ view Facts(record: Record) {
       <dt>"Asked by"</dt>
       <dd>
         if record.correspondent_id is some(id) {
-          <a href="/correspondents/{id}">{record.guest}</a>
+          <a href="/correspondents/{id}">{record.asked_by}</a>
         } else {
-          {record.guest}
+          {record.asked_by}
         }
         ", on {dates.long(record.asked_on)}"
       </dd>

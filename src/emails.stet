@@ -1,5 +1,5 @@
-// Emails a guest when their request is answered, its dates move, or its promise is released. A
-// letter leaves out the name, since mail may be read by others.
+// Emails a guest when their request is answered, its dates move, or its promise is released. An
+// email leaves out the name, since it may be read by others.
 import smtp
 import time { Date }
 import server/backend { Tx }
@@ -14,15 +14,16 @@ import ./years { Year }
 const settling_time = 15m
 
 // Each job holds a request's id, which is also its owner.
-data Letters {}
+data Emails {}
 
-Letters is jobs.Queue { name = "letters" }
+// Waiting jobs are saved under the queue's name, and would be left behind if that changed.
+Emails is jobs.Queue { name = "letters" }
 
 // Nobody is emailed about a correspondent's promise.
 pub fn write_about(db: State, edit tx: Tx, request_id: Str) {
   if db.requests.get(request_id)?.asker is some(:correspondent(_)) { return }
-  Letters {}.remove_for(edit tx, request_id)
-  Letters {}.add(edit tx, request_id, request_id)
+  Emails {}.remove_for(edit tx, request_id)
+  Emails {}.add(edit tx, request_id, request_id)
 }
 
 // Returns how many remembrances have moved.
@@ -44,14 +45,14 @@ fn is_move(db: State, change: Change) -> Bool {
 // Runs until the server stops. account_mail.stet logs what's wrong with the settings.
 pub fn send_all() {
   (mailer, site_url) = (mail_settings.mailer(), mail_settings.site_url()) catch _ { return }
-  Letters {}.run_calls(database, :one_peer, job => {
+  Emails {}.run_calls(database, :one_peer, job => {
     wait = job.added_at + settling_time - Clock.now()
     if wait > 0s { fail jobs.again_in(wait) }
     send(mailer, site_url, job.value)
   })
 }
 
-// The letter says how things stand now, and isn't sent if the request or its guest has gone.
+// The email says how things stand now, and isn't sent if the request or its guest has gone.
 fn send(mailer: Mailer, site_url: Href, id: Str) {
   db = database.state()
   request = db.requests.get(id) else return

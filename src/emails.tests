@@ -3,7 +3,7 @@ import server/scenarios { PeerResponse, TestClient, checkpoint, kill, set_peer, 
 import ./answers
 import ./feasts
 import ./helpers {
-  asks, bars, confirms, date, dates_of, guest_master, invited, joined, letters_to, mrs_hale,
+  asks, bars, confirms, date, dates_of, emails_to, guest_master, invited, joined, mrs_hale,
   promised, redates, seen, sets_limit, signed_in, skip_to, writes_in,
 }
 import ./histories { Few, History, act_out }
@@ -16,7 +16,7 @@ import ./requests
 const released =
   "Our promise is released, and the name that you gave us will no longer be read each year."
 
-test "an acceptance and the moves that follow it make one letter, without the name" with scenarios {
+test "an acceptance and the moves that follow it make one email, without the name" with scenarios {
   play(() => {
     (master, ann) = (guest_master(), joined("ann"))
     since = checkpoint()
@@ -27,9 +27,9 @@ test "an acceptance and the moves that follow it make one letter, without the na
     start([])
     wait(1h)
 
-    [letter] = letters_to("ann", since) else panic("there should be one letter")
-    expect letter.lines()[1..4] == ["- 5 May 2027", "- 4 May 2028", "- 4 May 2029"]
-    expect letter.contains("https://app.example/names/{id}") and not letter.contains("Edith")
+    [email] = emails_to("ann", since) else panic("there should be one email")
+    expect email.lines()[1..4] == ["- 5 May 2027", "- 4 May 2028", "- 4 May 2029"]
+    expect email.contains("https://app.example/names/{id}") and not email.contains("Edith")
   })
 }
 
@@ -43,12 +43,11 @@ test "only the guest whose dates move is told of a move, whatever moves them" wi
     since = checkpoint()
     _ = sets_limit(master, "2027-04-01", 1)
     wait(1h)
-    expect letters_to("ann", since).is_empty()
+    expect emails_to("ann", since).is_empty()
     ann.send(Server.requests.release(seen(ann, anns)))
     wait(1h)
-    expect letters_to("bo", since).map(it => Text(it.lines()[1]))
-      == ["- 5 May 2027", "- 4 May 2027"]
-    expect letters_to("ann", since).map(it => Text(it.lines()[0])) == [released]
+    expect emails_to("bo", since).map(it => Text(it.lines()[1])) == ["- 5 May 2027", "- 4 May 2027"]
+    expect emails_to("ann", since).map(it => Text(it.lines()[0])) == [released]
   })
 }
 
@@ -58,11 +57,11 @@ test "a guest is told that a request was declined" with scenarios {
     since = checkpoint()
     master.send(Server.answers.decline(seen(master, asks(ann, "Rex", 5, 4)), ""))
     wait(1h)
-    expect letters_to("ann", since).map(it => it.contains("couldn't accept")) == [true]
+    expect emails_to("ann", since).map(it => it.contains("couldn't accept")) == [true]
   })
 }
 
-test "a released promise gets a last letter, whoever releases it" with scenarios {
+test "a released promise gets a last email, whoever releases it" with scenarios {
   play(() => {
     (master, ann) = (guest_master(), joined("ann"))
     id = promised(master, ann, "Edith", 5, 4)
@@ -72,14 +71,14 @@ test "a released promise gets a last letter, whoever releases it" with scenarios
     releaser = if each(true, false) { master } else { ann }
     releaser.send(Server.requests.release(seen(releaser, id)))
     wait(14m)
-    expect letters_to("ann", since).is_empty()
+    expect emails_to("ann", since).is_empty()
     wait(46m)
-    expect letters_to("ann", since).size == 1
-    expect letters_to("ann", since)[0].lines() == [released, "", "https://app.example/names/{id}"]
+    expect emails_to("ann", since).size == 1
+    expect emails_to("ann", since)[0].lines() == [released, "", "https://app.example/names/{id}"]
   })
 }
 
-test "the letter about a release gives the days that have begun, unless they're over"
+test "the email about a release gives the days that have begun, unless they're over"
     with scenarios {
   play(() => {
     (master, ann) = (guest_master(), joined("ann"))
@@ -96,12 +95,12 @@ test "the letter about a release gives the days that have begun, unless they're 
       ""
     }
 
-    expect letters_to("ann", since).map(it => it.lines().join("\n"))
+    expect emails_to("ann", since).map(it => it.lines().join("\n"))
       == ["{released}\n\n{unfinished}https://app.example/names/{id}"]
   })
 }
 
-test "the letter about a release replaces one that's waiting, and a disabled guest gets neither"
+test "the email about a release replaces one that's waiting, and a disabled guest gets neither"
     with scenarios {
   play(() => {
     (master, (ann, anns_id)) = (guest_master(), invited("ann"))
@@ -111,15 +110,14 @@ test "the letter about a release replaces one that's waiting, and a disabled gue
     if is_disabled { master.send(Server.people.set_disabled(anns_id, true)) }
     master.send(Server.requests.release(seen(master, id)))
     wait(14m)
-    expect letters_to("ann", since).is_empty()
+    expect emails_to("ann", since).is_empty()
     wait(1h)
-    expect letters_to("ann", since).size == if is_disabled { 0 } else { 1 }
-    expect letters_to("ann", since).all(it => it.starts_with(released))
+    expect emails_to("ann", since).size == if is_disabled { 0 } else { 1 }
+    expect emails_to("ann", since).all(it => it.starts_with(released))
   })
 }
 
-test "a release has the last word, even if the letter before it is still on its way"
-    with scenarios {
+test "a release has the last word, even if the email before it is still on its way" with scenarios {
   play(() => {
     (master, ann) = (guest_master(), joined("ann"))
     id = promised(master, ann, "Edith", 5, 4)
@@ -131,11 +129,11 @@ test "a release has the last word, even if the letter before it is still on its 
     since = checkpoint()
     set_peer("smtp", :ok)
     wait(1h)
-    expect letters_to("ann", since).map(it => Text(it.lines()[0])) == [released]
+    expect emails_to("ann", since).map(it => Text(it.lines()[0])) == [released]
   })
 }
 
-test "whatever is done, the last letter about a promise gives only days on which it's kept" (
+test "whatever is done, the last email about a promise gives only days on which it's kept" (
   history: History,
 ) with scenarios {
   set_time_limit(3m)
@@ -150,8 +148,8 @@ test "whatever is done, the last letter about a promise gives only days on which
         continue
       }
 
-      letters = letters_to(guest.name, since)
-      last = letters.last_where(it => it.contains(made.id)) else panic("the guest never heard")
+      emails = emails_to(guest.name, since)
+      last = emails.last_where(it => it.contains(made.id)) else panic("the guest never heard")
       kept = dates_of(signed_in(guest.name), made.id).map(dates => "- {dates}")
       for line in last.lines() {
         if line.contains(" 20") { expect kept.has(line) }
@@ -163,8 +161,8 @@ test "whatever is done, the last letter about a promise gives only days on which
   })
 }
 
-fn days_given(letter: Str) -> List<Text> {
-  letter.lines().filter_map(line => line.strip_prefix("- ").map(days => Text(days)))
+fn days_given(email: Str) -> List<Text> {
+  email.lines().filter_map(line => line.strip_prefix("- ").map(days => Text(days)))
 }
 
 test "a lower limit emails each guest whom it moves once, and setting it again emails nobody"
@@ -180,8 +178,8 @@ test "a lower limit emails each guest whom it moves once, and setting it again e
     expect sets_limit(master, "2027-04-01", 1) == 6
     wait(1h)
     expect since.outgoing_calls("MAIL").size == 2
-    expect letters_to("ann", since).map(days_given) == [["5 May 2027", "5 May 2028", "5 May 2029"]]
-    expect letters_to("bo", since).map(days_given) == [["6 May 2027", "6 May 2028", "6 May 2029"]]
+    expect emails_to("ann", since).map(days_given) == [["5 May 2027", "5 May 2028", "5 May 2029"]]
+    expect emails_to("bo", since).map(days_given) == [["6 May 2027", "6 May 2028", "6 May 2029"]]
 
     expect sets_limit(master, "2027-04-01", 1) == 0
     wait(1h)
@@ -201,8 +199,8 @@ test "a guest is told of a year that the daily job adds off its date, and of no 
     since = checkpoint()
     _ = skip_to("2027-12-31")
     wait(date("2028-01-03").start_of_day() - Clock.now())
-    expect letters_to("bo", since).map(days_given) == [["4 May 2028", "4 May 2029", "5 May 2030"]]
-    expect letters_to("ann", since).is_empty()
+    expect emails_to("bo", since).map(days_given) == [["4 May 2028", "4 May 2029", "5 May 2030"]]
+    expect emails_to("ann", since).is_empty()
   })
 }
 
@@ -222,7 +220,7 @@ test "a feast that moves a year as it adds it counts that move, and the guest is
     (master, since) = (new_year_in_auckland(), checkpoint())
     expect bars(master, "2030-05-04") == 1
     wait(30h)
-    expect letters_to("ann", since).map(days_given) == [["4 May 2028", "4 May 2029", "5 May 2030"]]
+    expect emails_to("ann", since).map(days_given) == [["4 May 2028", "4 May 2029", "5 May 2030"]]
   })
 }
 
@@ -240,7 +238,7 @@ test "a correction that leaves the days alone is emailed only if it adds a year 
     (master, since) = (new_year_in_auckland(), checkpoint())
     redates(master, edith, 5, 5)
     wait(30h)
-    expect letters_to("ann", since).map(days_given)
+    expect emails_to("ann", since).map(days_given)
       == if rexs_day == 5 { [["5 May 2028", "5 May 2029", "6 May 2030"]] } else { [] }
   })
 }
@@ -315,7 +313,7 @@ test "whatever adds a year, a guest hears exactly if it's off its date or anothe
 
       coming = dates_of(master, id)[1..].list()
       is_told = moves > 0 or followed.asked.status is :released
-      expect letters_to("ann", since).filter(it => it.contains(id)).map(days_given)
+      expect emails_to("ann", since).filter(it => it.contains(id)).map(days_given)
         == if is_told { [coming] } else { [] }
       all_moves += moves
     }
