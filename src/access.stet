@@ -8,12 +8,11 @@ import ../share/wording { Intention, Wording }
 import ./roles { Role }
 import ./state { Asker, Petition, Request, State }
 
-// The ids of the user's own requests, oldest first.
-pub fn own_request_ids(db: State, user: User) -> List<Text> {
-  db.requests.all_with_key(it => it.guest, user.id).keys()
-}
+// Gives the oldest first. Only a guest master is given anyone else's.
+pub fn request_ids_of(db: State, user: User, asker: Asker) -> List<Text> {
+  claim result.is_empty() or asker == :guest(user.id) or user.role >= Role.guest_master.rank()
 
-pub fn request_ids_of(db: State, _staff: Staff, asker: Asker) -> List<Text> {
+  if asker != :guest(user.id) and not is_guest_master(user) { return [] }
   match asker {
     :guest(user_id) => db.requests.all_with_key(it => it.guest, user_id).keys()
     :correspondent(id) => db.requests.all_with_key(it => it.correspondent, id).keys()
@@ -42,6 +41,10 @@ pub fn request(db: State, user: User, id: Str) -> Request {
   saved = db.requests.get(id) else fail not_found()
   if saved.asker != :guest(user.id) and not is_guest_master(user) { fail not_found() }
   saved
+}
+
+pub fn is_another_accounts(user: User, saved: Request) -> Bool {
+  saved.asker is :guest(user_id) and user_id != user.id
 }
 
 // The words that were accepted are read aloud, so a guest can't swap them afterward.

@@ -12,8 +12,9 @@ import ./answers
 import ./book
 import ./emails
 import ./names
+import ./repeats
 import ./requests { Followed }
-import ./state { AddressCard, Petition, Request, State, the_house }
+import ./state { AddressCard, Asker, Petition, Request, State, the_house }
 import ./years { Year }
 
 // One who's picked from the list goes by their id, since their address may have been corrected
@@ -43,7 +44,8 @@ export mutation write_in(
   }
 
   requests.check_can_be_read(wording)
-  check_not_repeated(db, user, id, wording, anniversary)
+  asker = Asker.correspondent(id)
+  repeats.check_new(asker, requests.all_of(db, user, asker), wording, anniversary)
   number = add_promise(edit db, edit tx, id, wording, anniversary, days, today)
   changes = book.rewrite_if_room(edit db, today)
   _ = emails.write_about_moves(db, edit tx, changes)
@@ -103,34 +105,6 @@ pub fn promises_of(db: State, id: Str) -> List<(Int, Text)> {
   })
 
   found.sorted_by(it => it.0)
-}
-
-// A correspondent can't have two promises with the same one of these, unless one is released.
-pub type RepeatKey = (Text, Anniversary)
-
-pub fn repeat_key(wording: Wording, anniversary: Anniversary) -> RepeatKey {
-  (names.key(wording.name), anniversary)
-}
-
-pub fn kept_names(db: State, user: User, id: Str) -> Set<RepeatKey> {
-  asked = promises_of(db, id).map(((_, request_id)) => requests.shown(db, user, request_id))
-  Set.of(
-    asked.filter(it => it.status is :promised).map(it => repeat_key(it.wording, it.anniversary))
-  )
-}
-
-pub const repeats_the_book = "This correspondent already has that name on that date."
-
-pub fn check_not_repeated(
-  db: State,
-  user: User,
-  id: Str,
-  wording: Wording,
-  anniversary: Anniversary,
-) {
-  if kept_names(db, user, id).has(repeat_key(wording, anniversary)) {
-    fail calls.invalid(repeats_the_book, field: "name")
-  }
 }
 
 pub data Listed { key id: Text, name: Text, address: Text, promises: Int }

@@ -48,7 +48,8 @@ test "repeats are judged for each correspondent, however they're typed" with sce
     master = guest_master()
     walter = writes_in(master, mrs_hale, "Walter", 5, 4)
     for who in [mrs_hale, Correspondent { name: "mrs  hale", address: "2 mill lane" }] {
-      expect writes_in(master, who, "walter", 5, 4) fails e and e.message == repeats_the_book
+      expect writes_in(master, who, "walter", 5, 4) fails e
+        and e.message == repeats.correspondent_refusal
     }
 
     _ = writes_in(master, Correspondent { ..mrs_hale, address: "9 High Street" }, "walter", 5, 4)
@@ -71,7 +72,7 @@ test "a correction can't give a correspondent the same name twice" with scenario
     _ = writes_in(master, mrs_hale, "Walter", 5, 4)
     (hers, his) =
       (writes_in(master, mrs_hale, "Joan", 5, 4), writes_in(master, mr_okoro, "Ada", 5, 4))
-    expect renames(master, hers, "walter") fails e and e.message == repeats_the_book
+    expect renames(master, hers, "walter") fails e and e.message == repeats.correspondent_refusal
     renames(master, hers, "JOAN")
     renames(master, his, "Walter")
   })
@@ -130,7 +131,7 @@ test "the guest master writes in for a new correspondent, and then picks her"
     office.click(css("[role=option]", text: "Mrs Hale 2 Mill Lane"))
     fill_in(office, "walter", "4", "May", "1")
     office.click("Write it in")
-    expect office.has_text(css("form"), repeats_the_book)
+    expect office.has_text(css("form"), repeats.correspondent_refusal)
     office.type("Name to be read", "Joan")
     office.click("Write it in")
     expect office.texts(css("tbody td")).chunks(7).map(cells => cells[..3].join("|"))
@@ -185,7 +186,8 @@ test "a correspondent who moves keeps her promises, and frees her old address" w
     (id, moved) =
       (correspondent_id(master, mrs_hale), Correspondent { ..mrs_hale, address: "9 High Street" })
     _ = master.send(Server.correspondents.correct(id, Edit.of(mrs_hale, moved)))
-    expect writes_in(master, moved, "Walter", 5, 4) fails e and e.message == repeats_the_book
+    expect writes_in(master, moved, "Walter", 5, 4) fails e
+      and e.message == repeats.correspondent_refusal
     _ = writes_in(master, mrs_hale, "Walter", 5, 4)
     expect all_correspondents(master) == ["Mrs Hale|9 High Street|1", "Mrs Hale|2 Mill Lane|1"]
 

@@ -6,10 +6,12 @@ import server/backend { Now, Staff, Tx, User }
 import server/private_rows { Private }
 import ../share/dates { Span }
 import ./book
-import ./correspondents { RepeatKey }
+import ./correspondents
 import ./emails
 import ./names { Identity }
 import ./pasted_lines { Fault, Line, Paste }
+import ./repeats
+import ./requests
 import ./state { Petition, Promise, State, the_house }
 
 // A line, and where its first remembrance would go.
@@ -115,7 +117,7 @@ fn refusal(fault: Fault) -> calls.CallError {
 }
 
 fn try_out(db: State, user: User, paste: Paste, today: Date) -> Preview {
-  faults = paste.faults + repeats(db, user, paste.lines)
+  faults = paste.faults + repeated_lines(db, user, paste.lines)
   if faults.is_empty() {
     place(db, paste.lines, today)
   } else {
@@ -123,18 +125,17 @@ fn try_out(db: State, user: User, paste: Paste, today: Date) -> Preview {
   }
 }
 
-fn repeats(db: State, user: User, lines: [Line]) -> List<Fault> {
-  var in_book = Map<Identity, Set<RepeatKey>>(), earlier = Map<(Identity, RepeatKey), Int>()
+fn repeated_lines(db: State, user: User, lines: [Line]) -> List<Fault> {
+  var in_book = Map<Identity, Set<repeats.Key>>(), earlier = Map<(Identity, repeats.Key), Int>()
   var faults = List<Fault>()
   for line in lines {
-    (who, key) =
-      (names.identity(line.who), correspondents.repeat_key(line.wording, line.anniversary))
+    (who, key) = (names.identity(line.who), repeats.key(line.wording, line.anniversary))
     if not in_book.has(who) and correspondents.find(db, line.who) is some(id) {
-      in_book[who] = correspondents.kept_names(db, user, id)
+      in_book[who] = repeats.taken(requests.all_of(db, user, :correspondent(id)))
     }
 
     if in_book.get(who) is some(kept) and kept.has(key) {
-      faults.push(Fault { line: line.number, reason: correspondents.repeats_the_book })
+      faults.push(Fault { line: line.number, reason: repeats.correspondent_refusal })
     } else if earlier.get((who, key)) is some(first) {
       faults.push(Fault { line: line.number, reason: "This repeats line {first}." })
     } else {

@@ -41,7 +41,7 @@ test "a paste is previewed, saved in its order, and then repeats the book" with 
     expect in_book(master) == ["Walter for Mrs Hale", "Ada for Mr Okoro", "Joan for Mrs Hale"]
     expect all_correspondents(master) == ["Mrs Hale|2 Mill Lane|2", "Mr Okoro||1"]
     expect previews(master, four_lines)
-      == [1, 2, 4].map(line => "{line}: {correspondents.repeats_the_book}")
+      == [1, 2, 4].map(line => "{line}: {repeats.correspondent_refusal}")
   })
 }
 

@@ -33,6 +33,8 @@ fn swapped(db: State, user: User, swap: Swap) -> State {
   other
 }
 
+fn own_requests(db: State, user: User) -> List<Asked> { requests.all_of(db, user, :guest(user.id)) }
+
 type Outcome<T, E> = replied(T) | refused(E)
 
 fn outcome<T, E>(call: fn() -> T fails E) -> Outcome<T, E> {
@@ -88,7 +90,7 @@ pub fn ask_hides_words(
   claim result
 
   other = swapped(db, user, swap)
-  (earlier, other_earlier) = (requests.asked_by(db, user), requests.asked_by(other, user))
+  (earlier, other_earlier) = (own_requests(db, user), own_requests(other, user))
   prove identical(earlier, other_earlier)
 
   first = outcome_of_change(db, draft => {
@@ -112,7 +114,7 @@ pub fn correct_hides_words(
   claim result
 
   other = swapped(db, user, swap)
-  (earlier, other_earlier) = (requests.asked_by(db, user), requests.asked_by(other, user))
+  (earlier, other_earlier) = (own_requests(db, user), own_requests(other, user))
   prove identical(earlier, other_earlier)
 
   first = outcome_of_change(db, draft => requests.correct(user, edit draft, id, change))

@@ -5,7 +5,7 @@ import ../share/anniversary { Anniversary }
 import ./access
 import ./book
 import ./emails
-import ./requests
+import ./repeats
 import ./state { Remembrance, Request, State }
 
 // `corrections_seen` is how often the date had been corrected when the form was opened. The date
@@ -18,7 +18,8 @@ export mutation correct(
   corrections_seen: Int,
   anniversary: Anniversary,
 ) {
-  request = access.request(db, User.of_staff(staff), id)
+  user = User.of_staff(staff)
+  request = access.request(db, user, id)
   :accepted(number) = request.answer
     else fail calls.invalid("That request hasn't been accepted, so its date can't be corrected.")
   promise = db.promise(number)
@@ -33,7 +34,7 @@ export mutation correct(
   }
 
   if anniversary == promise.anniversary { return }
-  check_not_repeated(db, staff, id, request, anniversary)
+  repeats.check_redated(db, user, request.asker, access.petition(db, user, id).wording, anniversary)
 
   last_written = db.written_through
   old_days = days_through(db, number, last_written)
@@ -48,20 +49,4 @@ export mutation correct(
 
 fn days_through(db: State, number: Int, year: Int) -> List<Remembrance> {
   db.remembrances.all().under(number).through((number, year)).values()
-}
-
-fn check_not_repeated(
-  db: State,
-  staff: Staff,
-  id: Str,
-  request: Request,
-  anniversary: Anniversary,
-) {
-  user = User.of_staff(staff)
-  theirs = access.request_ids_of(db, staff, request.asker).map(it => requests.shown(db, user, it))
-  if requests.is_repeat(theirs, access.petition(db, user, id).wording, anniversary) {
-    fail calls.invalid(
-      "{requests.name_of(db, user, request.asker)} already has that name on that date, waiting or promised."
-    )
-  }
 }

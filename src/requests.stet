@@ -8,9 +8,9 @@ import ../share/wording { Wording }
 import ./access
 import ./account
 import ./book
-import ./correspondents
 import ./emails
 import ./names
+import ./repeats
 import ./state { Asker, Petition, Request, State }
 import ./years { Year }
 
@@ -52,6 +52,13 @@ fn status(db: State, request: Request) -> Status {
   }
 }
 
+// All of one guest's or correspondent's requests, whatever has become of them.
+pub fn all_of(db: State, user: User, asker: Asker) -> List<Asked> {
+  access.request_ids_of(db, user, asker).map(id => {
+    shown(db, user, id) catch _ { panic("whoever may list a request can open it") }
+  })
+}
+
 pub fn followed(db: State, user: User, id: Str, today: Date) -> Followed {
   Followed {
     asked: shown(db, user, id),
@@ -65,7 +72,7 @@ pub fn followed(db: State, user: User, id: Str, today: Date) -> Followed {
 
 export query mine(user: User, db: State, now: Now) -> List<Followed> {
   today = db.today(now)
-  access.own_request_ids(db, user).map(id => {
+  access.request_ids_of(db, user, :guest(user.id)).map(id => {
     followed(db, user, id, today) catch _ { panic("a guest can open their own request") }
   })
 }
@@ -118,7 +125,9 @@ export mutation ask(
   days: Days,
 ) -> Text {
   check_can_be_read(wording)
-  check_may_ask(asked_by(db, user), wording, anniversary)
+  earlier = all_of(db, user, :guest(user.id))
+  check_few_waiting(earlier)
+  repeats.check_new(:guest(user.id), earlier, wording, anniversary)
   id = tx.new_id()
   db.requests.insert(id, Request {
     asker: :guest(user.id),
@@ -131,12 +140,6 @@ export mutation ask(
   id
 }
 
-pub fn asked_by(db: State, user: User) -> List<Asked> {
-  access.own_request_ids(db, user).map(id => {
-    shown(db, user, id) catch _ { panic("a guest can open their own request") }
-  })
-}
-
 // This isn't a `where` on the name's type, since a saved request that fails it still has to open.
 pub fn check_can_be_read(wording: Wording) {
   if not names.has_letter_or_digit(wording.name) {
@@ -144,55 +147,22 @@ pub fn check_can_be_read(wording: Wording) {
   }
 }
 
-fn check_may_ask(earlier: [Asked], wording: Wording, anniversary: Anniversary) {
+fn check_few_waiting(earlier: [Asked]) {
   if earlier.count(it => it.status is :waiting) >= max_waiting {
     fail calls.invalid(
       "You have {max_waiting} requests waiting. Please let those be answered first."
     )
   }
-
-  check_not_repeated(earlier, wording, anniversary)
-}
-
-fn check_not_repeated(others: [Asked], wording: Wording, anniversary: Anniversary) {
-  if is_repeat(others, wording, anniversary) {
-    fail calls.invalid("You've already asked for that name on that date.", field: "name")
-  }
-}
-
-pub fn is_repeat(others: [Asked], wording: Wording, anniversary: Anniversary) -> Bool {
-  others.any(other => {
-    is_same = other.anniversary == anniversary and names.are_same(other.wording.name, wording.name)
-    is_same and other.status is :waiting | :promised
-  })
 }
 
 export mutation correct(user: User, edit db: State, id: Text, change: Edit<Wording>) -> Wording {
-  own = asked_by(db, user)
   request = access.request_to_correct(db, user, id)
   saved = access.petition(db, user, id)
   wording = change.over(saved.wording)
   check_can_be_read(wording)
-  check_may_rename(own, id, wording)
-  if request.asker is :correspondent(asker_id)
-      and not names.are_same(saved.wording.name, wording.name) {
-    correspondents.check_not_repeated(db, user, asker_id, wording, request.anniversary)
-  }
-
+  repeats.check_renamed(db, user, request, saved.wording, wording)
   db.petitions.put(id, Private(request.asker.owner(), Petition { ..saved, wording }))
   wording
-}
-
-// Otherwise a guest could ask for a name twice, by correcting another request to it.
-fn check_may_rename(own: [Asked], id: Str, wording: Wording) {
-  // This never stops a guest master from correcting someone else's.
-  claim if fails {
-    any other in own { other.id == id }
-  }
-
-  renamed = own.first_where(it => it.id == id) else return
-  if names.are_same(renamed.wording.name, wording.name) { return }
-  check_not_repeated(own, wording, renamed.anniversary)
 }
 
 // Erases a request that's waiting, or was declined.

@@ -352,14 +352,3 @@ fn refusal_of(call: fn() fails calls.CallError) -> Text {
   call() catch refusal { return refusal.message }
   ""
 }
-
-test "a repeat that's saved already can still be corrected, but not into another repeat" {
-  anniversary = Anniversary { month: 5, day: 3 }
-  own = ["Edith Marsh", "Edith  Marsh", "\u{3164}"].map(name => {
-    wording = Wording { name, intention: :departed }
-    Asked { id: name, wording, anniversary, days: 1, status: :waiting }
-  })
-
-  expect check_may_rename(own, own[1].id, Wording { ..own[1].wording, note: "My aunt" }) succeeds
-  expect check_may_rename(own, own[2].id, own[1].wording) fails _
-}
