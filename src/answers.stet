@@ -8,6 +8,7 @@ import ./access
 import ./book
 import ./emails
 import ./requests { Asked }
+import ./room { Room }
 import ./state { Petition, Promise, Request, State }
 import ./years { Year }
 
@@ -20,7 +21,7 @@ pub data Waiting { proposal: Proposal, guest: Text, asked_on: Date, first: Year 
 
 // Gives the oldest first.
 export query waiting(staff: Staff, db: State, now: Now) -> List<Waiting> {
-  (today, room) = (db.today(now), book.Room(db, db.today(now)))
+  (today, room) = (db.today(now), Room(db, db.today(now)))
   access.waiting_requests(db, staff).map(((id, request)) => {
     promise = promise_for(id, request, today)
     year = promise.first_year

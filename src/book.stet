@@ -3,11 +3,11 @@
 part book_spec
 part book_lemmas
 
-import calls
 import time { Date }
 import ../share/anniversary { Anniversary }
 import ../share/dates
-import ./placing { Calendar, Limit, Run, Tally }
+import ./placing { Calendar, Limit, Run }
+import ./refusals
 import ./state { Promise, Remembrance, RemembranceKey, State }
 
 // With two whole years ahead, each promise has met a New Year's overflow by the time it's accepted.
@@ -94,10 +94,9 @@ pub fn rewrite_if_room(edit db: State, today: Date) -> List<Change> {
     invariant every earlier in changes[..at] { not is_put_off_too_long(old db, db, earlier.key) }
 
     (number, year) = change.key
-    promise = db.promise(number)
     is_put_off = change.was.map(was => was.first_day < change.now.first_day) else true
-    if is_put_off and is_overdue(promise, year, change.now) {
-      fail calls.invalid(why_no_room(db, promise, year, today))
+    if is_put_off {
+      refusals.check_has_room(db, db.promise(number), year, change.now, today)
     }
   }
 
@@ -126,67 +125,13 @@ pub fn overdue(db: State, today: Date) -> List<RemembranceKey> {
 }
 
 // It won't be over before its date comes round again.
-fn is_overdue(promise: Promise, year: Int, placed: Remembrance) -> Bool {
+pub fn is_overdue(promise: Promise, year: Int, placed: Remembrance) -> Bool {
   placed.last_day() >= promise.due_in(year + 1)
-}
-
-// If it wouldn't fit even with the book to itself, the feasts are the cause.
-fn why_no_room(db: State, promise: Promise, year: Int, today: Date) -> Text {
-  due = dates.long(promise.due_in(year))
-  alone = placing.first_with_room(calendar(db), Tally([]), wanted_run(promise, year, today))
-  if not is_overdue(promise, year, as_remembrance(alone)) {
-    return "The book is too full for that. A remembrance due on {due} wouldn't be over within a year. Allow more names in a day first."
-  }
-
-  needed = if promise.days == 1 { "day" } else { "{promise.days} days in a row" }
-  "The feasts would leave no {needed} within a year for a remembrance due on {due}, whatever the limit. Leave a longer gap between feasts, or decline or release it."
-}
-
-// Refuses a day whose feast or limit can't be changed.
-pub fn check_open(day: Date, today: Date) {
-  if day <= today {
-    fail calls.invalid(
-      "The list for {dates.long(day)} is closed. Only days after today can change."
-    )
-  }
-
-  if day.year > last_open_year(today) {
-    fail calls.invalid("The book only reaches to the end of {last_open_year(today)}.")
-  }
 }
 
 // How many of a day's names can't be moved off it, since their days have begun.
 pub fn under_way_on(db: State, day: Date, today: Date) -> Int {
   db.remembrances.all_with_key(it => it.day, day).values().count(placed => placed.has_begun(today))
-}
-
-// The room that's left for a promise at the end of the book.
-pub type Room { calendar: Calendar, tally: Tally }
-
-pub fn Room.new(db: State, today: Date) -> Room {
-  unfinished = db.remembrances.all().values().filter(placed => placed.last_day() > today)
-  Room { calendar: calendar(db), tally: Tally(unfinished.map(as_run)) }
-}
-
-pub fn Room.first_days(self, promise: Promise, today: Date) -> Remembrance {
-  wanted = wanted_run(promise, promise.first_year, today)
-  as_remembrance(placing.first_with_room(@calendar, @tally, wanted))
-}
-
-// Takes the room for each year of a new promise, and returns its first remembrance. It refuses one
-// that `rewrite_if_room` would.
-pub fn Room.reserve(edit self, db: State, promise: Promise, today: Date) -> Remembrance {
-  first = @first_days(promise, today)
-  for year in promise.first_year..=db.written_through {
-    run = placing.first_with_room(@calendar, @tally, wanted_run(promise, year, today))
-    if is_overdue(promise, year, as_remembrance(run)) {
-      fail calls.invalid(why_no_room(db, promise, year, today))
-    }
-
-    @tally.add(run)
-  }
-
-  first
 }
 
 // `wanted[i]` is where the remembrance `keys[i]` would be if it had room.
@@ -252,14 +197,14 @@ fn under_way(db: State, today: Date) -> List<Run> {
 }
 
 // A remembrance whose date passed while it waited for room can't go back to it.
-fn wanted_run(promise: Promise, year: Int, today: Date) -> Run {
+pub fn wanted_run(promise: Promise, year: Int, today: Date) -> Run {
   claim is_wanted(promise, year, today, result)
 
   due = promise.due_in(year)
   Run { start: max(due.day_number(), dates.later(today, 1).day_number()), days: promise.days }
 }
 
-fn calendar(db: State) -> Calendar {
+pub fn calendar(db: State) -> Calendar {
   claim result.is_in_order()
   claim every day: Int { result.capacity(day) == room_on(db, day) }
 
@@ -271,11 +216,11 @@ fn calendar(db: State) -> Calendar {
   Calendar { feasts, limits, usual_limit: state.usual_limit }
 }
 
-fn as_run(remembrance: Remembrance) -> Run {
+pub fn as_run(remembrance: Remembrance) -> Run {
   Run { start: remembrance.first_day.day_number(), days: remembrance.days }
 }
 
-fn as_remembrance(run: Run) -> Remembrance {
+pub fn as_remembrance(run: Run) -> Remembrance {
   Remembrance { first_day: Date.from_day_number(run.start), days: run.days }
 }
 
@@ -335,7 +280,7 @@ pub fn correct_date(
 
   from_year = last_begun.map(year => year + 1) else promise.first_year
   promise.redate(anniversary, from_year, today)
-  check_in_time(promise, from_year, today)
+  refusals.check_in_time(promise, from_year, today)
   db.promises.put(number, promise)
   changes = rewrite_if_room(edit db, today)
   proof if is_settled(old db, today) {
@@ -343,15 +288,6 @@ pub fn correct_date(
   }
 
   changes
-}
-
-// `rewrite_if_room` would refuse this too, but would blame the feasts.
-fn check_in_time(promise: Promise, year: Int, today: Date) {
-  if is_overdue(promise, year, as_remembrance(wanted_run(promise, year, today))) {
-    fail calls.invalid(
-      "The remembrance for {year} hasn't begun, and couldn't be over before {dates.long(promise.due_in(year + 1))}. Correct the date once it has begun."
-    )
-  }
 }
 
 // Returns the last of the promise's years that has begun.

@@ -1,6 +1,7 @@
 import ../share/anniversary { Anniversary, Days }
 import ./book_helpers { corrects, narrow_book, promise }
 import ./helpers { date }
+import ./room { Room }
 
 fn first_days(db: State, number: Int) -> Text {
   db.remembrances.all().under(number).map(row => "{row.value().first_day}").join(" ")

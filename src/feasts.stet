@@ -7,6 +7,7 @@ import ../share/dates
 import ./book
 import ./church_year { Feast }
 import ./emails
+import ./refusals
 import ./state { State }
 
 // `suggested` has the feasts that could still be added with a tick.
@@ -74,7 +75,7 @@ export mutation add(_: Staff, edit db: State, edit tx: Tx, feasts: List<Feast>) 
 }
 
 fn check_may_bar(db: State, date: Date, today: Date) {
-  book.check_open(date, today)
+  refusals.check_open(date, today)
   if db.feasts.get(date) is some(name) {
     fail calls.invalid("{dates.long(date)} is already a feast: {name}.")
   }
@@ -91,7 +92,7 @@ export mutation remove(_: Staff, edit db: State, edit tx: Tx, seen: Seen<Feast>)
   (date, today) = (seen.value.date, db.today(tx.now))
   name = db.feasts.get(date) else return 0
   seen.check_unchanged(Feast { date, name })
-  book.check_open(date, today)
+  refusals.check_open(date, today)
   db.feasts.remove(date)
   changes = book.rewrite(edit db, today)
   emails.write_about_moves(db, edit tx, changes)

@@ -6,6 +6,7 @@ import ../share/anniversary { longest_run }
 import ../share/dates
 import ./book
 import ./emails
+import ./refusals
 import ./state { NamesPerDay, State }
 
 pub data Limit { key since: Date, names: NamesPerDay }
@@ -21,7 +22,7 @@ export query list(_: Staff, db: State, now: Now) -> Limits {
 
 export mutation set(_: Staff, edit db: State, edit tx: Tx, limit: Limit) -> Int {
   today = db.today(tx.now)
-  book.check_open(limit.since, today)
+  refusals.check_open(limit.since, today)
   db.limits.put(limit.since, limit.names)
   rewrite(edit db, edit tx, today)
 }
@@ -30,7 +31,7 @@ export mutation cancel(_: Staff, edit db: State, edit tx: Tx, seen: Seen<Limit>)
   (since, today) = (seen.value.since, db.today(tx.now))
   names = db.limits.get(since) else return 0
   seen.check_unchanged(Limit { since, names })
-  book.check_open(since, today)
+  refusals.check_open(since, today)
   db.limits.remove(since)
   rewrite(edit db, edit tx, today)
 }

@@ -12,6 +12,7 @@ import ./names { Identity }
 import ./pasted_lines { Fault, Line, Paste }
 import ./repeats
 import ./requests
+import ./room { Room }
 import ./state { Petition, Promise, State, the_house }
 
 // A line, and where its first remembrance would go.
@@ -159,7 +160,7 @@ fn place(db: State, lines: [Line], today: Date) -> Preview {
     return :too_full(Fault { line: lines[0].number, reason: refused.message })
   }
 
-  var room = book.Room(draft, today), placed = List<Placed>()
+  var room = Room(draft, today), placed = List<Placed>()
   for Line { number, who, wording, anniversary, days } in lines {
     promise = Promise {
       request_id: "",
