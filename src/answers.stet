@@ -7,9 +7,10 @@ import ../share/wording { Note }
 import ./access
 import ./book
 import ./emails
+import ./new_promise
 import ./requests { Asked }
 import ./room { Room }
-import ./state { Petition, Promise, Request, State }
+import ./state { Petition, Request, State }
 import ./years { Year }
 
 // What the guest master decides on. If its date passes while the screen is open, `first_year`
@@ -23,7 +24,7 @@ pub data Waiting { proposal: Proposal, guest: Text, asked_on: Date, first: Year 
 export query waiting(staff: Staff, db: State, now: Now) -> List<Waiting> {
   (today, room) = (db.today(now), Room(db, db.today(now)))
   access.waiting_requests(db, staff).map(((id, request)) => {
-    promise = promise_for(id, request, today)
+    promise = new_promise.draft(request.anniversary, request.days, today)
     year = promise.first_year
     Waiting {
       proposal: proposal(db, staff, id, today),
@@ -40,7 +41,7 @@ export mutation accept(staff: Staff, edit db: State, edit tx: Tx, seen: Seen<Pro
   request = access.request_to_answer(db, staff, id)
   seen.check_unchanged(proposal(db, staff, id, today))
 
-  number = book.add_promise(edit db, promise_for(id, request, today))
+  number = new_promise.add(edit db, id, request.anniversary, request.days, today)
   db.requests.put(id, Request { ..request, answer: :accepted(number) })
   changes = book.rewrite_if_room(edit db, today)
   _ = emails.write_about_moves(db, edit tx, changes)
@@ -61,11 +62,5 @@ export mutation decline(staff: Staff, edit db: State, edit tx: Tx, seen: Seen<As
 
 fn proposal(db: State, staff: Staff, id: Str, today: Date) -> Proposal {
   asked = requests.shown(db, User.of_staff(staff), id)
-  Proposal { first_year: asked.anniversary.next_after(today).year, asked }
-}
-
-pub fn promise_for(request_id: Str, request: Request, today: Date) -> Promise {
-  Request { anniversary, days, .. } = request
-  first_year = anniversary.next_after(today).year
-  Promise { request_id, anniversary, days, first_year, accepted_on: today }
+  Proposal { first_year: new_promise.first_year(asked.anniversary, today), asked }
 }

@@ -6,6 +6,7 @@ part book_lemmas
 import time { Date }
 import ../share/anniversary { Anniversary }
 import ../share/dates
+import ./new_promise
 import ./placing { Calendar, Limit, Run }
 import ./refusals
 import ./state { Promise, Remembrance, RemembranceKey, State }
@@ -224,13 +225,6 @@ pub fn as_remembrance(run: Run) -> Remembrance {
   Remembrance { first_day: Date.from_day_number(run.start), days: run.days }
 }
 
-// Puts a promise at the end of the book, and returns its number.
-pub fn add_promise(edit db: State, take promise: Promise) -> Int {
-  number = db.promises.size() + 1
-  db.promises.insert(number, promise)
-  number
-}
-
 // Ends a promise. What has begun is finished, and stays in the book.
 pub fn release(edit db: State, number: Int, today: Date) -> List<Change> {
   // The promise ends with a year that had begun, or has no years left at all.
@@ -275,7 +269,7 @@ pub fn correct_date(
   var promise = db.promise(number)
   last_begun = remove_coming_years(edit db, number, today)
   if last_begun is none {
-    promise.first_year = anniversary.next_after(db.accepted_on(promise)).year
+    promise.first_year = new_promise.first_year(anniversary, db.accepted_on(promise))
   }
 
   from_year = last_begun.map(year => year + 1) else promise.first_year

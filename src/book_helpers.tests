@@ -6,6 +6,7 @@ import ../share/dates
 import ./book
 import ./helpers { date }
 import ./house_time
+import ./new_promise
 import ./state { NamesPerDay, Promise, State }
 
 // A book in which one name is read each day.
@@ -17,20 +18,16 @@ pub fn narrow_book() -> State {
 
 // Accepts a promise on `today`, however full that leaves the book, and returns its number.
 pub fn promise(edit db: State, today: Str, month: Int, day: Int, days: Int = 1) -> Int {
-  number = add_promise(edit db, Anniversary { month, day }, days, date(today))
+  number = new_promise.add(edit db, "", Anniversary { month, day }, days, date(today))
   _ = book.rewrite(edit db, date(today))
   number
 }
 
-fn add_promise(edit db: State, anniversary: Anniversary, days: Days, today: Date) -> Int {
-  first_year = anniversary.next_after(today).year
-  book.add_promise(edit db, Promise {
-    request_id: "",
-    anniversary,
-    days,
-    first_year,
-    accepted_on: today,
-  })
+// Puts a row at the end of the book, whatever is in it, and returns its number.
+pub fn append(edit db: State, take row: Promise) -> Int {
+  number = db.promises.size() + 1
+  db.promises.insert(number, row)
+  number
 }
 
 pub fn corrects(edit db: State, today: Str, number: Int, month: Int, day: Int) {
@@ -59,7 +56,7 @@ pub fn apply(edit db: State, deed: Deed, today: Date) {
   before = copy db
   match deed {
     :accept(anniversary, days) => {
-      _ = add_promise(edit db, anniversary, days, today)
+      _ = new_promise.add(edit db, "", anniversary, days, today)
       _ = book.rewrite_if_room(edit db, today)
     }
     :release(number) => if is_kept(db, number) { _ = book.release(edit db, number, today) }

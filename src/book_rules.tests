@@ -1,7 +1,9 @@
 // These break each rule on purpose, and then check that book.stet never does.
 import ../share/anniversary { Anniversary, Days, longest_run }
 import ./book
-import ./book_helpers { Deed, anniversary_of, apply, corrects, is_kept, narrow_book, promise }
+import ./book_helpers {
+  Deed, anniversary_of, append, apply, corrects, is_kept, narrow_book, promise,
+}
 import ./helpers { date }
 import ./state { Correction }
 
@@ -83,13 +85,7 @@ test "a promise can't be removed or rewritten" {
 
 fn add(edit db: State, day: Int, first_year: Int, last_year: Int? = none) {
   anniversary = Anniversary { month: 3, day }
-  _ = book.add_promise(edit db, Promise {
-    request_id: "",
-    anniversary,
-    days: 1,
-    first_year,
-    last_year,
-  })
+  _ = append(edit db, Promise { request_id: "", anniversary, days: 1, first_year, last_year })
 
   _ = book.rewrite(edit db, date("2027-03-01"))
 }

@@ -8,10 +8,10 @@ import ../share/anniversary { Anniversary, Days }
 import ../share/correspondent { Correspondent }
 import ../share/wording { Wording }
 import ./access
-import ./answers
 import ./book
 import ./emails
 import ./names
+import ./new_promise
 import ./repeats
 import ./requests { Followed }
 import ./state { AddressCard, Asker, Petition, Request, State, the_house }
@@ -81,9 +81,15 @@ pub fn add_promise(
   today: Date,
 ) -> Int {
   id = tx.new_id()
-  request = Request { asker: :correspondent(correspondent_id), asked_on: today, anniversary, days }
-  number = book.add_promise(edit db, answers.promise_for(id, request, today))
-  db.requests.insert(id, Request { ..request, answer: :accepted(number) })
+  number = new_promise.add(edit db, id, anniversary, days, today)
+  db.requests.insert(id, Request {
+    asker: :correspondent(correspondent_id),
+    asked_on: today,
+    anniversary,
+    days,
+    answer: :accepted(number),
+  })
+
   db.petitions.insert(id, Private(the_house, Petition { wording }))
   number
 }

@@ -9,11 +9,12 @@ import ./book
 import ./correspondents
 import ./emails
 import ./names { Identity }
+import ./new_promise
 import ./pasted_lines { Fault, Line, Paste }
 import ./repeats
 import ./requests
 import ./room { Room }
-import ./state { Petition, Promise, State, the_house }
+import ./state { Petition, State, the_house }
 
 // A line, and where its first remembrance would go.
 pub data Placed { line: Int, asked_by: Text, name: Text, first: Span }
@@ -162,13 +163,7 @@ fn place(db: State, lines: [Line], today: Date) -> Preview {
 
   var room = Room(draft, today), placed = List<Placed>()
   for Line { number, who, wording, anniversary, days } in lines {
-    promise = Promise {
-      request_id: "",
-      anniversary,
-      days,
-      first_year: anniversary.next_after(today).year,
-    }
-
+    promise = new_promise.draft(anniversary, days, today)
     first = room.reserve(draft, promise, today) catch refused {
       return :too_full(Fault { line: number, reason: refused.message })
     }

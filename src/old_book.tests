@@ -5,7 +5,7 @@ import ../share/anniversary { Anniversary }
 import ../share/correspondent { Correspondent }
 import ../share/wording { Wording }
 import ./book
-import ./book_helpers { narrow_book, promise }
+import ./book_helpers { append, narrow_book, promise }
 import ./correspondents
 import ./helpers {
   all_correspondents, asks, confirms, date, dates_of, four_lines, guest_master, invited, joined,
@@ -14,6 +14,7 @@ import ./helpers {
 import ./main { play }
 import ./pasted_lines
 import ./register
+import ./state { Promise }
 import ./years
 
 // What the preview says of each line that it mentions.
@@ -327,7 +328,7 @@ fn one_by_one(take db: State, lines: [Line], today: Date) -> Preview {
   var placed = List<Placed>()
   for Line { number, who, wording, anniversary, days } in lines {
     first_year = anniversary.next_after(today).year
-    added = book.add_promise(edit db, Promise { request_id: "", anniversary, days, first_year })
+    added = append(edit db, Promise { request_id: "", anniversary, days, first_year })
     _ = book.rewrite_if_room(edit db, today) catch refusal {
       return :too_full(Fault { line: number, reason: refusal.message })
     }

@@ -1,5 +1,6 @@
 // These tests break each rule on purpose. The mutations never do, so nothing else would notice if a
 // rule were weakened or removed.
+import ./book_helpers { append }
 
 // Returns the name of the rule that this edit breaks, or "" if it's allowed. It starts from a State
 // in which Ann has one request.
@@ -74,7 +75,7 @@ fn accept(edit db: State, id: Str, days: Days = 1) {
     first_year: 1970,
   }
 
-  number = book.add_promise(edit db, promise)
+  number = append(edit db, promise)
   _ = db.requests.update(id, request => { request.answer = :accepted(number) })
   _ = book.rewrite(edit db, time.date(Moment.epoch()))
 }
