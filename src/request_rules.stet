@@ -1,10 +1,68 @@
-// The tests that `State.rules` makes of who has changed what, and the rules about how a request's
-// rows belong together.
-import server/saved_state { Checks }
+// The rules about who may change what, and about how a request's rows belong together. The store
+// checks them before it saves any change.
+import server/saved_state { Checks, Tx }
+import ./roles { Role }
 import ./state { Answer, Promise, Request, State }
 
+pub fn check_change(before: State, after: State, edit tx: Tx) {
+  (user_id, is_master) = (copy tx.user_id, tx.role >= Role.guest_master.rank())
+
+  kept_guests =
+    tx.keeps_rule("nobody can ask in someone else's name", asks_as(user_id, before, after))
+  proved require kept_guests
+
+  kept_requests = tx.keeps_rule(
+    "a guest can change only their own requests",
+    is_master or changes_own_requests(user_id, before, after),
+  )
+  proved require kept_requests
+
+  kept_correspondents = tx.keeps_rule(
+    "only a guest master changes correspondents, their requests or their letters",
+    is_master or leaves_correspondents(before, after),
+  )
+  proved require kept_correspondents
+
+  releases_own = is_master or changes_own_promises(user_id, before, after)
+  tx.guard_rule("a guest can release only their own promises", releases_own)
+
+  // This never runs. That rule can only be proved of a State whose answers are linked, so this also
+  // proves that they stay linked. The `if` leaves out the tests that break a rule on purpose.
+  if not tx.skips_proof {
+    proved require if are_answers_linked(before) { releases_own }
+    proved require if are_answers_linked(before) { are_answers_linked(after) }
+  }
+
+  kept_words = tx.keeps_rule(
+    "only a guest master changes the words of a request that's been answered",
+    is_master or keeps_answered_words(before, after),
+  )
+  proved require kept_words
+
+  kept_final = tx.keeps_rule("an answer is final", keeps_answers(before, after))
+  proved require kept_final
+
+  kept_answers = tx.keeps_rule(
+    "only a guest master answers a request",
+    is_master or answers_nothing(before, after),
+  )
+  proved require kept_answers
+
+  kept_dates = tx.keeps_rule(
+    "only a guest master corrects a promise's date",
+    is_master or corrects_no_date(before, after),
+  )
+  proved require kept_dates
+
+  kept_calendar = tx.keeps_rule(
+    "only a guest master sets the feasts, the limits and the time zone",
+    is_master or has_same_calendar(before, after),
+  )
+  proved require kept_calendar
+}
+
 // A request never changes hands, and a new one is the user's own or a correspondent's.
-pub fn asks_as(user_id: Str, before: State, after: State) -> Bool {
+fn asks_as(user_id: Str, before: State, after: State) -> Bool {
   after.requests.all_changes(before.requests, (_, old_row, new_row) => {
     asker = new_row?.asker else return true
     match old_row {
@@ -14,7 +72,7 @@ pub fn asks_as(user_id: Str, before: State, after: State) -> Bool {
   })
 }
 
-pub fn leaves_correspondents(before: State, after: State) -> Bool {
+fn leaves_correspondents(before: State, after: State) -> Bool {
   after.correspondents.all_changes(before.correspondents, (_, _, _) => false)
     and after.posted.all_changes(before.posted, (_, _, _) => false)
     and after.requests.all_changes(before.requests, (_, old_row, new_row) => {
@@ -23,18 +81,18 @@ pub fn leaves_correspondents(before: State, after: State) -> Bool {
     })
 }
 
-pub fn changes_own_requests(user_id: Str, before: State, after: State) -> Bool {
+fn changes_own_requests(user_id: Str, before: State, after: State) -> Bool {
   after.requests.all_old_rows(before.requests, request => request.asker == :guest(user_id))
     and after.petitions.all_old_rows(before.petitions, petition => petition.owner == user_id)
 }
 
-pub fn changes_own_promises(user_id: Str, before: State, after: State) -> Bool {
+fn changes_own_promises(user_id: Str, before: State, after: State) -> Bool {
   after.promises.all_old_rows(before.promises, promise => {
     before.requests.get(promise.request_id)?.asker == some(:guest(user_id))
   })
 }
 
-pub fn keeps_answered_words(before: State, after: State) -> Bool {
+fn keeps_answered_words(before: State, after: State) -> Bool {
   after.petitions.all_changes(before.petitions, (id, _, new_row) => {
     may_change(before.requests.get(id)?.answer, is_erased: new_row is none)
   })
@@ -42,7 +100,7 @@ pub fn keeps_answered_words(before: State, after: State) -> Bool {
 
 // Otherwise a guest could set their request waiting again, and then change its words. An accepted
 // request's date follows its promise's.
-pub fn keeps_answers(before: State, after: State) -> Bool {
+fn keeps_answers(before: State, after: State) -> Bool {
   after.requests.all_changes(before.requests, (_, old_row, new_row) => {
     if (old_row, new_row) is (some(was), some(now)) and was.answer is :accepted(_) {
       return now == Request { ..was, anniversary: now.anniversary }
@@ -60,13 +118,13 @@ fn may_change(answer: Answer?, is_erased: Bool) -> Bool {
   }
 }
 
-pub fn answers_nothing(before: State, after: State) -> Bool {
+fn answers_nothing(before: State, after: State) -> Bool {
   after.requests.all_new_values(before.requests, it => it.answer, answer => answer is :waiting)
     and after.promises.all_changes(before.promises, (_, old_row, _) => old_row is not none)
 }
 
 // All that's left to do to a promise is to release it.
-pub fn corrects_no_date(before: State, after: State) -> Bool {
+fn corrects_no_date(before: State, after: State) -> Bool {
   after.requests.all_old_rows(before.requests, request => request.answer is not :accepted(_))
     and after.promises.all_changes(before.promises, (_, old_row, new_row) => {
       (some(was), some(now)) = (old_row, new_row) else return true
@@ -74,7 +132,7 @@ pub fn corrects_no_date(before: State, after: State) -> Bool {
     })
 }
 
-pub fn has_same_calendar(before: State, after: State) -> Bool {
+fn has_same_calendar(before: State, after: State) -> Bool {
   after.clock == before.clock
     and after.feasts.all_changes(before.feasts, (_, _, _) => false)
     and after.limits.all_changes(before.limits, (_, _, _) => false)
@@ -114,7 +172,7 @@ pub fn check_rows(before: State, after: State, edit checks: Checks) {
 }
 
 // An accepted request has the number of its own promise, which is how a release finds that.
-pub spec fn are_answers_linked(db: State) -> Bool {
+spec fn are_answers_linked(db: State) -> Bool {
   every id: Text {
     if db.requests.row(id)?.answer is some(:accepted(number)) {
       db.promises.row(number)?.request_id == id

@@ -13,6 +13,7 @@ import ../share/wording { Name, Note, Wording }
 import ./book
 import ./book_rules
 import ./names
+import ./people_rules
 import ./request_rules
 import ./roles { Role }
 
@@ -248,76 +249,15 @@ pub State is saved_state.Stored {
   staff_role = Role.guest_master.rank()
 
   // This runs after every change, whichever mutation, job or sign-up made it. If a rule is broken,
-  // nothing is saved. One that's followed by `proved require` is proved as well.
+  // nothing is saved. A rule that's followed by `proved require` is proved as well.
   fn rules(before: State, after: State, edit tx: saved_state.Tx) {
-    (user_id, is_master) = (copy tx.user_id, tx.role >= Role.guest_master.rank())
-
-    names_self = after.user_names.all_changes(before.user_names, (id, _, _) => id == user_id)
-    tx.guard_rule("only a guest master can name someone else", is_master or names_self)
-
-    have_senders = after.inviters.all().values().all(id => {
-      tx.members.get(id) is some(sender)
-        and sender.role >= Role.guest_master.rank()
-        and not sender.disabled
-    })
-
-    tx.guard_rule("an unused invitation is from a current guest master", have_senders)
-
-    kept_guests = tx.keeps_rule(
-      "nobody can ask in someone else's name",
-      request_rules.asks_as(user_id, before, after),
-    )
-    proved require kept_guests
-
-    kept_requests = tx.keeps_rule(
-      "a guest can change only their own requests",
-      is_master or request_rules.changes_own_requests(user_id, before, after),
-    )
-    proved require kept_requests
-
-    kept_correspondents = tx.keeps_rule(
-      "only a guest master changes correspondents, their requests or their letters",
-      is_master or request_rules.leaves_correspondents(before, after),
-    )
-    proved require kept_correspondents
-
-    releases_own = is_master or request_rules.changes_own_promises(user_id, before, after)
-    tx.guard_rule("a guest can release only their own promises", releases_own)
-    if not tx.skips_proof {
-      proved require if request_rules.are_answers_linked(before) { releases_own }
-      proved require if request_rules.are_answers_linked(before) {
-        request_rules.are_answers_linked(after)
-      }
-    }
-
-    kept_words = tx.keeps_rule(
-      "only a guest master changes the words of a request that's been answered",
-      is_master or request_rules.keeps_answered_words(before, after),
-    )
-    proved require kept_words
-
-    kept_final = tx.keeps_rule("an answer is final", request_rules.keeps_answers(before, after))
-    proved require kept_final
-
-    kept_answers = tx.keeps_rule(
-      "only a guest master answers a request",
-      is_master or request_rules.answers_nothing(before, after),
-    )
-    proved require kept_answers
-
-    kept_dates = tx.keeps_rule(
-      "only a guest master corrects a promise's date",
-      is_master or request_rules.corrects_no_date(before, after),
-    )
-    proved require kept_dates
-
-    kept_calendar = tx.keeps_rule(
-      "only a guest master sets the feasts, the limits and the time zone",
-      is_master or request_rules.has_same_calendar(before, after),
-    )
-    proved require kept_calendar
-
+    people_rules.check_change(before, after, edit tx)
+    request_rules.check_change(before, after, edit tx)
     book_rules.check_change(before, after, edit tx)
+
+    // This never runs. It proves that a complete book stays complete, and is here because
+    // book_rules.stet may use nothing from book.stet. The `if` leaves out the tests that break a
+    // rule on purpose. No route skips the proof.
     if not tx.skips_proof {
       proved require if book.is_complete(before) { book.is_complete(after) }
     }
