@@ -1,13 +1,12 @@
 // Where the guest master pastes the promises of the paper book.
-import fields
 import router
 import extra/code_view
-import extra/data_table { DataTable, Query }
+import extra/data_table
 import widgets/toasts
-import ../../share/dates
+import ../../share/dates { Span }
 import ../../src/old_book { Placed, Preview }
 import ../../src/pasted_lines { Fault }
-import ./date_search
+import ./dated_table { DatedTable }
 import ./layout { Shell }
 
 data Previewed { text: Text, preview: Preview }
@@ -88,48 +87,25 @@ view Faults(faults: List<Fault>) {
   </ul>
 }
 
-// The table sorts by the first day, and searches `first`, which is what it shows.
-data Row { placed: Placed, first: Text }
-
-Row is fields.Fields
-
-// "4–6 May 2027" shows 4 May 2027 too.
-fn Row.cells(self) -> List<Text> {
-  ends = [@placed.first.first, @placed.first.last].map(dates.long)
-  ends + [@first, @placed.name, @placed.asked_by]
-}
-
 view FirstDates(placed: List<Placed>) {
-  var query = Query {}
   live columns = [
-    data_table.column("placed.line", "Line"),
-    data_table.column("placed.name", "Name", cell_class: "wrap"),
-    data_table.column("placed.asked_by", "Asked by", cell_class: "wrap"),
-    data_table.column("placed.first.first", "First read", searchable: false, also_shows: ["first"]),
+    data_table.column("line", "Line"),
+    data_table.column("name", "Name", cell_class: "wrap"),
+    data_table.column("asked_by", "Asked by", cell_class: "wrap"),
+    data_table.column("first.first", "First read"),
   ]
-  live choices = data_table.column_choices()
-  live hides_dates =
-    @choices.arrange(@columns).any(it => it.hidden and it.field == "placed.first.first")
-  live rows =
-    placed.map(it => Row { placed: it, first: if @hides_dates { "" } else { it.first.in_words() } })
-  live sought = date_search.dates_in(@query.search)
-  live found = @rows.filter(row => date_search.are_shown(@sought, row.cells()))
-  live table = data_table.table(
-    @found,
-    row => "{row.placed.line}",
-    @columns,
-    @query,
-    default_sort: "placed.line",
-    choices: @choices,
-    on.query: @query = value,
-  )
 
-  <DataTable table={@table} label="Lines">
-    view cell(row, field) {
-      match field {
-        "placed.first.first" => "{row.first}"
-        else => "{@table.cell_text(row, field)}"
-      }
-    }
-  </DataTable>
+  <DatedTable
+    items={placed}
+    id_of={it => "{it.line}"}
+    columns={@columns}
+    default_sort="line"
+    date_fields={["first.first"]}
+    date_in={(it, _) => it.first.in_words()}
+    also_in={it => ends_of(it.first) + [it.name, it.asked_by]}
+    label="Lines"
+  />
 }
+
+// "4–6 May 2027" shows 4 May 2027 and 6 May 2027 too.
+fn ends_of(span: Span) -> List<Text> { [span.first, span.last].map(dates.long) }
