@@ -17,14 +17,16 @@ pub fn key(wording: Wording, anniversary: Anniversary) -> Key {
 }
 
 // What's declined or released is in nobody's way.
-pub fn taken(theirs: [Asked]) -> Set<Key> {
-  standing = theirs.filter(it => it.status is :waiting | :promised)
-  Set.of(standing.map(it => key(it.wording, it.anniversary)))
+fn key_taken_by(asked: Asked) -> Key? {
+  if asked.status is :waiting | :promised { key(asked.wording, asked.anniversary) } else { none }
 }
 
-// A name's key is slow to work out, so this leaves out the other dates first.
+pub fn taken(theirs: [Asked]) -> Set<Key> { Set.of(theirs.filter_map(key_taken_by)) }
+
+// A name's key is slow to work out, so this compares the dates first.
 fn is_repeat(theirs: [Asked], wording: Wording, anniversary: Anniversary) -> Bool {
-  taken(theirs.filter(it => it.anniversary == anniversary)).has(key(wording, anniversary))
+  sought = key(wording, anniversary)
+  theirs.any(it => it.anniversary == anniversary and key_taken_by(it) == sought)
 }
 
 pub const correspondent_refusal = "This correspondent already has that name on that date."
