@@ -1,12 +1,14 @@
 import calls { Seen }
-import server/scenarios { PeerResponse, TestClient, checkpoint, kill, set_peer, start, wait }
+import server/scenarios {
+  Checkpoint, PeerResponse, TestClient, checkpoint, kill, set_peer, start, wait,
+}
 import ./answers
 import ./feasts
 import ./helpers {
   asks, bars, confirms, date, dates_of, emails_to, guest_master, invited, joined, mrs_hale,
-  promised, redates, seen, sets_limit, signed_in, skip_to, writes_in,
+  promised, redates, seen, sets_limit, skip_to, writes_in,
 }
-import ./histories { Few, History, act_out }
+import ./histories { Few, History, Made, act, begin, reader_of }
 import ./house_time
 import ./limits
 import ./main { play }
@@ -133,32 +135,45 @@ test "a release has the last word, even if the email before it is still on its w
   })
 }
 
+// Lets the emails go, and reads the last about each promise.
+fn check_last_emails(promises: [Made], since: Checkpoint) {
+  wait(1h)
+  for made in promises {
+    guest = made.guest else {
+      expect not since.outgoing_calls("MAIL").any(call => call.body.contains(made.id))
+      continue
+    }
+
+    emails = emails_to(guest.name, since)
+    last = emails.last_where(it => it.contains(made.id)) else panic("the guest never heard")
+    kept = dates_of(reader_of(made), made.id).map(dates => "- {dates}")
+    for line in last.lines() {
+      if line.contains(" 20") { expect kept.has(line) }
+    }
+
+    expect last.contains("is released") == made.is_released
+    expect last.contains("write again") == not made.is_released
+  }
+}
+
+// An email that's still waiting tells of later moves too, which would hide a change that sends
+// none. So each history is also tried with a wait after every action.
 test "whatever is done, the last email about a promise gives only days on which it's kept" (
   history: History,
 ) with scenarios {
   set_time_limit(3m)
-  play(() => {
-    since = checkpoint()
-    promises = act_out(history)
-    wait(1h)
-
-    for made in promises {
-      guest = made.guest else {
-        expect not since.outgoing_calls("MAIL").any(call => call.body.contains(made.id))
-        continue
+  for is_patient in [false, true] {
+    play(() => {
+      since = checkpoint()
+      var promises = begin(history.first)
+      for action in history.actions {
+        if is_patient { check_last_emails(promises, since) }
+        act(edit promises, action)
       }
 
-      emails = emails_to(guest.name, since)
-      last = emails.last_where(it => it.contains(made.id)) else panic("the guest never heard")
-      kept = dates_of(signed_in(guest.name), made.id).map(dates => "- {dates}")
-      for line in last.lines() {
-        if line.contains(" 20") { expect kept.has(line) }
-      }
-
-      expect last.contains("is released") == made.is_released
-      expect last.contains("write again") == not made.is_released
-    }
-  })
+      check_last_emails(promises, since)
+    })
+  }
 }
 
 fn days_given(email: Str) -> List<Text> {

@@ -32,24 +32,19 @@ pub type Action =
   | skip_days(Few)
   | skip_a_year
 
-// It starts with a guest's promise, so that there's always one to check.
-pub data History { first: (Guest, Wish), actions: List<Action> } where actions.size <= 17
+// It starts with guests' promises, so that there are always some to move and to check.
+pub data History { first: List<(Guest, Wish)>, actions: List<Action> }
+  where 1 <= first.size <= 3 and actions.size <= 17
 
 // `guest` is none if it was written in.
 pub data Made { id: Text, guest: Guest?, is_released: Bool = false }
 
-// Returns the promises in the order that they were accepted.
-pub fn act_out(history: History) -> List<Made> {
-  var promises = begin(history.first.0, history.first.1)
-  for action in history.actions { act(edit promises, action) }
-  promises
-}
-
-// Makes the first promise, in a book in which one name is read each day.
-pub fn begin(guest: Guest, wish: Wish) -> List<Made> {
+// Makes the first promises, in a book in which one name is read each day. The list that it returns
+// is kept in the order of acceptance.
+pub fn begin(first: [(Guest, Wish)]) -> List<Made> {
   _ = (joined("ann"), joined("bo"), sets_limit(guest_master(), "2027-03-02", 1))
   var promises = List<Made>()
-  act(edit promises, :promise(guest, wish))
+  for (guest, wish) in first { act(edit promises, :promise(guest, wish)) }
   promises
 }
 

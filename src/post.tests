@@ -272,7 +272,7 @@ test "whatever is done, those who are listed as due are those whom the rule name
     with scenarios {
   set_time_limit(3m)
   play(() => {
-    var promises = begin(:ann, Wish { days_ahead: 2, days: 1 })
+    var promises = begin([(:ann, Wish { days_ahead: 2, days: 1 })])
     walter = Action.write_in(true, Wish { days_ahead: 2, days: 2 })
 
     var held = Map<Text, List<Standing>>(), letters = List<Letter>(), when_seen = List<Standing>()

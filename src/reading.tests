@@ -5,7 +5,7 @@ import ../share/wording { Wording }
 import ./helpers {
   accepts, asks, date, guest_master, invited, joined, listed, promised, seen, sets_limit, today_at,
 }
-import ./histories { History, act_out, reader_of }
+import ./histories { History, act, begin, reader_of }
 import ./main { play }
 import ./requests
 
@@ -122,8 +122,11 @@ test "whatever is done, each day's list has exactly the names whose guests are s
 ) with scenarios {
   set_time_limit(3m)
   play(() => {
+    var promises = begin(history.first)
+    for action in history.actions { act(edit promises, action) }
+
     var shown = Map<Date, List<Text>>()
-    for made in act_out(history) {
+    for made in promises {
       followed = reader_of(made).send(Server.requests.one(made.id)).followed
       for year in followed.years {
         days = year.dates.first.through(year.dates.last)
